@@ -1,0 +1,89 @@
+// An alphabet is a list of letters in filing order. It also says which capital goes with which
+// small letter, since languages disagree: in Kazakh's Latin alphabet, I is the capital of ı and not
+// of i.
+import json { Json }
+import unicode
+
+// A letter may take several characters, as "sh" does.
+pub data Letter is Json { key small: Text, capital: Text }
+
+pub data Alphabet is Json { letters: List<Letter> }
+
+pub type Mistake = repeated(Text) | unreadable(Text)
+
+pub fn Mistake.message(self) -> Text {
+  match self {
+    :repeated(letter) => "“{letter}” is there twice. Give each letter once, in its small form."
+    :unreadable(word) => "“{word}” should be a letter and a capital of the same length, as in i/İ."
+  }
+}
+
+// The letter with the capital that most languages give it.
+pub fn Letter.usual(text: Str) -> Letter {
+  var small = "", capital = ""
+  for at, char in text.char_list() {
+    small.push_char(unicode.lower_char(char))
+    capital.push_char(if at == 0 { unicode.upper_char(char) } else { unicode.lower_char(char) })
+  }
+
+  Letter { small, capital }
+}
+
+// Reads "sh", or a letter with its own capital, which may come first or second, as in "i/İ".
+fn Letter.read(word: Str) -> Letter {
+  (first, some(second)) = word.cut('/') else return Letter.usual(word)
+  if first.is_empty() or first.char_count() != second.char_count() { fail Mistake.unreadable(word) }
+  if first.char_list().any(unicode.is_upper) { return Letter { small: second, capital: first } }
+  Letter { small: first, capital: second }
+}
+
+// Reads letters that are separated by spaces or commas.
+pub fn Alphabet.read(text: Str) -> Alphabet fails Mistake {
+  var letters = List<Letter>()
+  for word in unicode.words(unicode.nfc(text).replace(",", " ").replace("’", "'")) {
+    letter = Letter.read(word)
+    if letters.any(other => other.small == letter.small) { fail Mistake.repeated(letter.small) }
+    letters.push(letter)
+  }
+
+  Alphabet { letters }
+}
+
+pub fn Alphabet.write(self) -> Text {
+  words = @letters.map(letter => {
+    is_usual = letter == Letter.usual(letter.small)
+    if is_usual { copy letter.small } else { "{letter.small}/{letter.capital}" }
+  })
+
+  words.join(" ")
+}
+
+// Changes the case of characters as an alphabet says, and otherwise as Unicode does.
+pub type Casing { smalls: Map<Char, Char>, capitals: Map<Char, Char> }
+
+// Where two letters share a capital, it's read as the earlier of them.
+pub fn Casing.new(alphabet: Alphabet) -> Casing {
+  var smalls = Map<Char, Char>(), capitals = Map<Char, Char>()
+  for letter in alphabet.letters {
+    capital_chars = letter.capital.char_list()
+    for at, small in letter.small.char_list() {
+      capital = capital_chars.get(at) else break
+      if capital == small { continue }
+      if not smalls.has(capital) { smalls[capital] = small }
+      if not capitals.has(small) { capitals[small] = capital }
+    }
+  }
+
+  Casing { smalls, capitals }
+}
+
+pub fn Casing.capital(self, char: Char) -> Char {
+  @capitals.get(char) else unicode.upper_char(char)
+}
+
+pub fn Casing.small(self, char: Char) -> Char { @smalls.get(char) else unicode.lower_char(char) }
+
+// The form in which text is compared. Word processors curl apostrophes, so they're made straight.
+pub fn Casing.fold(self, text: Str) -> List<Char> {
+  text.char_list().map(char => if char == '’' { '\'' } else { @small(char) })
+}

@@ -1,0 +1,28 @@
+fn letters(text: Str) -> List<Text> {
+  Alphabet.read(text).letters.map(letter => "{letter.capital} {letter.small}")
+}
+
+expect letters("a, Ә  SH\nı/I İ/i") == ["A a", "Ә ә", "Sh sh", "I ı", "İ i"]
+expect letters("") == []
+expect letters("a’") == ["A' a'"]
+
+// An accent that's typed after its letter is the same as one that's part of it.
+expect letters("a\u{308}") == ["Ä ä"]
+
+expect Alphabet.read("a b A") fails Mistake.repeated("a")
+expect Alphabet.read("a sh/S") fails Mistake.unreadable("sh/S")
+expect Alphabet.read("/") fails Mistake.unreadable("/")
+
+test "an alphabet is written with only the capitals that are unusual" {
+  expect Alphabet.read("a ä ı/I i/İ sh").write() == "a ä ı i/İ sh"
+}
+
+test "an alphabet's own capitals come before Unicode's" {
+  casing = Casing(Alphabet.read("ı/I i/İ"))
+  expect casing.fold("IİQ’") == "ıiq'".char_list()
+  expect casing.capital('i') == 'İ' and casing.capital('q') == 'Q'
+}
+
+test "a capital that two letters share is read as the first" {
+  expect Casing(Alphabet.read("i/I ı/I")).small('I') == 'i'
+}

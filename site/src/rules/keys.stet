@@ -1,0 +1,75 @@
+// A key is a title turned into numbers, so that comparing two keys compares their titles in an
+// alphabet's order. Titles are filed word by word, and without regard to case or punctuation.
+import unicode
+import ./alphabet { Alphabet, Casing }
+import ./matcher { Matcher }
+
+// The ranks, in filing order: the end of a title, a gap between words, numbers by their value, the
+// alphabet's letters, and last any letters that it lacks.
+pub const end_of_title = 0
+pub const word_gap = 1
+const first_number = 2
+const max_digits = 9
+const first_letter = first_number + 1_000_000_000
+
+pub type Rank = Int where it >= word_gap
+
+// One letter, number or gap of a title. `end` counts the title's characters up to the end of it.
+pub data Symbol { rank: Rank, end: Size }
+
+// An alphabet that's been made ready to read titles.
+pub type Order { casing: Casing, letters: Matcher, first_stranger: Rank }
+
+pub fn Order.new(alphabet: Alphabet) -> Order {
+  casing = Casing(alphabet)
+  letters = Matcher(alphabet.letters.map(letter => casing.fold(letter.small)))
+  Order { casing, letters, first_stranger: first_letter + alphabet.letters.size }
+}
+
+pub fn Order.symbols(self, title: Str) -> List<Symbol> {
+  chars = @casing.fold(title)
+  var symbols = List<Symbol>(), at: Size = 0, is_after_gap = false
+  while at < chars.size {
+    (some(rank), size) = @next_symbol(chars[at..]) else {
+      is_after_gap = is_after_gap or is_gap(chars[at])
+      at += 1
+      continue
+    }
+
+    if is_after_gap and not symbols.is_empty() { symbols.push(Symbol { rank: word_gap, end: at }) }
+    is_after_gap = false
+    at += size
+    symbols.push(Symbol { rank, end: at })
+  }
+
+  symbols
+}
+
+// The rank of the letter or number that the text begins with, if it does, and how long that is.
+fn Order.next_symbol(self, text: [Char]) -> (Rank?, Size) {
+  if @letters.longest(text) is some(letter) { return (first_letter + letter.index, letter.size) }
+  var value = 0, digits: Size = 0
+  while digits < max_digits and text.get(digits)?.to_digit(10) is some(digit) {
+    value = value * 10 + digit
+    digits += 1
+  }
+
+  if digits > 0 { return (first_number + value, digits) }
+  if unicode.is_letter(text[0]) { return (@first_stranger + Int(text[0]), 1) }
+  (none, 0)
+}
+
+fn is_gap(char: Char) -> Bool { char is '-' | '–' | '—' | '/' or char.is_space() }
+
+pub fn Order.ranks(self, title: Str) -> List<Int> {
+  claim every rank in result { rank >= word_gap }
+
+  @symbols(title).map(symbol => Int(symbol.rank))
+}
+
+// The letters of a title that the alphabet has no place for, in their small forms.
+pub fn Order.strangers(self, title: Str) -> List<Char> {
+  @ranks(title)
+    .filter(rank => rank >= @first_stranger)
+    .filter_map(rank => Char.of(u32(rank - @first_stranger)))
+}

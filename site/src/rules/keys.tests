@@ -1,0 +1,47 @@
+fn filed(letters: Str, titles: [Text]) -> List<Text> {
+  order = Order(Alphabet.read(letters))
+  titles.sorted_by(title => order.ranks(title))
+}
+
+test "titles follow the alphabet that was entered, whatever their case" {
+  expect filed("c b a", ["ab", "Ca", "bb", "aC"]) == ["Ca", "bb", "aC", "ab"]
+}
+
+test "a letter of two characters is filed as one" {
+  expect filed("a h s z sh", ["sha", "za", "sza", "saz"]) == ["saz", "sza", "za", "sha"]
+  expect filed("a a' b", ["a’a", "ab", "ba"]) == ["ab", "a’a", "ba"]
+}
+
+test "filing is word by word, and punctuation is passed over" {
+  expect filed("a b", ["aa", "a-b", "«a» a", "a", "a.b"]) == ["a", "«a» a", "a-b", "aa", "a.b"]
+  order = Order(Alphabet.read("a b"))
+  expect order.ranks(" - a,  b! ") == order.ranks("a b")
+}
+
+test "numbers come before letters, in the order of their values" {
+  expect filed("a", ["a a", "a 10", "a 9", "a 100"]) == ["a 9", "a 10", "a 100", "a a"]
+  expect filed("a", ["a", "999999999999", "999999999998"]) == ["999999999998", "999999999999", "a"]
+}
+
+test "letters that the alphabet lacks come last, and are reported" {
+  expect filed("z", ["b", "z", "a"]) == ["z", "a", "b"]
+  expect Order(Alphabet.read("z sh")).strangers("Shz, 12 Ws") == ['w', 's']
+}
+
+test "each symbol knows where it ends in its title" {
+  symbols = Order(Alphabet.read("a sh")).symbols("«Sha» 12")
+  expect symbols.map(symbol => Int(symbol.end)) == [3, 4, 6, 8]
+}
+
+// This model spells each title with one ASCII character for each letter, and compares those.
+test "any order of any letters agrees with a plain model" (seed: u8, a: List<Pick>, b: List<Pick>) {
+  pool = ["ä", "қ", "sh", "b"]
+  letter_at = List.filled_by(4, place => pool[(place * 3 + Int(seed)) % 4])
+  order = Order(Alphabet.read(letter_at.join(" ")))
+  (first, second) =
+    (a.map(pick => letter_at[pick]).join(""), b.map(pick => letter_at[pick]).join(""))
+  expect (order.ranks(first) < order.ranks(second))
+    == (a.map(pick => "{pick}").join("") < b.map(pick => "{pick}").join(""))
+}
+
+type Pick = Int where 0 <= it < 4
