@@ -73,3 +73,51 @@ pub fn Order.strangers(self, title: Str) -> List<Char> {
     .filter(rank => rank >= @first_stranger)
     .filter_map(rank => Char.of(u32(rank - @first_stranger)))
 }
+
+const end_of_titles = -1
+
+// What a file is sorted by: its new title, then its old title, and then its number. So two files
+// never tie, even if they come to be spelled alike.
+pub type Key { pub readonly ranks: List<Int> }
+  claim @ranks.size >= 2
+  claim every at, rank in @ranks { (rank == end_of_titles) == (at == @ranks.size - 2) }
+
+pub fn Key.new(new_title: [Int], old_title: [Int], id: Size) -> Key {
+  proved require every rank in new_title { rank >= word_gap }
+  proved require every rank in old_title { rank >= word_gap }
+  claim result.ranks == new_title + [end_of_title] + old_title + [end_of_titles, id]
+  claim result.id() == id
+
+  var ranks = List<Int>()
+  ranks.extend(new_title)
+  ranks.push(end_of_title)
+  ranks.extend(old_title)
+  ranks.push(end_of_titles)
+  ranks.push(id)
+  Key { ranks }
+}
+
+pub fn Key.id(self) -> Int { @ranks[@ranks.size - 1] }
+
+pub fn Key.titles(self) -> [Int] { @ranks[..@ranks.size - 2] }
+
+// How many ranks two lists have in common, from their starts.
+pub fn shared_length(a: [Int], b: [Int]) -> Size {
+  claim result <= a.size and result <= b.size
+  claim every at in 0..result { a[at] == b[at] }
+  claim result == a.size or result == b.size or a[result] != b[result]
+
+  var length: Size = 0
+  while length < a.size and length < b.size and a[length] == b[length] { length += 1 }
+  length
+}
+
+// Dictionary order: the first ranks that differ decide, and a beginning comes before the whole.
+pub fn precedes(a: [Int], b: [Int]) -> Bool {
+  at = shared_length(a, b)
+  at < b.size and (at == a.size or a[at] < b[at])
+}
+
+pub proof fn is_dictionary_order(a: List<Int>, b: List<Int>) {
+  claim precedes(a, b) == (a < b)
+}

@@ -1,0 +1,144 @@
+// All that the clerk enters. Everything else on the page is worked out from an Archive.
+import json { Json }
+import unicode
+import ./alphabet { Alphabet }
+import ./presets { Preset }
+import ./spelling { Spelling }
+
+pub const max_files = 5000
+pub const max_title_length = 200
+
+pub type FileId = Int where 1 <= it <= 1_000_000_000
+pub type Title = Text where 1 <= it.char_count() <= max_title_length, "must be 1 to 200 characters"
+pub type Thickness = Int where 1 <= it <= 2000, "must be 1 to 2000 mm"
+pub type DrawerNumber = Int where 1 <= it <= 9999, "must be 1 to 9999"
+
+// `drawer_today` is where the file stands before the move, if the clerk has said.
+pub data Entry { title: Title, thickness: Thickness, drawer_today: DrawerNumber? = none }
+
+pub data Record is Json {
+  key id: FileId,
+  title: Title,
+  thickness: Thickness,
+  drawer_today: DrawerNumber? = none,
+}
+
+pub type Depth = Int where 50 <= it <= 2000, "must be 50 to 2000 mm"
+pub type DrawerCount = Int where 1 <= it <= 12, "must be 1 to 12"
+pub type GrowthPercent = Int where 0 <= it <= 60, "must be 0 to 60"
+pub type Spacing = Int where 20 <= it <= 2000, "must be 20 to 2000 mm"
+
+// How the clerk would like the cabinets filled. `spacing` is the most that goes behind one divider.
+pub data Filling is Json {
+  drawers_per_cabinet: DrawerCount = 4,
+  growth_percent: GrowthPercent = 20,
+  spacing: Spacing = 150,
+}
+
+// A divider either begins a drawer, or is a card inside one. It stands in front of a file, and
+// stays with that file if the order changes. Only pinned ones outlast a refill.
+pub type Kind = drawer | card
+pub data Divider is Json { kind: Kind, before: FileId, is_pinned: Bool = false }
+
+pub type Archive {
+  pub readonly files: List<Record> = [],
+  pub readonly depth: Depth = 400,
+  next_id: FileId = 1,
+  pub filling: Filling = Filling {},
+  pub old_alphabet: Alphabet,
+  pub new_alphabet: Alphabet,
+  pub spellings: List<Spelling>,
+  pub dividers: List<Divider> = [],
+}
+  // No two files share a number, so even two with the same title can be told apart.
+  claim every at in 1..@files.size { @files[at - 1].id < @files[at].id }
+  claim every file in @files { file.id < @next_id }
+  // Every file fits in a drawer, so there's always a plan.
+  claim every file in @files { file.thickness <= @depth }
+  claim @files.size <= max_files
+
+pub Archive is Json
+
+pub type Refusal = too_thick(title: Text, thickness: Int, depth: Int) | too_many | gone
+
+pub fn Refusal.message(self) -> Text {
+  match self {
+    :too_thick(title, thickness, depth) =>
+      "“{title}” is {thickness} mm thick, which won't fit in a drawer of {depth} mm."
+    :too_many => "An archive can have at most {max_files.with_commas()} files."
+    :gone => "That file has been removed."
+  }
+}
+
+// Gives typed text one space between its words, and one way to write each accent.
+pub fn tidy(text: Str) -> Text { unicode.words(unicode.nfc(text)).join(" ") }
+
+pub fn Archive.new() -> Archive {
+  Archive {
+    old_alphabet: presets.cyrillic(),
+    new_alphabet: Preset.umlauts.alphabet(),
+    spellings: Preset.umlauts.spellings(),
+  }
+}
+
+pub fn Archive.use_preset(edit self, preset: Preset) {
+  @new_alphabet = preset.alphabet()
+  @spellings = preset.spellings()
+}
+
+fn check_fit(entry: Entry, depth: Depth) {
+  if entry.thickness > depth { fail Refusal.too_thick(entry.title, entry.thickness, depth) }
+}
+
+fn Entry.numbered(self, id: FileId) -> Record {
+  Record { id, title: @title, thickness: @thickness, drawer_today: @drawer_today }
+}
+
+pub fn Archive.add(edit self, entry: Entry) -> ignorable FileId {
+  claim if succeeds { @files == old @files + [entry.numbered(result)] }
+  claim if fails { identical(self, old self) }
+
+  check_fit(entry, @depth)
+  id = @next_id
+  if @files.size == max_files { fail Refusal.too_many }
+  @next_id = FileId.of(id + 1) else fail Refusal.too_many
+  @files.push(entry.numbered(id))
+  id
+}
+
+pub fn Archive.correct(edit self, id: FileId, entry: Entry) {
+  claim @files.size == old @files.size
+  claim every at, file in old @files { file.id == id or @files[at] == file }
+  claim if succeeds { @files.has(entry.numbered(id)) } else { identical(self, old self) }
+
+  check_fit(entry, @depth)
+  at = @files.find_where(file => file.id == id) else fail Refusal.gone
+  @files[at] = entry.numbered(id)
+}
+
+pub fn Archive.remove(edit self, ids: [FileId]) {
+  claim @files == (old @files).filter(file => not ids.has(file.id))
+
+  proof ids_ascend(@files)
+  @files.retain(file => not ids.has(file.id))
+  @dividers.retain(divider => not ids.has(divider.before))
+}
+
+pub fn Archive.set_depth(edit self, depth: Depth) {
+  claim succeeds == every file in old @files { file.thickness <= depth }
+  claim if succeeds { @depth == depth } else { identical(self, old self) }
+
+  if @files.max_by(file => file.thickness) is some(file) and file.thickness > depth {
+    fail Refusal.too_thick(file.title, file.thickness, depth)
+  }
+
+  @depth = depth
+}
+
+// The type's claim compares only neighbors, since it's tested each time that an archive is read.
+pub proof fn ids_ascend(files: [Record]) {
+  require every at in 1..files.size { files[at - 1].id < files[at].id }
+  claim every later in 0..files.size {
+    every earlier in 0..later { files[earlier].id < files[later].id }
+  }
+}

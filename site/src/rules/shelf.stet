@@ -1,0 +1,78 @@
+// The files in one long row, in the order of the new alphabet, before they're put into drawers.
+import ./archive { Archive, Record, ids_ascend }
+import ./keys { Key, Order, precedes }
+import ./spelling { Speller }
+
+pub data Folder { file: Record, new_title: Text, key: Key }
+
+pub spec fn is_in_order(folders: [Folder]) -> Bool {
+  every later in 0..folders.size {
+    every earlier in 0..later { precedes(folders[earlier].key.ranks, folders[later].key.ranks) }
+  }
+}
+
+// The tables of an archive, ready to use.
+type Reader { speller: Speller, old_order: Order, new_order: Order }
+
+fn Reader.new(archive: Archive) -> Reader {
+  Reader {
+    speller: Speller(archive.spellings, archive.old_alphabet, archive.new_alphabet),
+    old_order: Order(archive.old_alphabet),
+    new_order: Order(archive.new_alphabet),
+  }
+}
+
+fn Reader.folder(self, file: Record) -> Folder {
+  claim result.file == file and result.key.id() == file.id
+
+  new_title = @speller.respell(file.title)
+  key = Key(@new_order.ranks(new_title), @old_order.ranks(file.title), file.id)
+  Folder { file, new_title, key }
+}
+
+pub fn shelve(archive: Archive) -> List<Folder> {
+  claim is_permutation(result.map(folder => folder.file), archive.files)
+  claim is_in_order(result)
+
+  reader = Reader(archive)
+  var folders = List<Folder>()
+  for at, file in archive.files {
+    invariant folders.map(folder => folder.file) == archive.files[..at]
+    invariant every folder in folders { folder.key.id() == folder.file.id }
+
+    folders.push(reader.folder(file))
+  }
+
+  proof ids_ascend(archive.files)
+  prove folders.all_distinct(folder => folder.key.id())
+  spec unsorted = folders
+  folders.sort_with((a, b) => precedes(a.key.ranks, b.key.ranks))
+  proof permutation_distinct(folders, unsorted, folder => folder.key.id())
+  prove every later in 0..folders.size {
+    every earlier in 0..later { folders[earlier].key.id() != folders[later].key.id() }
+  }
+  prove every later in 0..folders.size {
+    every earlier in 0..later { not precedes(folders[later].key.ranks, folders[earlier].key.ranks) }
+  }
+  folders
+}
+
+// Whether two folders' new titles are the same, apart from case and punctuation.
+pub fn are_spelled_alike(a: Folder, b: Folder) -> Bool {
+  a.key.ranks[..keys.shared_length(a.key.ranks, b.key.ranks)].has(keys.end_of_title)
+}
+
+// Each group has the positions of files whose different old titles have become one new title.
+pub fn namesakes(folders: [Folder]) -> List<List<Size>> {
+  var groups = List<List<Size>>(), start: Size = 0
+  for end in 1..=folders.size {
+    if end < folders.size and are_spelled_alike(folders[start], folders[end]) { continue }
+    if folders[start].key.titles() != folders[end - 1].key.titles() {
+      groups.push(List.filled_by(end - start, offset => Size(start + offset)))
+    }
+
+    start = end
+  }
+
+  groups
+}
