@@ -61,11 +61,9 @@ fn Order.next_symbol(self, text: [Char]) -> (Rank?, Size) {
 
 fn is_gap(char: Char) -> Bool { char is '-' | '–' | '—' | '/' or char.is_space() }
 
-pub fn Order.ranks(self, title: Str) -> List<Int> {
-  claim every rank in result { rank >= word_gap }
+fn ranks_of(symbols: [Symbol]) -> List<Int> { symbols.map(symbol => Int(symbol.rank)) }
 
-  @symbols(title).map(symbol => Int(symbol.rank))
-}
+pub fn Order.ranks(self, title: Str) -> List<Int> { ranks_of(@symbols(title)) }
 
 // The letters of a title that the alphabet has no place for, in their small forms.
 pub fn Order.strangers(self, title: Str) -> List<Char> {
@@ -82,16 +80,14 @@ pub type Key { pub readonly ranks: List<Int> }
   claim @ranks.size >= 2
   claim every at, rank in @ranks { (rank == end_of_titles) == (at == @ranks.size - 2) }
 
-pub fn Key.new(new_title: [Int], old_title: [Int], id: Size) -> Key {
-  proved require every rank in new_title { rank >= word_gap }
-  proved require every rank in old_title { rank >= word_gap }
-  claim result.ranks == new_title + [end_of_title] + old_title + [end_of_titles, id]
+pub fn Key.new(new_title: [Symbol], old_title: [Symbol], id: Size) -> Key {
+  claim result.ranks
+    == ranks_of(new_title) + [end_of_title] + ranks_of(old_title) + [end_of_titles, id]
   claim result.id() == id
 
-  var ranks = List<Int>()
-  ranks.extend(new_title)
+  var ranks = ranks_of(new_title)
   ranks.push(end_of_title)
-  ranks.extend(old_title)
+  ranks.append(ranks_of(old_title))
   ranks.push(end_of_titles)
   ranks.push(id)
   Key { ranks }
@@ -118,6 +114,4 @@ pub fn precedes(a: [Int], b: [Int]) -> Bool {
   at < b.size and (at == a.size or a[at] < b[at])
 }
 
-pub proof fn is_dictionary_order(a: List<Int>, b: List<Int>) {
-  claim precedes(a, b) == (a < b)
-}
+pub proof fn is_dictionary_order(a: List<Int>, b: List<Int>) { claim precedes(a, b) == (a < b) }

@@ -1,13 +1,16 @@
 // The files in one long row, in the order of the new alphabet, before they're put into drawers.
 import ./archive { Archive, Record, ids_ascend }
-import ./keys { Key, Order, precedes }
+import ./keys { Key, Order, Symbol, precedes }
 import ./spelling { Speller }
 
-pub data Folder { file: Record, new_title: Text, key: Key }
+// `symbols` are those of the new title.
+pub data Folder { file: Record, new_title: Text, symbols: List<Symbol>, key: Key }
 
 pub spec fn is_in_order(folders: [Folder]) -> Bool {
   every later in 0..folders.size {
-    every earlier in 0..later { precedes(folders[earlier].key.ranks, folders[later].key.ranks) }
+    every earlier in 0..later {
+      precedes(folders[earlier].key.ranks, folders[later].key.ranks)
+    }
   }
 }
 
@@ -26,8 +29,9 @@ fn Reader.folder(self, file: Record) -> Folder {
   claim result.file == file and result.key.id() == file.id
 
   new_title = @speller.respell(file.title)
-  key = Key(@new_order.ranks(new_title), @old_order.ranks(file.title), file.id)
-  Folder { file, new_title, key }
+  symbols = @new_order.symbols(new_title)
+  key = Key(symbols, @old_order.symbols(file.title), file.id)
+  Folder { file, new_title, symbols, key }
 }
 
 pub fn shelve(archive: Archive) -> List<Folder> {
@@ -51,9 +55,13 @@ pub fn shelve(archive: Archive) -> List<Folder> {
   prove every later in 0..folders.size {
     every earlier in 0..later { folders[earlier].key.id() != folders[later].key.id() }
   }
+
   prove every later in 0..folders.size {
-    every earlier in 0..later { not precedes(folders[later].key.ranks, folders[earlier].key.ranks) }
+    every earlier in 0..later {
+      not precedes(folders[later].key.ranks, folders[earlier].key.ranks)
+    }
   }
+
   folders
 }
 

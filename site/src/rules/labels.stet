@@ -1,0 +1,67 @@
+// A label says which titles a run of folders holds, as in "Aq – Bal". Each end of it is the start
+// of a folder's key, cut just long enough to differ from the folder next door.
+import ./keys { precedes, shared_length }
+import ./shelf { Folder, is_in_order }
+
+part proofs/labels
+
+pub data Label { from: List<Int>, to: List<Int> }
+
+// Whether a key comes after everything that begins with `ending`.
+pub fn is_past(key: [Int], ending: [Int]) -> Bool {
+  at = shared_length(key, ending)
+  at < key.size and at < ending.size and key[at] > ending[at]
+}
+
+// A label is read as the spine of an encyclopedia is: "Aq – Bal" covers Aqtau, and Balqaş too.
+pub fn Label.covers(self, key: [Int]) -> Bool { not precedes(key, @from) and not is_past(key, @to) }
+
+// How much of the folder at `at` it takes to tell it from the one before.
+pub fn needed_length(folders: [Folder], at: Size) -> Size {
+  if at == 0 or at == folders.size { return 1 }
+  shared_length(folders[at - 1].key.ranks, folders[at].key.ranks) + 1
+}
+
+// Whether this is a true label for the folders from `start` up to `end`.
+pub spec fn is_label_of(label: Label, folders: [Folder], start: Size, end: Size) -> Bool {
+  start < end <= folders.size
+    and folders[start].key.ranks.starts_with(label.from)
+    and folders[end - 1].key.ranks.starts_with(label.to)
+    and label.from.size >= needed_length(folders, start)
+    and label.to.size >= needed_length(folders, end)
+}
+
+pub fn label_for(folders: [Folder], start: Size, end: Size) -> Label {
+  proved require is_in_order(folders) and start < end <= folders.size
+  claim is_label_of(result, folders, start, end)
+
+  proof neighbors_differ(folders, start)
+  proof neighbors_differ(folders, end)
+  (first, last) = (folders[start].key.ranks[..], folders[end - 1].key.ranks[..])
+  from = cut(first, needed_length(folders, start))
+
+  // "Bal – B" would be true, but it looks backward, so the end is written out as far as "Bal – Bo".
+  unmistakable = min(from.size, shared_length(first, last) + 1)
+  Label { from, to: cut(last, max(needed_length(folders, end), min(unmistakable, last.size))) }
+}
+
+// Cuts a key to at least this length, at a place where what's left can be written down. That's
+// not straight after a gap. If it's past the new title, the label has to name the very file.
+fn cut(key: [Int], length: Size) -> [Int] {
+  proved require 1 <= length <= key.size
+  claim key.starts_with(result) and result.size >= length
+
+  if key[..length - 1].has(keys.end_of_title) { return key }
+  if key[length - 1] == keys.word_gap { key[..min(length + 1, key.size)] } else { key[..length] }
+}
+
+// Writes the first `length` ranks of a folder's key. Quotation marks mean that title and no longer
+// one. A title that several files share is followed by the old title and the file's number.
+pub fn wording(folder: Folder, length: Size) -> Text {
+  if folder.symbols.get(length - 1) is some(symbol) {
+    return folder.new_title.first_chars(symbol.end)
+  }
+
+  if length == folder.symbols.size + 1 { return "“{folder.new_title}”" }
+  "“{folder.new_title}” ({folder.file.title}, № {folder.file.id})"
+}
