@@ -1,0 +1,168 @@
+// The plan says which drawer each file goes in, which divider it's behind, and what the labels say.
+// Its claims are the page's rules, and only `Plan.new` can make one.
+import ./archive { Archive, Depth, DrawerCount, Kind }
+import ./labels { Label, is_label_of, label_for }
+import ./packing { Span, load, pack, tiles }
+import ./shelf { Folder, is_in_order, shelve }
+
+// A drawer, or the section of one that's behind a divider.
+pub data Run { span: Span, label: Label }
+
+pub type Plan {
+  pub readonly folders: List<Folder>,
+  pub readonly drawers: List<Run>,
+  pub readonly sections: List<Run>,
+  pub readonly depth: Depth,
+  pub readonly drawers_per_cabinet: DrawerCount,
+}
+  claim is_in_order(@folders)
+  claim divides(@folders, @drawers) and divides(@folders, @sections)
+  // No drawer holds more than it has room for.
+  claim every drawer in @drawers { load(@folders, drawer.span) <= @depth }
+
+// Whether the runs take up all of the folders, one after another, and each is truly labeled.
+spec fn divides(folders: [Folder], runs: [Run]) -> Bool {
+  tiles(runs.map(run => run.span), folders.size) and every run in runs {
+    is_label_of(run.label, folders, run.span.start, run.span.end)
+  }
+}
+
+pub fn Plan.new(archive: Archive) -> Plan {
+  // Every file is there once, with its own title and thickness.
+  claim is_permutation(result.folders.map(folder => folder.file), archive.files)
+  claim result.depth == archive.depth
+
+  folders = shelve(archive)
+  prove every file in folders.map(folder => folder.file) { file.thickness <= archive.depth }
+  drawers = pack(folders, has_divider(archive, folders, :drawer), archive.depth)
+  var begins_section = has_divider(archive, folders, :card)
+  for drawer in drawers { begins_section[drawer.start] = true }
+  sections = pack(folders, begins_section, archive.depth)
+  Plan {
+    drawers: labeled(folders, drawers),
+    sections: labeled(folders, sections),
+    folders,
+    depth: archive.depth,
+    drawers_per_cabinet: archive.filling.drawers_per_cabinet,
+  }
+}
+
+fn has_divider(archive: Archive, folders: [Folder], kind: Kind) -> List<Bool> {
+  claim result.size == folders.size
+
+  ids = Set.of(
+    archive.dividers.filter(divider => divider.kind == kind).map(divider => divider.before)
+  )
+  folders.map(folder => ids.has(folder.file.id))
+}
+
+fn labeled(folders: [Folder], spans: [Span]) -> List<Run> {
+  proved require is_in_order(folders) and tiles(spans, folders.size)
+  claim result.map(run => run.span) == spans and divides(folders, result)
+
+  var runs = List<Run>()
+  for at, span in spans {
+    invariant runs.map(run => run.span) == spans[..at]
+    invariant every run in runs {
+      is_label_of(run.label, folders, run.span.start, run.span.end)
+    }
+
+    runs.push(Run { span, label: label_for(folders, span.start, span.end) })
+  }
+
+  runs
+}
+
+// Finds the run that has the folder at this position.
+fn run_with(runs: [Run], position: Size) -> Size {
+  proved require any size: Size { position < size and tiles(runs.map(run => run.span), size) }
+  claim result < runs.size and runs[result].span.start <= position < runs[result].span.end
+
+  var low: Size = 0, high = runs.size - 1
+  while low < high {
+    invariant high < runs.size and low <= high
+    invariant runs[low].span.start <= position < runs[high].span.end
+
+    middle = (low + high) / 2
+    if position < runs[middle].span.end { high = middle } else { low = middle + 1 }
+  }
+
+  low
+}
+
+// Drawers are counted from 0 here, straight through the cabinets.
+pub fn Plan.drawer_of(self, position: Size) -> Size {
+  require position < @folders.size
+  claim result < @drawers.size
+
+  // A file is in this drawer and in no other.
+  claim every at, drawer in @drawers {
+    (drawer.span.start <= position < drawer.span.end) == (at == result)
+  }
+
+  // This drawer's label covers the file, and no other drawer's does.
+  claim every at, drawer in @drawers {
+    drawer.label.covers(@folders[position].key.ranks) == (at == result)
+  }
+
+  prove every drawer in @drawers {
+    drawer.label.covers(@folders[position].key.ranks)
+      == (drawer.span.start <= position < drawer.span.end)
+  } by {
+    labels.covers_its_own(drawer.label, @folders, drawer.span.start, drawer.span.end, position)
+  }
+
+  run_with(@drawers, position)
+}
+
+pub fn Plan.section_of(self, position: Size) -> Size {
+  require position < @folders.size
+  claim result < @sections.size
+  claim @sections[result].span.start <= position < @sections[result].span.end
+
+  run_with(@sections, position)
+}
+
+// No title, whether it's on file or not, is covered by the labels of two drawers.
+pub proof fn labels_never_overlap(plan: Plan, earlier: Size, later: Size, key: [Int]) {
+  require earlier < later < plan.drawers.size
+  claim not (plan.drawers[earlier].label.covers(key) and plan.drawers[later].label.covers(key))
+
+  (a, b) = (plan.drawers[earlier], plan.drawers[later])
+  labels.never_overlap(
+    plan.folders, a.label, a.span.start, a.span.end, b.label, b.span.start, b.span.end, key,
+  )
+}
+
+pub fn Plan.load(self, run: Run) -> Int { load(@folders, run.span) }
+
+pub fn Plan.cabinet_count(self) -> Int { @drawers.size.ceil_div(@drawers_per_cabinet) }
+
+pub fn Plan.cabinet_of(self, drawer: Int) -> Int { drawer / @drawers_per_cabinet }
+
+// The drawers of a cabinet that have files in them.
+pub fn Plan.drawers_in(self, cabinet: Size) -> Span {
+  start = cabinet * @drawers_per_cabinet
+  Span { start, end: min(start + @drawers_per_cabinet, @drawers.size) }
+}
+
+pub fn Plan.sections_in(self, drawer: Run) -> Span {
+  Span { start: @section_of(drawer.span.start), end: @section_of(drawer.span.end - 1) + 1 }
+}
+
+// What's written on the tab of the divider that a run begins with.
+pub fn Plan.tab(self, run: Run) -> Text {
+  labels.wording(@folders[run.span.start], run.label.from.size)
+}
+
+pub fn Plan.label(self, run: Run) -> Text { @label_across(run, run) }
+
+pub fn Plan.cabinet_label(self, cabinet: Size) -> Text {
+  drawers = @drawers_in(cabinet)
+  @label_across(@drawers[drawers.start], @drawers[drawers.end - 1])
+}
+
+fn Plan.label_across(self, first: Run, last: Run) -> Text {
+  ending = labels.wording(@folders[last.span.end - 1], last.label.to.size)
+  if first.label.from == last.label.to { ending } else { "{@tab(first)} – {ending}" }
+}
