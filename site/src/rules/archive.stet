@@ -40,6 +40,20 @@ pub data Filling is Json {
 pub type Kind = drawer | card
 pub data Divider is Json { kind: Kind, before: FileId, is_pinned: Bool = false }
 
+// The files that have a divider of this kind in front of them.
+pub fn files_behind(dividers: [Divider], kind: Kind) -> Set<FileId> {
+  claim every divider in dividers {
+    if divider.kind == kind { result.has(divider.before) }
+  }
+
+  var ids = Set<FileId>()
+  for divider in dividers {
+    if divider.kind == kind { ids.add(divider.before) }
+  }
+
+  ids
+}
+
 pub type Archive {
   pub readonly files: List<Record> = [],
   pub readonly depth: Depth = 400,

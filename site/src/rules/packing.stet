@@ -20,6 +20,17 @@ pub spec fn tiles(spans: [Span], size: Int) -> Bool {
     }
 }
 
+// The spans that a row falls into if it's cut at these positions, which may come in any order.
+pub fn spans_between(cuts: [Size], size: Size) -> List<Span> {
+  var spans = List<Span>(), start: Size = 0
+  for end in cuts.sorted() + [size] {
+    if end > start { spans.push(Span { start, end }) }
+    start = end
+  }
+
+  spans
+}
+
 pub fn load(folders: [Folder], span: Span) -> Int {
   folders[span.start..span.end].sum(folder => folder.file.thickness)
 }

@@ -1,6 +1,6 @@
 // The plan says which drawer each file goes in, which divider it's behind, and what the labels say.
 // Its claims are the page's rules, and only `Plan.new` can make one.
-import ./archive { Archive, Depth, DrawerCount, Kind }
+import ./archive { Archive, Depth, DrawerCount, Kind, files_behind }
 import ./labels { Label, is_label_of, label_for }
 import ./packing { Span, load, pack, tiles }
 import ./shelf { Folder, is_in_order, shelve }
@@ -32,6 +32,13 @@ pub fn Plan.new(archive: Archive) -> Plan {
   claim is_permutation(result.folders.map(folder => folder.file), archive.files)
   claim result.depth == archive.depth
 
+  // A file that has a drawer's divider in front of it is first in its drawer.
+  claim every drawer in result.drawers {
+    every at in drawer.span.start + 1..drawer.span.end {
+      not is_divided(archive, result.folders[at], :drawer)
+    }
+  }
+
   folders = shelve(archive)
   prove every file in folders.map(folder => folder.file) { file.thickness <= archive.depth }
   drawers = pack(folders, has_divider(archive, folders, :drawer), archive.depth)
@@ -47,12 +54,17 @@ pub fn Plan.new(archive: Archive) -> Plan {
   }
 }
 
+spec fn is_divided(archive: Archive, folder: Folder, kind: Kind) -> Bool {
+  any divider in archive.dividers { divider.kind == kind and divider.before == folder.file.id }
+}
+
 fn has_divider(archive: Archive, folders: [Folder], kind: Kind) -> List<Bool> {
   claim result.size == folders.size
+  claim every at, folder in folders {
+    if is_divided(archive, folder, kind) { result[at] }
+  }
 
-  ids = Set.of(
-    archive.dividers.filter(divider => divider.kind == kind).map(divider => divider.before)
-  )
+  ids = files_behind(archive.dividers, kind)
   folders.map(folder => ids.has(folder.file.id))
 }
 

@@ -1,0 +1,82 @@
+import ./examples { Sketch, archive_of, sketched }
+import ./plan { Plan }
+import ./presets { Preset }
+
+fn refilled(take archive: Archive) -> List<Text> {
+  refill(edit archive)
+  plan = Plan(archive)
+  plan.drawers.map(drawer => "{plan.label(drawer)}: {plan.load(drawer)}")
+}
+
+test "a break goes where one letter will do, though another would be more even" {
+  files: List<Text> = ["Абай 20", "Арал 20", "Балқаш 20", "Балық 20", "Бейнеу 20", "Жем 20"]
+  expect refilled(archive_of(files)) == ["A: 40", "B – J: 80"]
+}
+
+test "among breaks that are as short, the most even is taken" {
+  expect refilled(archive_of(["А 30", "Б 30", "Д 30", "Е 30"])) == ["A – B: 60", "D – E: 60"]
+}
+
+test "room is left for growth, except beside a file that takes it all" {
+  files: List<Text> = ["А 40", "Б 40", "Д 41", "Е 40", "Ф 95"]
+  expect refilled(archive_of(files, growth: 20)) == ["A – B: 80", "D: 41", "E: 40", "F: 95"]
+}
+
+test "titles that are spelled alike share a drawer for as long as they fit" {
+  expect refilled(archive_of(["Елтай 50", "Эльтай 50"], growth: 20)) == ["E: 100"]
+  expect refilled(archive_of(["Елтай 50", "Эльтай 51"], growth: 20))
+    == ["E – “Eltai” (Елтай, № 1): 50", "“Eltai” (Эльтай, № 2): 51"]
+}
+
+test "a pinned divider stays with its file when the alphabet changes" {
+  var archive = archive_of(["Абай 10", "Шу 10", "Тараз 10", "Зайсан 10"])
+  archive.dividers = [Divider { kind: :drawer, before: 2, is_pinned: true }]
+  expect refilled(archive) == ["A: 10", "Ş – Z: 30"]
+  archive.use_preset(:acutes)
+  expect refilled(archive) == ["A – Z: 30", "Sh: 10"]
+}
+
+test "only a change that a refill goes by calls for one" {
+  before = archive_of(["Абай 10"])
+  var after = copy before
+  after.correct(1, archive.Entry { title: "Абай", thickness: 10, drawer_today: 7 })
+  after.filling.drawers_per_cabinet = 2
+  expect not needs_refill(before, after)
+  after.correct(1, archive.Entry { title: "Абай", thickness: 11 })
+  expect needs_refill(before, after)
+}
+
+test "a refill keeps its limits and its pins" (
+  sketches: List<Sketch>,
+  preset: Preset,
+  growth: archive.GrowthPercent,
+  pins: List<(Kind, u8)>,
+) {
+  var made = sketched(sketches, preset, growth)
+  if made.files.is_empty() { return }
+  made.dividers = pins.map(((kind, at)) => {
+    Divider { kind, before: made.files[Int(at) % made.files.size].id, is_pinned: true }
+  })
+
+  refill(edit made)
+  plan = Plan(made)
+  expect_limit(plan, plan.drawers, 100 - growth)
+  expect_limit(plan, plan.sections, 40)
+  for divider in made.dividers {
+    runs = if divider.kind == :drawer { plan.drawers[..] } else { plan.sections[..] }
+    expect runs.any(run => plan.folders[run.span.start].file.id == divider.before)
+  }
+
+  // The packer never had to add a break of its own.
+  for drawer in plan.drawers[1..] {
+    first = plan.folders[drawer.span.start].file.id
+    expect made.dividers.any(divider => divider.kind == :drawer and divider.before == first)
+  }
+}
+
+fn expect_limit(plan: Plan, runs: [plan.Run], limit: Int) {
+  for run in runs {
+    (first, last) = (plan.folders[run.span.start], plan.folders[run.span.end - 1])
+    expect plan.load(run) <= limit or shelf.are_spelled_alike(first, last)
+  }
+}
