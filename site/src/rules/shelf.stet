@@ -6,6 +6,9 @@ import ./spelling { Speller }
 // `symbols` are those of the new title.
 pub data Folder { file: Record, new_title: Text, symbols: List<Symbol>, key: Key }
 
+// What the folder was sorted by before: its old title, and then its number.
+pub fn Folder.old_key(self) -> [Int] { @key.ranks[@symbols.size + 1..] }
+
 pub spec fn is_in_order(folders: [Folder]) -> Bool {
   every later in 0..folders.size {
     every earlier in 0..later {
