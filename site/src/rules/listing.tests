@@ -1,0 +1,40 @@
+fn shown(text: Str) -> List<Text> {
+  read(text).entries.map(entry => "{entry.title}|{entry.thickness}|{entry.drawer_today else 0}")
+}
+
+expect shown("Абай, Семей\t12\t3\r\n\r\n  Шу  өзені\t2,1 мм\r\n")
+  == ["Абай, Семей|12|3", "Шу өзені|3|0"]
+
+expect shown("\"Абай, Семей\",12\nШу, 7, 2") == ["Абай, Семей|12|0", "Шу|7|2"]
+expect shown("Абай;2,5\nШу;7;1") == ["Абай|3|0", "Шу|7|1"]
+expect shown("Шу \"Су\" АҚ\t7") == ["Шу \"Су\" АҚ|7|0"]
+expect shown("\"Су\" АҚ\t7\nШу\t2") == ["\"Су\" АҚ|7|0", "Шу|2|0"]
+expect shown("\u{feff}Абай,1") == ["Абай|1|0"]
+expect shown(" \n") == []
+
+test "only the first row can be headings, and only if it has no number for a thickness" {
+  expect read("Title,Thickness\nШу,7")
+    == Listing { entries: [Entry { title: "Шу", thickness: 7 }], has_headings: true }
+  expect read("Шу,7x\nАбай,3") fails BadRow { row: 1, .. }
+  expect read("Шу,7\nАбай,thin") fails BadRow { row: 2, .. }
+}
+
+test "a mistake is reported with its row" {
+  expect read("Шу,7\n\nАбай") fails BadRow {
+    row: 3,
+    reason: "“Абай” needs a thickness from 1 to 2000 mm after it.",
+  }
+
+  expect read("Шу,0") fails BadRow { row: 1, .. }
+  expect read("Шу,7\n,7") fails BadRow { row: 2, .. }
+  expect read("Шу,7,top") fails BadRow {
+    row: 1,
+    reason: "“top” isn't a drawer's number, from 1 to 9999.",
+  }
+
+  expect read("Шу,7,1,1") fails BadRow { row: 1, .. }
+}
+
+test "any text is read or refused, without a panic" (text: Text) {
+  _ = read(text) catch _ { return }
+}
