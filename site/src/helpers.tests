@@ -1,0 +1,42 @@
+// What the page tests share.
+import json
+import test_tabs { BrowserTab, css, open_blank_tab }
+import ./rules/archive { Archive }
+import ./rules/examples { archive_of }
+import ./rules/refilling
+
+// Eight files in drawers of 100 mm, two to a cabinet. By hand, the new order and its drawers are:
+//   1  Abai 30, Aqsu 20, Aqtau 25           of which all are in drawer 1 today
+//   2  Eltai 20, Eltai 15, Hromtau 40       from drawers 2, 3 and 3
+//   3  Jem 35, Zaisan 45                    from drawer 2
+pub fn small_archive() -> Archive {
+  lines: List<Text> = [
+    "Хромтау 40 3", "Абай 30 1", "Эльтай 15 3", "Жем 35 2", "Ақтау 25 1", "Елтай 20 2",
+    "Зайсан 45 2", "Ақсу 20 1",
+  ]
+
+  var made = archive_of(lines, growth: 20)
+  made.filling.drawers_per_cabinet = 2
+  made.filling.spacing = 60
+  refilling.refill(edit made)
+  made
+}
+
+pub fn open_with(archive: Archive) -> BrowserTab {
+  tab = open_blank_tab()
+  tab.store(:local, "archive", json.encode(archive))
+  tab.visit("/")
+  tab
+}
+
+pub fn open_small() -> BrowserTab { open_with(small_archive()) }
+
+pub fn plates(tab: BrowserTab) -> List<Text> { tab.texts(css(".drawer .plate")) }
+
+pub fn loads(tab: BrowserTab) -> List<Text> { tab.texts(css(".drawer .load")) }
+
+pub fn tabs_of(tab: BrowserTab) -> List<Text> { tab.texts(css(".divider .tab")) }
+
+pub fn spines(tab: BrowserTab, drawer: Int) -> List<Text> {
+  tab.texts(css("#drawer-{drawer - 1} .spine"))
+}

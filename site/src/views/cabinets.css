@@ -1,0 +1,130 @@
+.cabinet { display: grid; gap: 0.5rem; margin-bottom: 1.5rem; scroll-margin: 1rem }
+
+h3 { margin: 0; font: 700 1.25rem var(--font-heading) }
+h3 span { margin-left: 0.5rem; color: var(--muted-foreground); font-weight: normal }
+
+.drawer {
+  display: grid;
+  grid-template-columns: 10.5rem minmax(0, 1fr);
+  scroll-margin: 2rem 0 7rem;
+}
+
+.front {
+  display: grid;
+  align-content: center;
+  gap: 0.45rem;
+  padding: 0.75rem 1rem;
+  border-radius: 6px 2px 2px 6px;
+  background: linear-gradient(var(--steel), var(--steel-dark));
+  color: #dcebed;
+  font-size: 0.8rem;
+  text-align: center;
+}
+
+.drawer-number { font-weight: 600; letter-spacing: 0.08em; text-transform: uppercase }
+
+.plate {
+  padding: 0.45rem 0.3rem;
+  border: 4px solid var(--brass);
+  border-radius: 3px;
+  background: var(--label-card);
+  box-shadow: 0 1px 3px #0008, inset 0 1px 3px #0003;
+  color: var(--ink);
+  font: 700 1.25rem/1.15 var(--font-heading);
+  overflow-wrap: anywhere;
+}
+
+.load.tight { color: #ffd479; font-weight: 600 }
+
+.tray {
+  position: relative;
+  display: flex;
+  align-items: end;
+  height: 8.25rem;
+  margin-top: 1.9rem;
+  margin-bottom: 0.35rem;
+  background: light-dark(#e7e1d4, #26241f);
+  box-shadow: 0 0.35rem var(--steel);
+  user-select: none;
+}
+
+.growth {
+  position: absolute;
+  inset: 0 0 0 auto;
+  background: repeating-linear-gradient(135deg, transparent 0 6px, light-dark(#0001, #fff1) 6px 8px);
+}
+
+.free {
+  flex: 1;
+  align-self: center;
+  position: relative;
+  container-type: inline-size;
+  overflow: hidden;
+  color: var(--muted-foreground);
+  font-size: 0.8rem;
+  text-align: center;
+  white-space: nowrap;
+}
+
+.spine {
+  position: relative;
+  flex: none;
+  display: flex;
+  justify-content: center;
+  height: 96%;
+  container-type: inline-size;
+  border-radius: 3px 3px 0 0;
+  background: var(--tint);
+  box-shadow: inset -1px 0 var(--tint-edge), inset 0 3px var(--tint-edge);
+  color: var(--ink);
+}
+
+.spine span {
+  height: calc(100% - 0.7rem);
+  margin-top: 0.4rem;
+  overflow: hidden;
+  font-size: 0.78rem;
+  line-height: 1.3;
+  text-overflow: ellipsis;
+  white-space: nowrap;
+  writing-mode: vertical-rl;
+  rotate: 180deg;
+}
+
+@container (width < 12px) { .spine span { visibility: hidden } }
+
+.divider {
+  --card: light-dark(#6b5836, #b9a47a);
+  position: absolute;
+  top: -1.7rem;
+  bottom: 0;
+  border-left: 3px solid var(--card);
+  pointer-events: none;
+}
+
+.divider.begins-drawer { --card: var(--primary) }
+
+.tab {
+  display: flex;
+  align-items: center;
+  gap: 0.15rem;
+  width: fit-content;
+  max-width: 100%;
+  height: 1.55rem;
+  min-height: 0;
+  padding: 0 0.55rem 0 0.2rem;
+  overflow: hidden;
+  border: 0;
+  border-radius: 0 7px 2px 0;
+  background: var(--card);
+  color: var(--background);
+  font: 700 0.95rem/1.55rem var(--font-heading);
+  white-space: nowrap;
+  pointer-events: auto;
+}
+
+@media (width < 44rem) {
+  .drawer { grid-template-columns: minmax(0, 1fr) }
+  .front { grid-template-columns: auto 1fr auto; align-items: center; gap: 0.75rem; padding: 0.4rem 0.75rem; border-radius: 6px }
+  .plate { padding: 0.15rem; font-size: 1.05rem }
+}

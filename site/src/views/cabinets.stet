@@ -1,0 +1,75 @@
+// Draws each drawer pulled out and seen from the side, with its folders to scale.
+import ../desk
+import ../rules/plan { Run }
+import ../rules/refilling
+
+pub view Cabinets() {
+  for cabinet in 0..desk.plan.cabinet_count() {
+    drawers = desk.plan.drawers_in(cabinet)
+    <section class="cabinet" id="cabinet-{cabinet}">
+      <h3>"Cabinet {cabinet + 1} " <span>{desk.plan.cabinet_label(cabinet)}</span></h3>
+      for at in drawers.start..drawers.end { <Drawer at={at} drawer={desk.plan.drawers[at]}/> }
+    </section>
+  }
+}
+
+// How much of a drawer's depth this is, as a percentage.
+fn share(millimeters: Int) -> F64 { F64(millimeters) * 100.0 / F64(desk.plan.depth) }
+
+// How far from the front of its drawer the folder at this position begins.
+fn offset(drawer: Run, position: Size) -> Int {
+  desk.plan.folders[drawer.span.start..position].sum(folder => folder.file.thickness)
+}
+
+view Drawer(at: Size, drawer: Run) {
+  live load = desk.plan.load(drawer)
+  live limit = refilling.fill_limit(desk.archive)
+  live sections = desk.plan.sections_in(drawer)
+
+  <div class="drawer" id="drawer-{at}" role="group" aria-label="Drawer {at + 1}">
+    <div class="front">
+      <span class="drawer-number">"Drawer {at + 1}"</span>
+      <strong class="plate">{desk.plan.label(drawer)}</strong>
+      <span class="load" class.tight={@load > @limit}>"{@load} of {desk.plan.depth} mm"</span>
+    </div>
+    <div class="tray" id="tray-{at}">
+      <div class="growth" style.width="{share(desk.plan.depth - @limit)}%"></div>
+      for position in drawer.span.start..drawer.span.end { <Spine position={position}/> }
+      <span class="free">"{desk.plan.depth - @load} mm free"</span>
+      for section in @sections.start..@sections.end {
+        <Divider drawer={drawer} section={desk.plan.sections[section]}/>
+      }
+    </div>
+  </div>
+}
+
+view Spine(position: Size) {
+  folder = desk.plan.folders[position]
+
+  <div
+    class="spine tinted"
+    style.width="{share(folder.file.thickness)}%"
+    style.--hue={desk.hue_of(desk.moving.journeys[position].from)}
+  >
+    <span>{folder.new_title}</span>
+  </div>
+}
+
+// A tab is never wider than the room before the next one, so no two overlap.
+view Divider(drawer: Run, section: Run) {
+  start = offset(drawer, section.span.start)
+  end = if section.span.end == drawer.span.end {
+    Int(desk.plan.depth)
+  } else {
+    offset(drawer, section.span.end)
+  }
+
+  <div
+    class="divider"
+    class.begins-drawer={start == 0}
+    style.left="{share(start)}%"
+    style.width="{share(end - start)}%"
+  >
+    <span class="tab">{desk.plan.tab(section)}</span>
+  </div>
+}
