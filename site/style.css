@@ -23,3 +23,6 @@ body { background: var(--desk) }
   --tint: light-dark(oklch(88% 0.075 var(--hue)), oklch(76% 0.085 var(--hue)));
   --tint-edge: oklch(62% 0.1 var(--hue));
 }
+
+/* The bottom of the window belongs to the bar that describes what's picked. */
+.toasts { --toasts-inset: 4rem 1rem auto auto }

@@ -1,11 +1,59 @@
 // Re-sorts an archive under a new alphabet, and plans the moves and the labels.
+import icons { Icon }
+import widgets/shortcuts { Command }
+import widgets/toasts
+import widgets/tooltips
+import ./desk
 import ./views/cabinets { Cabinets }
+import ./views/inspector { Inspector }
+
+type Shortcut = undo | redo
+
+const commands: List<Command<Shortcut>> = [
+  Command { id: :undo, label: "Undo", keys: "mod+z" },
+  Command { id: :redo, label: "Redo", keys: "mod+shift+z" },
+  Command { id: :redo, label: "Redo", keys: "mod+y" },
+]
 
 view Page() {
-  <div class="app">
+  var listener = shortcuts.Listener()
+
+  <div
+    class="app"
+    on.keydown={match @listener.press(event, commands) else return {
+      :undo => desk.undo()
+      :redo => desk.redo()
+    }}
+  >
     <header class="masthead">
       <h1><span class="mark" aria-hidden="true">"Ә→Ä"</span>"Refiling in a New Alphabet"</h1>
+      <Tools/>
     </header>
-    <main><Cabinets/></main>
+    <main><Cabinets/><Inspector/></main>
+    <toasts.ToastList/>
+    <tooltips.Tooltips/>
+  </div>
+}
+
+view Tools() {
+  <div class="tools">
+    <button
+      class="ghost icon"
+      aria-label="Undo"
+      data-tip="Undo"
+      disabled={not desk.can_undo}
+      on.click={desk.undo()}
+    >
+      <Icon name={icons.undo_2}/>
+    </button>
+    <button
+      class="ghost icon"
+      aria-label="Redo"
+      data-tip="Redo"
+      disabled={not desk.can_redo}
+      on.click={desk.redo()}
+    >
+      <Icon name={icons.redo_2}/>
+    </button>
   </div>
 }

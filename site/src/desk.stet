@@ -1,14 +1,26 @@
 // The archive, which is saved in the browser, and all that follows from it.
 import storage
+import extra/undo
+import widgets/toasts
+import ./rules/archive { Archive, FileId, Kind }
+import ./rules/arranging { Shift }
 import ./rules/moving { Moving }
 import ./rules/plan { Plan }
+import ./rules/refilling
 import ./rules/sample
 
-live store = storage.slot("archive", sample.ministry())
+var history = undo.History<Archive>.new(max_steps: 100)
+
+// After another tab has saved, Undo would erase its work.
+live store = storage.slot("archive", sample.ministry(), on.outside_change: @history.clear())
 
 pub live archive = @store.value
 pub live plan = Plan(@archive)
 pub live moving = Moving(@plan)
+
+pub live can_undo = @history.can_undo()
+pub live can_redo = @history.can_redo()
+pub live pin_count = @archive.dividers.count(divider => divider.is_pinned)
 
 // The numbers of the drawers that have files in them today, in order.
 pub live drawers_today = Set.of(@moving.journeys.map(journey => journey.from)).keys().sorted()
@@ -17,4 +29,38 @@ pub live drawers_today = Set.of(@moving.journeys.map(journey => journey.from)).k
 pub fn hue_of(drawer_today: Int) -> Int {
   rank = @drawers_today.partition_point(drawer => drawer < drawer_today)
   20 + 320 * rank / max(@drawers_today.size, 1)
+}
+
+fn save(take changed: Archive) {
+  if changed == @archive { return }
+  @history.record(@archive)
+  @store.set(changed)
+}
+
+pub fn undo() {
+  var earlier = copy @archive
+  if @history.undo(edit earlier) { @store.set(earlier) }
+}
+
+pub fn redo() {
+  var later = copy @archive
+  if @history.redo(edit later) { @store.set(later) }
+}
+
+// Returns false, and tells the clerk why, if the shift can't be made.
+pub fn shift_divider(shift: Shift) -> Bool {
+  var changed = copy @archive
+  arranging.make(edit changed, @plan, shift) catch objection {
+    toasts.show(objection.message(), kind: :warning)
+    return false
+  }
+
+  save(changed)
+  true
+}
+
+pub fn set_pinned(kind: Kind, before: FileId, is_pinned: Bool) {
+  var changed = copy @archive
+  arranging.set_pinned(edit changed, kind, before, is_pinned)
+  save(changed)
 }

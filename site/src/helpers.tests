@@ -40,3 +40,5 @@ pub fn tabs_of(tab: BrowserTab) -> List<Text> { tab.texts(css(".divider .tab")) 
 pub fn spines(tab: BrowserTab, drawer: Int) -> List<Text> {
   tab.texts(css("#drawer-{drawer - 1} .spine"))
 }
+
+pub fn picked(tab: BrowserTab) -> List<Text> { tab.texts(css(".inspector .words > *")) }

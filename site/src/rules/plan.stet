@@ -178,3 +178,14 @@ fn Plan.label_across(self, first: Run, last: Run) -> Text {
   ending = labels.wording(@folders[last.span.end - 1], last.label.to.size)
   if first.label.from == last.label.to { ending } else { "{@tab(first)} – {ending}" }
 }
+
+// The divider that's seen in front of a folder, if there is one.
+pub fn Plan.divider_at(self, position: Size) -> Kind? {
+  if @drawers[@drawer_of(position)].span.start == position { return :drawer }
+  if @sections[@section_of(position)].span.start == position { :card } else { none }
+}
+
+// A drawer's full address. `drawer` is counted from 0.
+pub fn Plan.address(self, drawer: Int) -> Text {
+  "cabinet {@cabinet_of(drawer) + 1}, drawer {drawer + 1}"
+}

@@ -123,6 +123,15 @@ h3 span { margin-left: 0.5rem; color: var(--muted-foreground); font-weight: norm
   pointer-events: auto;
 }
 
+.tab span { overflow: hidden; text-overflow: ellipsis }
+.tab :global(svg) { flex: none; width: 0.85rem; height: 0.85rem; fill: currentColor }
+.divider:has(svg) { --card: var(--pin) }
+.tab[aria-pressed="true"] { outline: 3px solid var(--foreground); outline-offset: 1px }
+
+.spine { cursor: pointer; transition: translate 0.15s }
+.spine:hover { translate: 0 -3px }
+.spine.picked { z-index: 1; outline: 3px solid var(--foreground); outline-offset: -2px; font-weight: 700 }
+
 @media (width < 44rem) {
   .drawer { grid-template-columns: minmax(0, 1fr) }
   .front { grid-template-columns: auto 1fr auto; align-items: center; gap: 0.75rem; padding: 0.4rem 0.75rem; border-radius: 6px }

@@ -1,5 +1,7 @@
 // Draws each drawer pulled out and seen from the side, with its folders to scale.
+import icons { Icon }
 import ../desk
+import ../picking { Spot }
 import ../rules/plan { Run }
 import ../rules/refilling
 
@@ -48,6 +50,9 @@ view Spine(position: Size) {
 
   <div
     class="spine tinted"
+    class.picked={picking.spot == Spot { at: position }}
+    title="{folder.new_title} ({folder.file.title})"
+    on.click={picking.pick(Spot { at: position })}
     style.width="{share(folder.file.thickness)}%"
     style.--hue={desk.hue_of(desk.moving.journeys[position].from)}
   >
@@ -58,6 +63,7 @@ view Spine(position: Size) {
 // A tab is never wider than the room before the next one, so no two overlap.
 view Divider(drawer: Run, section: Run) {
   start = offset(drawer, section.span.start)
+  spot = Spot { at: section.span.start, divider: if start == 0 { :drawer } else { :card } }
   end = if section.span.end == drawer.span.end {
     Int(desk.plan.depth)
   } else {
@@ -70,6 +76,30 @@ view Divider(drawer: Run, section: Run) {
     style.left="{share(start)}%"
     style.width="{share(end - start)}%"
   >
-    <span class="tab">{desk.plan.tab(section)}</span>
+    <Tab spot={spot} words={desk.plan.tab(section)}/>
   </div>
+}
+
+view Tab(spot: Spot, words: Str) {
+  fn nudge(is_forward: Bool) {
+    picking.pick(spot)
+    picking.nudge(is_forward)
+    if picking.spot is some(moved) { Window.focus("tab-{moved.at}") }
+  }
+
+  is_pinned = picking.is_pinned(spot)
+
+  <button
+    class="tab"
+    id="tab-{spot.at}"
+    aria-label="Divider {words}{if is_pinned { ", pinned" } else { "" }}"
+    aria-pressed={picking.spot == spot}
+    title={words}
+    on.click={picking.pick(spot)}
+    on.keydown.left.prevent={nudge(false)}
+    on.keydown.right.prevent={nudge(true)}
+  >
+    if is_pinned { <Icon name={icons.pin}/> }
+    <span>{words}</span>
+  </button>
 }

@@ -1,0 +1,85 @@
+// A bar that describes the picked file or divider, and has the buttons that act on it.
+import icons { Icon }
+import ../desk
+import ../picking { Spot }
+import ../rules/archive { Kind }
+import ../rules/arranging { Shift }
+
+pub view Inspector() {
+  spot = picking.spot else return
+
+  <aside class="inspector" aria-label="Picked" tabindex="-1" on.keydown.escape={picking.clear()}>
+    if spot.divider is some(kind) {
+      <DividerDetails kind={kind} at={spot.at}/>
+    } else {
+      <FileDetails at={spot.at}/>
+    }
+    <button class="ghost icon" aria-label="Close" on.click={picking.clear()}>
+      <Icon name={icons.x}/>
+    </button>
+  </aside>
+}
+
+view FileDetails(at: Size) {
+  (folder, journey) = (desk.plan.folders[at], desk.moving.journeys[at])
+  tab = desk.plan.tab(desk.plan.sections[desk.plan.section_of(at)])
+  address = desk.plan.address(journey.to - 1)
+  divider = desk.plan.divider_at(at)
+
+  <div class="words" role="status">
+    <strong>{folder.new_title}</strong>
+    <p>"Was {folder.file.title} · № {folder.file.id} · {folder.file.thickness} mm"</p>
+    <p>
+      if journey.fate == :changes_drawer {
+        "Moves from drawer {journey.from}{if journey.is_guess { " (a guess)" } else { "" }} to {address}, behind {tab}."
+      } else {
+        "Stays in {address}, behind {tab}."
+      }
+    </p>
+  </div>
+  <div class="buttons">
+    <button disabled={divider is not none} on.click={picking.shift(Shift { kind: :card, to: at })}>
+      "Put a divider in front"
+    </button>
+    <button disabled={divider == :drawer} on.click={picking.shift(Shift { kind: :drawer, to: at })}>
+      "Start a drawer here"
+    </button>
+  </div>
+}
+
+view DividerDetails(kind: Kind, at: Size) {
+  folder = desk.plan.folders[at]
+  is_pinned = picking.is_pinned(Spot { at, divider: kind })
+  drawer = desk.plan.drawer_of(at) + 1
+
+  <div class="words" role="status">
+    <strong>"Divider {desk.plan.tab(desk.plan.sections[desk.plan.section_of(at)])}"</strong>
+    <p>
+      "{if kind == :drawer { "Begins" } else { "Inside" }} drawer {drawer}, in front of {folder.new_title}."
+    </p>
+    <p>
+      if at == 0 {
+        "The archive begins here, so this one can't be moved."
+      } else if is_pinned {
+        "Pinned, so it stays with this file through every refill."
+      } else {
+        "Not pinned, so a refill may move it."
+      }
+    </p>
+  </div>
+  if at > 0 {
+    <div class="buttons">
+      <button class="icon" aria-label="Move one file earlier" on.click={picking.nudge(false)}>
+        <Icon name={icons.arrow_left}/>
+      </button>
+      <button class="icon" aria-label="Move one file later" on.click={picking.nudge(true)}>
+        <Icon name={icons.arrow_right}/>
+      </button>
+      <button on.click={desk.set_pinned(kind, folder.file.id, not is_pinned)}>
+        <Icon name={if is_pinned { icons.pin_off } else { icons.pin }}/>
+        if is_pinned { "Unpin" } else { "Pin" }
+      </button>
+      <button on.click={picking.shift(Shift { kind, from: at })}>"Take out"</button>
+    </div>
+  }
+}

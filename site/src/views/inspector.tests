@@ -1,0 +1,81 @@
+import test_tabs { css, open_tab }
+import ../helpers { loads, open_small, picked, plates, spines, tabs_of }
+
+with test_tabs
+
+test "a picked file says where it's from and where it goes" {
+  tab = open_small()
+  tab.click(css(".spine", text: "Zaisan"))
+  expect picked(tab) == [
+    "Zaisan",
+    "Was Зайсан · № 7 · 45 mm",
+    "Moves from drawer 2 to cabinet 2, drawer 3, behind Z.",
+  ]
+  expect tab.is_disabled("Put a divider in front")
+  tab.click(css(".spine", text: "Aqtau"))
+  expect picked(tab)[2] == "Stays in cabinet 1, drawer 1, behind Aq."
+  tab.click("Close")
+  expect picked(tab) == []
+}
+
+test "the arrow keys move a drawer's divider, pin it, and stop when the drawer is full" {
+  tab = open_small()
+  tab.press_in("Divider E", "left")
+  expect plates(tab) == ["A – Aqs", "Aqt – H", "J – Z"]
+  expect loads(tab) == ["50 of 100 mm", "100 of 100 mm", "80 of 100 mm"]
+  expect tab.is_focused("Divider Aqt, pinned")
+  tab.press("left")
+  expect tab.is_visible("Drawer 2 would hold 120 mm, and has room for 100.")
+  expect plates(tab) == ["A – Aqs", "Aqt – H", "J – Z"]
+}
+
+test "a break that's put between namesakes names them" {
+  tab = open_small()
+  tab.click("Divider E")
+  tab.click("Move one file later")
+  expect plates(tab) == ["A – “Eltai” (Елтай, № 6)", "“Eltai” (Эльтай, № 3) – H", "J – Z"]
+}
+
+test "dividers are added, pinned and taken out" {
+  tab = open_small()
+  tab.click(css(".spine", text: "Aqtau"))
+  tab.click("Put a divider in front")
+  expect tabs_of(tab) == ["A", "Aq", "Aqt", "E", "H", "J", "Z"]
+  expect picked(tab)[..2] == ["Divider Aqt", "Inside drawer 1, in front of Aqtau."]
+  tab.click("Unpin")
+  expect picked(tab)[2] == "Not pinned, so a refill may move it."
+  tab.click("Take out")
+  expect tabs_of(tab) == ["A", "Aq", "E", "H", "J", "Z"] and picked(tab) == []
+  tab.click(css(".spine", text: "Zaisan"))
+  tab.click("Start a drawer here")
+  expect plates(tab) == ["A", "E – H", "J", "Z"]
+  tab.click("Divider E")
+  tab.click("Take out")
+  expect tab.is_visible("Drawer 1 would hold 150 mm, and has room for 100.")
+}
+
+test "the first divider stays where it is" {
+  tab = open_small()
+  tab.press_in("Divider A", "right")
+  expect picked(tab)[2] == "The archive begins here, so this one can't be moved."
+  expect tab.is_disabled("Undo") and tab.count(css(".inspector .buttons")) == 0
+}
+
+test "a change is undone, redone and kept after a reload" {
+  tab = open_small()
+  tab.press_in("Divider E", "left")
+  tab.press("ctrl+z")
+  expect spines(tab, 1) == ["Abai", "Aqsu", "Aqtau"] and tab.is_disabled("Undo")
+  tab.click("Redo")
+  tab.reload()
+  expect spines(tab, 1) == ["Abai", "Aqsu"]
+}
+
+test "two tabs follow each other, and neither undoes the other's work" {
+  (first, second) = (open_small(), open_tab("/"))
+  first.press_in("Divider E", "left")
+  second.click("Divider J")
+  second.click("Pin")
+  expect first.is_disabled("Undo")
+  expect first.is_visible("Divider J, pinned") and second.is_visible("Divider Aqt, pinned")
+}
