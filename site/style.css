@@ -7,20 +7,35 @@
   --font-size: 15px;
   --radius: 6px;
 
-  --desk: light-dark(#f6f2ea, #181715);
-  --steel: light-dark(#27525a, #21434a);
-  --steel-dark: light-dark(#1b3c42, #142a2f);
+  --desk: #f6f2ea;
+  --tray: #e7e1d4;
+  --hatching: #0001;
+  --pressboard: #6b5836;
+  --folder-lightness: 88%;
+  --steel: #27525a;
+  --steel-dark: #1b3c42;
   --brass: #c79f4c;
   --label-card: #fffaf0;
   --ink: #23201a;
   --pin: #c2391f;
 }
 
+@media screen and (prefers-color-scheme: dark) {
+  :root {
+    --desk: #161513;
+    --tray: #26241f;
+    --hatching: #fff1;
+    --pressboard: #b9a47a;
+    --folder-lightness: 77%;
+    --pin: #ff8f75;
+  }
+}
+
 body { background: var(--desk) }
 
 /* Whatever has a --hue is colored by the drawer that it's in today. */
 .tinted {
-  --tint: light-dark(oklch(88% 0.075 var(--hue)), oklch(76% 0.085 var(--hue)));
+  --tint: oklch(var(--folder-lightness) 0.075 var(--hue));
   --tint-edge: oklch(62% 0.1 var(--hue));
 }
 

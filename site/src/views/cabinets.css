@@ -43,7 +43,7 @@ h3 span { margin-left: 0.5rem; color: var(--muted-foreground); font-weight: norm
   height: 8.25rem;
   margin-top: 1.9rem;
   margin-bottom: 0.35rem;
-  background: light-dark(#e7e1d4, #26241f);
+  background: var(--tray);
   box-shadow: 0 0.35rem var(--steel);
   user-select: none;
 }
@@ -51,7 +51,7 @@ h3 span { margin-left: 0.5rem; color: var(--muted-foreground); font-weight: norm
 .growth {
   position: absolute;
   inset: 0 0 0 auto;
-  background: repeating-linear-gradient(135deg, transparent 0 6px, light-dark(#0001, #fff1) 6px 8px);
+  background: repeating-linear-gradient(135deg, transparent 0 6px, var(--hatching) 6px 8px);
 }
 
 .free {
@@ -94,15 +94,15 @@ h3 span { margin-left: 0.5rem; color: var(--muted-foreground); font-weight: norm
 @container (width < 12px) { .spine span { visibility: hidden } }
 
 .divider {
-  --card: light-dark(#6b5836, #b9a47a);
+  --divider: var(--pressboard);
   position: absolute;
   top: -1.7rem;
   bottom: 0;
-  border-left: 3px solid var(--card);
+  border-left: 3px solid var(--divider);
   pointer-events: none;
 }
 
-.divider.begins-drawer { --card: var(--primary) }
+.divider.begins-drawer { --divider: var(--primary) }
 
 .tab {
   display: flex;
@@ -116,21 +116,57 @@ h3 span { margin-left: 0.5rem; color: var(--muted-foreground); font-weight: norm
   overflow: hidden;
   border: 0;
   border-radius: 0 7px 2px 0;
-  background: var(--card);
+  background: var(--divider);
   color: var(--background);
   font: 700 0.95rem/1.55rem var(--font-heading);
   white-space: nowrap;
   pointer-events: auto;
+  cursor: grab;
+  touch-action: none;
 }
 
 .tab span { overflow: hidden; text-overflow: ellipsis }
 .tab :global(svg) { flex: none; width: 0.85rem; height: 0.85rem; fill: currentColor }
-.divider:has(svg) { --card: var(--pin) }
+.divider:has(svg) { --divider: var(--pin) }
 .tab[aria-pressed="true"] { outline: 3px solid var(--foreground); outline-offset: 1px }
 
 .spine { cursor: pointer; transition: translate 0.15s }
 .spine:hover { translate: 0 -3px }
 .spine.picked { z-index: 1; outline: 3px solid var(--foreground); outline-offset: -2px; font-weight: 700 }
+
+.divider.lifted { opacity: 0.3 }
+.cabinets.dragging, .cabinets.dragging * { cursor: grabbing }
+
+.marker {
+  --verdict: var(--foreground);
+  position: absolute;
+  z-index: 3;
+  top: -1.7rem;
+  bottom: 0;
+  width: 4px;
+  margin-left: -1px;
+  background: var(--verdict);
+  pointer-events: none;
+}
+
+.marker.refused { --verdict: var(--pin) }
+
+.marker p {
+  position: absolute;
+  bottom: calc(100% - 1.55rem);
+  left: 0;
+  width: max-content;
+  max-width: min(26rem, 45vw);
+  margin: 0;
+  padding: 0.15rem 0.6rem;
+  border-radius: 4px;
+  background: var(--verdict);
+  color: var(--background);
+  font-size: 0.85rem;
+  font-weight: 600;
+}
+
+.marker.near-the-back p { left: auto; right: 0 }
 
 @media (width < 44rem) {
   .drawer { grid-template-columns: minmax(0, 1fr) }

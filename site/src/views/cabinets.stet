@@ -1,18 +1,21 @@
 // Draws each drawer pulled out and seen from the side, with its folders to scale.
 import icons { Icon }
+import ../carrying
 import ../desk
 import ../picking { Spot }
 import ../rules/plan { Run }
 import ../rules/refilling
 
 pub view Cabinets() {
-  for cabinet in 0..desk.plan.cabinet_count() {
-    drawers = desk.plan.drawers_in(cabinet)
-    <section class="cabinet" id="cabinet-{cabinet}">
-      <h3>"Cabinet {cabinet + 1} " <span>{desk.plan.cabinet_label(cabinet)}</span></h3>
-      for at in drawers.start..drawers.end { <Drawer at={at} drawer={desk.plan.drawers[at]}/> }
-    </section>
-  }
+  <div class="cabinets" id="cabinets" class.dragging={carrying.held is not none}>
+    for cabinet in 0..desk.plan.cabinet_count() {
+      drawers = desk.plan.drawers_in(cabinet)
+      <section class="cabinet" id="cabinet-{cabinet}">
+        <h3>"Cabinet {cabinet + 1} " <span>{desk.plan.cabinet_label(cabinet)}</span></h3>
+        for at in drawers.start..drawers.end { <Drawer at={at} drawer={desk.plan.drawers[at]}/> }
+      </section>
+    }
+  </div>
 }
 
 // How much of a drawer's depth this is, as a percentage.
@@ -41,6 +44,7 @@ view Drawer(at: Size, drawer: Run) {
       for section in @sections.start..@sections.end {
         <Divider drawer={drawer} section={desk.plan.sections[section]}/>
       }
+      if carrying.landing is some(landing) and landing.drawer == at { <Marker landing={landing}/> }
     </div>
   </div>
 }
@@ -73,6 +77,7 @@ view Divider(drawer: Run, section: Run) {
   <div
     class="divider"
     class.begins-drawer={start == 0}
+    class.lifted={carrying.held == spot}
     style.left="{share(start)}%"
     style.width="{share(end - start)}%"
   >
@@ -96,10 +101,25 @@ view Tab(spot: Spot, words: Str) {
     aria-pressed={picking.spot == spot}
     title={words}
     on.click={picking.pick(spot)}
+    on.pointerdown={carrying.press(spot, event)}
     on.keydown.left.prevent={nudge(false)}
     on.keydown.right.prevent={nudge(true)}
   >
     if is_pinned { <Icon name={icons.pin}/> }
     <span>{words}</span>
   </button>
+}
+
+// Shows where a dragged divider would land, and what would come of it.
+view Marker(landing: carrying.Landing) {
+  left = share(offset(desk.plan.drawers[landing.drawer], landing.gap))
+
+  <div
+    class="marker"
+    class.refused={landing.is_refused}
+    class.near-the-back={left > 50.0}
+    style.left="{left}%"
+  >
+    <p>{landing.outcome}</p>
+  </div>
 }
