@@ -6,6 +6,7 @@ import widgets/tooltips
 import ./desk
 import ./views/cabinets { Cabinets }
 import ./views/inspector { Inspector }
+import ./views/settings { Settings }
 
 type Shortcut = undo | redo
 
@@ -29,7 +30,7 @@ view Page() {
       <h1><span class="mark" aria-hidden="true">"Ә→Ä"</span>"Refiling in a New Alphabet"</h1>
       <Tools/>
     </header>
-    <main><Cabinets/><Inspector/></main>
+    <main><Settings/><Cabinets/><Inspector/></main>
     <toasts.ToastList/>
     <tooltips.Tooltips/>
   </div>

@@ -37,6 +37,23 @@ fn save(take changed: Archive) {
   @store.set(changed)
 }
 
+// Makes a change as one step, and refills the cabinets if it calls for that.
+pub fn revise<E>(change: fn(edit Archive) fails E) fails E {
+  var changed = copy @archive
+  change(edit changed)
+  if refilling.needs_refill(@archive, changed) { refilling.refill(edit changed) }
+  save(changed)
+}
+
+pub fn refill() { revise(changed => refilling.refill(edit changed)) }
+
+pub fn unpin_all() {
+  revise(changed => {
+    changed.dividers.clear()
+    refilling.refill(edit changed)
+  })
+}
+
 pub fn undo() {
   var earlier = copy @archive
   if @history.undo(edit earlier) { @store.set(earlier) }

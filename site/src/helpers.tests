@@ -42,3 +42,8 @@ pub fn spines(tab: BrowserTab, drawer: Int) -> List<Text> {
 }
 
 pub fn picked(tab: BrowserTab) -> List<Text> { tab.texts(css(".inspector .words > *")) }
+
+pub fn enter(tab: BrowserTab, field: Str, text: Str) {
+  tab.type(field, text)
+  tab.press("enter")
+}
