@@ -41,3 +41,12 @@ body { background: var(--desk) }
 
 /* The bottom of the window belongs to the bar that describes what's picked. */
 .toasts { --toasts-inset: 4rem 1rem auto auto }
+
+/* A screen begins with a heading and a sentence or two about how to use it. */
+.intro { margin-bottom: 1rem }
+.intro h2 { margin: 0 0 0.25rem; font: 700 1.5rem/1.2 var(--font-heading) }
+.intro p { max-width: 52rem; margin: 0; color: var(--muted-foreground) }
+
+.panel { padding: 1rem 1.25rem; border: 1px solid var(--border); border-radius: var(--radius); background: var(--background) }
+
+.problem { margin: 0; color: var(--pin); font-weight: 500 }

@@ -20,6 +20,8 @@ h1 { display: flex; align-items: center; gap: 0.7rem; margin: 0; font-size: 1.2r
   white-space: nowrap;
 }
 
+.masthead :global([role="tablist"]) { border: 0; box-shadow: none }
+
 .tools { display: flex; align-items: center; gap: 0.25rem; margin-left: auto }
 
 main { max-width: 96rem; margin-inline: auto; padding: 1.25rem 1.5rem 3rem }

@@ -1,9 +1,12 @@
 // Re-sorts an archive under a new alphabet, and plans the moves and the labels.
 import icons { Icon }
 import widgets/shortcuts { Command }
+import widgets/tabs
 import widgets/toasts
 import widgets/tooltips
 import ./desk
+import ./screens { Screen }
+import ./views/files { FileList }
 import ./views/cabinets { Cabinets }
 import ./views/inspector { Inspector }
 import ./views/settings { Settings }
@@ -28,9 +31,25 @@ view Page() {
   >
     <header class="masthead">
       <h1><span class="mark" aria-hidden="true">"Ә→Ä"</span>"Refiling in a New Alphabet"</h1>
+      <tabs.Tabs
+        id="screens"
+        aria-label="Screens"
+        items={Screen.all}
+        selected={screens.current}
+        on.select={screens.show(value)}
+      >
+        view label(screen) { {screen.title} }
+      </tabs.Tabs>
       <Tools/>
     </header>
-    <main><Settings/><Cabinets/><Inspector/></main>
+    <main>
+      <tabs.Panel id="screens">
+        match screens.current {
+          :cabinets => { <Settings/><Cabinets/><Inspector/> }
+          :files => <FileList/>
+        }
+      </tabs.Panel>
+    </main>
     <toasts.ToastList/>
     <tooltips.Tooltips/>
   </div>

@@ -47,3 +47,15 @@ pub fn enter(tab: BrowserTab, field: Str, text: Str) {
   tab.type(field, text)
   tab.press("enter")
 }
+
+pub fn open_screen(title: Str) -> BrowserTab {
+  tab = open_small()
+  tab.click(title)
+  tab
+}
+
+// The rows of the tables in an element, with a bar between the cells that have text.
+pub fn rows(tab: BrowserTab, within: Str, columns: Int) -> List<Text> {
+  cells = tab.texts(css("{within} tbody td")).filter(cell => not cell.is_empty())
+  cells.chunks(columns).map(row => row.join("|"))
+}

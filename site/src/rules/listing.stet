@@ -58,7 +58,7 @@ fn read_row(cells: [Text], row: Int) -> Entry fails BadRow {
     else fail BadRow { row, reason: "“{title}” needs a thickness from 1 to 2000 mm after it." }
   drawer = cells.get(2) else ""
   if drawer.is_empty() { return Entry { title, thickness } }
-  drawer_today = DrawerNumber.of(drawer.to_int() else 0)
+  drawer_today = read_drawer(drawer)
     else fail BadRow { row, reason: "“{drawer}” isn't a drawer's number, from 1 to 9999." }
   Entry { title, thickness, drawer_today }
 }
@@ -68,3 +68,5 @@ pub fn read_thickness(text: Str) -> Thickness? {
   number = try text.trim().trim_suffix("mm").trim_suffix("мм").trim().replace(",", ".").to_float()
   Thickness.of(try number.ceil().to_int())
 }
+
+pub fn read_drawer(text: Str) -> DrawerNumber? { DrawerNumber.of(try text.trim().to_int()) }

@@ -71,15 +71,24 @@ h3 span { margin-left: 0.5rem; color: var(--muted-foreground); font-weight: norm
   flex: none;
   display: flex;
   justify-content: center;
+  align-items: start;
+  min-width: 0;
   height: 96%;
+  padding: 0;
+  border: 0;
   container-type: inline-size;
   border-radius: 3px 3px 0 0;
   background: var(--tint);
   box-shadow: inset -1px 0 var(--tint-edge), inset 0 3px var(--tint-edge);
   color: var(--ink);
+  font-weight: normal;
+  cursor: pointer;
+  transition: translate 0.15s;
 }
 
 .spine span {
+  flex: none;
+  text-align: start;
   height: calc(100% - 0.7rem);
   margin-top: 0.4rem;
   overflow: hidden;
@@ -130,7 +139,6 @@ h3 span { margin-left: 0.5rem; color: var(--muted-foreground); font-weight: norm
 .divider:has(svg) { --divider: var(--pin) }
 .tab[aria-pressed="true"] { outline: 3px solid var(--foreground); outline-offset: 1px }
 
-.spine { cursor: pointer; transition: translate 0.15s }
 .spine:hover { translate: 0 -3px }
 .spine.picked { z-index: 1; outline: 3px solid var(--foreground); outline-offset: -2px; font-weight: 700 }
 

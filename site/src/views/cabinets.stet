@@ -49,11 +49,13 @@ view Drawer(at: Size, drawer: Run) {
   </div>
 }
 
+// There are too many folders for Tab to stop at, so the keys reach them through the outline.
 view Spine(position: Size) {
   folder = desk.plan.folders[position]
 
-  <div
+  <button
     class="spine tinted"
+    tabindex="-1"
     class.picked={picking.spot == Spot { at: position }}
     title="{folder.new_title} ({folder.file.title})"
     on.click={picking.pick(Spot { at: position })}
@@ -61,7 +63,7 @@ view Spine(position: Size) {
     style.--hue={desk.hue_of(desk.moving.journeys[position].from)}
   >
     <span>{folder.new_title}</span>
-  </div>
+  </button>
 }
 
 // A tab is never wider than the room before the next one, so no two overlap.

@@ -1,0 +1,1 @@
+.panel :global(.worked-out) { color: var(--primary-text) }

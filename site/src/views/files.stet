@@ -1,0 +1,125 @@
+// The list of files, where they're added, corrected and removed.
+import fields
+import icons { Icon }
+import extra/data_table { column }
+import extra/data_table/grid
+import widgets/toasts
+import ../desk
+import ../rules/archive { DrawerNumber, Entry, FileId, Thickness, Title, tidy }
+import ./file_form { FileForm }
+
+data Row {
+  id: FileId,
+  title: Title,
+  thickness: Thickness,
+  drawer_today: DrawerNumber?,
+  guess: Int,
+  new_title: Text,
+  new_drawer: Int,
+}
+
+Row is fields.Fields
+
+// The titles can't be sorted here, since a table would use the browser's alphabet and not the
+// clerk's.
+const columns = [
+  column("id", "№", width: 80, numeric: true),
+  column("title", "Old title", sortable: false),
+  column("thickness", "Thickness, mm", width: 160, numeric: true, searchable: false),
+  column("drawer_today", "Drawer today", width: 150, numeric: true, searchable: false),
+  column("new_title", "New title", sortable: false, cell_class: "worked-out"),
+  column(
+    "new_drawer",
+    "New drawer",
+    width: 140,
+    numeric: true,
+    cell_class: "worked-out",
+    searchable: false,
+  ),
+]
+
+fn file_rows() -> List<Row> {
+  desk.moving.journeys.map(journey => {
+    folder = desk.plan.folders[journey.position]
+    Row {
+      id: folder.file.id,
+      title: folder.file.title,
+      thickness: folder.file.thickness,
+      drawer_today: folder.file.drawer_today,
+      guess: journey.from,
+      new_title: folder.new_title,
+      new_drawer: journey.to,
+    }
+  })
+}
+
+pub view FileList() {
+  live table = data_table.table(
+    file_rows(),
+    row => "{row.id}",
+    columns,
+    default_sort: "-id",
+    is_paged: false,
+    selectable: true,
+  )
+  live cursor = grid.cursor(
+    @table,
+    can_edit: (_, field) => field is "title" | "thickness" | "drawer_today",
+    on.edit: correct(value.map(change => change.after)),
+  )
+
+  fn remove_ticked() {
+    ids = @table.selected_rows().map(row => row.id)
+    desk.revise(it => it.remove(ids))
+    @table.clear_selection()
+    toasts.show("Removed {ids.size.with_noun("file", "files")}.")
+  }
+
+  <header class="intro">
+    <h2>"{desk.archive.files.size.with_noun("file", "files")} on record"</h2>
+    <p>
+      "Double-click a cell to correct it. Where “Drawer today” is blank, it's guessed from the old "
+      "order, so it's enough to fill it in for the first file of each drawer."
+    </p>
+  </header>
+  <div class="panel stack">
+    <FileForm/>
+    <div class="row">
+      <data_table.Search table={@table} label="Search the files"/>
+      <button class="end" disabled={@table.selected_rows().is_empty()} on.click={remove_ticked()}>
+        <Icon name={icons.trash_2}/>"Remove ticked"
+      </button>
+    </div>
+    <grid.Grid
+      table={@table}
+      cursor={@cursor}
+      label="All files"
+      empty="There are no files yet. Add the first above."
+      style.max-height="60vh"
+    >
+      view cell(row, field) {
+        if field == "drawer_today" and row.drawer_today is none {
+          <span class="muted">"≈ {row.guess}"</span>
+        } else {
+          {@table.cell_text(row, field)}
+        }
+      }
+    </grid.Grid>
+  </div>
+}
+
+// A paste may change many rows. If any one of them is refused, none is changed.
+fn correct(changed: [Row]) {
+  var entries = List<(FileId, Entry)>()
+  for row in changed {
+    title =
+      Title.of(tidy(row.title)) else return toasts.show("A file needs a title.", kind: :warning)
+    entries.push(
+      (row.id, Entry { title, thickness: row.thickness, drawer_today: row.drawer_today })
+    )
+  }
+
+  desk.revise(it => for (id, entry) in entries { it.correct(id, entry) }) catch refusal {
+    toasts.show(refusal.message(), kind: :warning)
+  }
+}

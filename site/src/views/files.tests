@@ -1,0 +1,68 @@
+import test_tabs { BrowserTab, css, in_row, role }
+import ../helpers { loads, open_screen, rows, spines }
+
+with test_tabs
+
+fn add(tab: BrowserTab, title: Str, thickness: Str, drawer: Str = "") {
+  tab.type("Title in the old spelling", title)
+  tab.type("Thickness in mm", thickness)
+  tab.type("Its drawer today", drawer)
+  tab.click("Add file")
+}
+
+fn retype(tab: BrowserTab, cell: Str, text: Str) {
+  tab.double_click(css("td", text: cell))
+  tab.type(css("td input:not([type=checkbox])"), text)
+  tab.press("enter")
+}
+
+test "the files are listed newest first, with what becomes of them" {
+  tab = open_screen("Files")
+  expect tab.is_visible("8 files on record")
+  expect rows(tab, "main", 6)[..3]
+    == ["8|Ақсу|20|1|Aqsu|1", "7|Зайсан|45|2|Zaisan|3", "6|Елтай|20|2|Eltai|2"]
+}
+
+test "a new file is respelled and placed, and the form is ready for the next" {
+  tab = open_screen("Files")
+  add(tab, "  Әулие   ата ", "4,2")
+  expect tab.is_visible("Әулие ата becomes Äulie ata, in cabinet 1, drawer 1.")
+  expect rows(tab, "main", 6)[0] == "9|Әулие ата|5|≈ 1|Äulie ata|1"
+  expect tab.value("Thickness in mm") == "" and tab.is_focused("Title in the old spelling")
+  tab.click("Add file")
+  expect tab.is_visible("9 files on record")
+}
+
+test "a form with a mistake keeps what was typed, and says what's wrong" {
+  tab = open_screen("Files")
+  add(tab, " ", "5")
+  expect tab.texts(role(:alert)) == ["Give the file a title, of up to 200 characters."]
+  add(tab, "Шу", "thin")
+  expect tab.texts(role(:alert)) == ["Give its thickness in millimeters, from 1 to 100."]
+  add(tab, "Шу", "5", "0")
+  expect tab.texts(role(:alert)) == ["A drawer's number is from 1 to 9999. It can be left blank."]
+  add(tab, "Шу", "101")
+  expect tab.texts(role(:alert)) == ["“Шу” is 101 mm thick, which won't fit in a drawer of 100 mm."]
+  expect tab.value("Title in the old spelling") == "Шу" and tab.is_disabled("Undo")
+}
+
+test "a cell is corrected in place, unless the file would no longer fit" {
+  tab = open_screen("Files")
+  retype(tab, "45", "120")
+  expect tab.is_visible("“Зайсан” is 120 mm thick, which won't fit in a drawer of 100 mm.")
+  expect tab.is_disabled("Undo")
+  retype(tab, "Зайсан", "Ізбасар")
+  tab.click("Cabinets")
+  expect spines(tab, 3) == ["Izbasar", "Jem"]
+}
+
+test "ticked files are removed together" {
+  tab = open_screen("Files")
+  expect tab.is_disabled("Remove ticked")
+  tab.click(in_row("Зайсан", role(:checkbox)))
+  tab.click(in_row("Жем", role(:checkbox)))
+  tab.click("Remove ticked")
+  expect tab.is_visible("6 files on record") and tab.is_disabled("Remove ticked")
+  tab.click("Cabinets")
+  expect loads(tab) == ["75 of 100 mm", "75 of 100 mm"]
+}
