@@ -1,5 +1,6 @@
 // Re-sorts an archive under a new alphabet, and plans the moves and the labels.
 import icons { Icon }
+import widgets/dialog
 import widgets/shortcuts { Command }
 import widgets/tabs
 import widgets/toasts
@@ -7,6 +8,7 @@ import widgets/tooltips
 import ./desk
 import ./screens { Screen }
 import ./views/files { FileList }
+import ./views/archive_menu { ArchiveMenu }
 import ./views/cabinets { Cabinets }
 import ./views/inspector { Inspector }
 import ./views/settings { Settings }
@@ -43,6 +45,11 @@ view Page() {
       <Tools/>
     </header>
     <main>
+      if desk.is_unreadable {
+        <p class="alert warning" role="alert">
+          "What this browser had saved can't be read, so this is the sample."
+        </p>
+      }
       <tabs.Panel id="screens">
         match screens.current {
           :cabinets => { <Settings/><Cabinets/><Inspector/> }
@@ -50,6 +57,7 @@ view Page() {
         }
       </tabs.Panel>
     </main>
+    <dialog.ConfirmDialog/>
     <toasts.ToastList/>
     <tooltips.Tooltips/>
   </div>
@@ -75,5 +83,6 @@ view Tools() {
     >
       <Icon name={icons.redo_2}/>
     </button>
+    <ArchiveMenu/>
   </div>
 }

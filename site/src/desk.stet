@@ -20,6 +20,7 @@ pub live moving = Moving(@plan)
 
 pub live can_undo = @history.can_undo()
 pub live can_redo = @history.can_redo()
+pub live is_unreadable = @store.is_unreadable
 pub live pin_count = @archive.dividers.count(divider => divider.is_pinned)
 
 // The numbers of the drawers that have files in them today, in order.
@@ -31,7 +32,8 @@ pub fn hue_of(drawer_today: Int) -> Int {
   20 + 320 * rank / max(@drawers_today.size, 1)
 }
 
-fn save(take changed: Archive) {
+// Every change comes through here, as one step for Undo.
+pub fn adopt(take changed: Archive) {
   if changed == @archive { return }
   @history.record(@archive)
   @store.set(changed)
@@ -42,7 +44,7 @@ pub fn revise<E>(change: fn(edit Archive) fails E) fails E {
   var changed = copy @archive
   change(edit changed)
   if refilling.needs_refill(@archive, changed) { refilling.refill(edit changed) }
-  save(changed)
+  adopt(changed)
 }
 
 pub fn refill() { revise(changed => refilling.refill(edit changed)) }
@@ -72,12 +74,12 @@ pub fn shift_divider(shift: Shift) -> Bool {
     return false
   }
 
-  save(changed)
+  adopt(changed)
   true
 }
 
 pub fn set_pinned(kind: Kind, before: FileId, is_pinned: Bool) {
   var changed = copy @archive
   arranging.set_pinned(edit changed, kind, before, is_pinned)
-  save(changed)
+  adopt(changed)
 }

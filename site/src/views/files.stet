@@ -7,6 +7,7 @@ import widgets/toasts
 import ../desk
 import ../rules/archive { DrawerNumber, Entry, FileId, Thickness, Title, tidy }
 import ./file_form { FileForm }
+import ./list_dialog { ListDialog }
 
 data Row {
   id: FileId,
@@ -54,6 +55,8 @@ fn file_rows() -> List<Row> {
 }
 
 pub view FileList() {
+  var is_adding_list = false
+
   live table = data_table.table(
     file_rows(),
     row => "{row.id}",
@@ -86,7 +89,10 @@ pub view FileList() {
     <FileForm/>
     <div class="row">
       <data_table.Search table={@table} label="Search the files"/>
-      <button class="end" disabled={@table.selected_rows().is_empty()} on.click={remove_ticked()}>
+      <button class="end" on.click={@is_adding_list = true}>
+        <Icon name={icons.clipboard_paste}/>"Add a list…"
+      </button>
+      <button disabled={@table.selected_rows().is_empty()} on.click={remove_ticked()}>
         <Icon name={icons.trash_2}/>"Remove ticked"
       </button>
     </div>
@@ -106,6 +112,7 @@ pub view FileList() {
       }
     </grid.Grid>
   </div>
+  if @is_adding_list { <ListDialog on.close={@is_adding_list = false}/> }
 }
 
 // A paste may change many rows. If any one of them is refused, none is changed.

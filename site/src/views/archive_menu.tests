@@ -1,0 +1,51 @@
+import test_tabs { BrowserTab, css, open_blank_tab }
+import ../helpers { open_small, plates }
+
+with test_tabs
+
+fn choose(tab: BrowserTab, item: Str) {
+  tab.click("Archive")
+  tab.click(item)
+}
+
+test "a saved copy brings back the files and the pins" {
+  tab = open_small()
+  tab.press_in("Divider E", "left")
+  choose(tab, "Save a copy")
+  tab.add_file("copy.json", "application/json", tab.downloads()[0].body)
+  choose(tab, "Return to the sample…")
+  tab.click("Replace")
+  expect tab.count(css(".spine")) == 137
+  choose(tab, "Open a copy…")
+  tab.type(css("input[type=file]"), "copy.json")
+  expect plates(tab) == ["A – Aqs", "Aqt – H", "J – Z"] and tab.is_visible("Divider Aqt, pinned")
+}
+
+test "a file that isn't a copy changes nothing" {
+  tab = open_small()
+  tab.add_file("other.json", "application/json", "\{}".bytes)
+  choose(tab, "Open a copy…")
+  tab.type(css("input[type=file]"), "other.json")
+  expect tab.is_visible("That isn't a copy that this page saved, so nothing has changed.")
+  tab.click("Cancel")
+  expect tab.count(css(".spine")) == 8
+}
+
+test "starting empty asks first, and can be undone" {
+  tab = open_small()
+  choose(tab, "Start with no files…")
+  tab.click("Cancel")
+  expect tab.count(css(".spine")) == 8
+  choose(tab, "Start with no files…")
+  tab.click("Remove all")
+  expect tab.is_visible("0 files on record")
+  tab.click("Undo")
+  expect tab.is_visible("8 files on record")
+}
+
+test "the clerk is told if what was saved can't be read" {
+  tab = open_blank_tab()
+  tab.store(:local, "archive", "\{")
+  tab.visit("/")
+  expect tab.is_visible("What this browser had saved can't be read, so this is the sample.")
+}

@@ -1,0 +1,1 @@
+textarea { min-height: 10rem; max-height: 40vh }
