@@ -31,7 +31,9 @@
   }
 }
 
-body { background: var(--desk) }
+@media screen { body { background: var(--desk) } }
+
+@page { margin: 14mm }
 
 /* Whatever has a --hue is colored by the drawer that it's in today. */
 .tinted {
@@ -50,3 +52,17 @@ body { background: var(--desk) }
 .panel { padding: 1rem 1.25rem; border: 1px solid var(--border); border-radius: var(--radius); background: var(--background) }
 
 .problem { margin: 0; color: var(--pin); font-weight: 500 }
+
+.panel h3 { margin: 0; font: 700 1.2rem var(--font-heading) }
+.panel h3 small { display: inline; margin-left: 0.4rem; color: var(--muted-foreground); font: 0.85rem var(--font-sans) }
+
+/* A table's cell that the page works out, and that can't be edited. */
+.worked-out { color: var(--primary-text) }
+
+.line-of-fields { display: flex; flex-flow: row wrap; align-items: end; gap: 0.5rem 0.75rem; max-width: none }
+.line-of-fields label { width: 8.5rem; gap: 0.15rem; font-size: 0.85rem }
+.line-of-fields > button { align-self: end }
+
+/* A click gives a grid's whole table the focus, and the browser would scroll the page to show more
+   of it, so that the second half of a double click landed on another row. */
+table[role="grid"] { scroll-margin-bottom: -100000px }

@@ -25,3 +25,8 @@ h1 { display: flex; align-items: center; gap: 0.7rem; margin: 0; font-size: 1.2r
 .tools { display: flex; align-items: center; gap: 0.25rem; margin-left: auto }
 
 main { max-width: 96rem; margin-inline: auto; padding: 1.25rem 1.5rem 3rem }
+
+@media print {
+  .masthead { display: none }
+  main { padding: 0 }
+}

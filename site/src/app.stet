@@ -8,9 +8,11 @@ import widgets/tooltips
 import ./desk
 import ./screens { Screen }
 import ./views/files { FileList }
+import ./views/alphabets { Alphabets }
 import ./views/archive_menu { ArchiveMenu }
 import ./views/cabinets { Cabinets }
 import ./views/inspector { Inspector }
+import ./views/printing { Printing }
 import ./views/settings { Settings }
 
 type Shortcut = undo | redo
@@ -54,6 +56,8 @@ view Page() {
         match screens.current {
           :cabinets => { <Settings/><Cabinets/><Inspector/> }
           :files => <FileList/>
+          :alphabets => <Alphabets/>
+          :print => <Printing/>
         }
       </tabs.Panel>
     </main>

@@ -3,6 +3,8 @@
 pub table Screen | title: Str {
   cabinets       | "Cabinets"
   files          | "Files"
+  alphabets      | "Alphabets"
+  print          | "Print"
 }
 
 pub var current = Screen.cabinets

@@ -8,6 +8,7 @@ import unicode
 pub data Letter is Json { key small: Text, capital: Text }
 
 pub data Alphabet is Json { letters: List<Letter> }
+  where Set.of(letters.map(letter => letter.small)).size == letters.size
 
 pub type Mistake = repeated(Text) | unreadable(Text)
 

@@ -39,7 +39,7 @@ pub view FileForm() {
     Window.focus("title")
   }
 
-  <form on.submit={add()}>
+  <form class="line-of-fields" on.submit={add()}>
     <label class="title">
       "Title in the old spelling" <input id="title" autocomplete="off" value={edit @title}/>
     </label>

@@ -1,0 +1,51 @@
+// Checks on the tables of spellings and letters.
+import ./alphabet { Alphabet, Casing }
+import ./archive { Archive, tidy }
+import ./keys { Order }
+import ./presets { Preset }
+import ./spelling { Spelling }
+
+pub type Fault = blank | repeated(Text)
+
+pub fn Fault.message(self) -> Text {
+  match self {
+    :blank => "A spelling needs at least one old letter."
+    :repeated(letters) => "“{letters}” has a spelling already."
+  }
+}
+
+// Replaces the table of spellings, unless it would be unclear which row applies.
+pub fn set_spellings(edit archive: Archive, spellings: [Spelling]) fails Fault {
+  casing = Casing(archive.old_alphabet)
+  tidied = spellings.map(row => Spelling { before: tidy(row.before), after: tidy(row.after) })
+  var seen = Set<List<Char>>()
+  for row in tidied {
+    if row.before.is_empty() { fail Fault.blank }
+    folded = casing.fold(row.before)
+    if seen.has(folded) { fail Fault.repeated(row.before) }
+    seen.add(folded)
+  }
+
+  archive.spellings = tidied
+}
+
+pub fn preset_of(archive: Archive) -> Preset? {
+  Preset.all.first_where(preset => {
+    preset.alphabet() == archive.new_alphabet and preset.spellings() == archive.spellings
+  })
+}
+
+// A letter that an alphabet has no place for, and how many titles have it.
+pub data Stranger { key letter: Text, titles: Int }
+
+pub fn strangers(alphabet: Alphabet, titles: [Str]) -> List<Stranger> {
+  order = Order(alphabet)
+  var counts = Map<Char, Int>()
+  for title in titles {
+    for letter in Set.of(order.strangers(title)) { counts.get_or_insert(letter, 0) += 1 }
+  }
+
+  counts
+    .map((letter, count) => Stranger { letter: "{letter}", titles: count })
+    .sorted_by(stranger => stranger.letter[..])
+}

@@ -1,0 +1,76 @@
+import test_tabs { BrowserTab, css, role }
+import ../helpers { open_screen, rows }
+
+with test_tabs
+
+fn new_order(tab: BrowserTab) -> Text {
+  tab.click("Cabinets")
+  titles = tab.texts(css(".spine")).join(" ")
+  tab.click("Alphabets")
+  titles
+}
+
+fn retype(tab: BrowserTab, letters: Str) {
+  tab.click("Retype the new order")
+  tab.type(css("textarea"), letters)
+  tab.click("Use this order")
+}
+
+fn add_spelling(tab: BrowserTab, before: Str, after: Str) {
+  tab.type("Old letters", before)
+  tab.type("New letters", after)
+  tab.click("Add spelling")
+}
+
+test "another ready-made alphabet respells the files" {
+  tab = open_screen("Alphabets")
+  tab.click("2018, with acutes: á ǵ sh")
+  expect tab.texts(css(".presets [aria-pressed=true]")) == ["2018, with acutes: á ǵ sh"]
+  expect new_order(tab) == "Abaı Aqsý Aqtaý Eltaı Eltaı Hromtaý Jem Zaısan"
+}
+
+test "the clerk's own tables aren't replaced without asking" {
+  tab = open_screen("Alphabets")
+  add_spelling(tab, "ль", "lh")
+  expect tab.count(css(".presets [aria-pressed=true]")) == 0
+  tab.click("2021, with umlauts: ä ğ ş")
+  tab.click("Cancel")
+  expect rows(tab, "#spellings", 3)[0] == "ль|lh|Эльтай → Elhtai"
+  expect new_order(tab) == "Abai Aqsu Aqtau Elhtai Eltai Hromtau Jem Zaisan"
+}
+
+test "a spelling is changed in place, but can't be given twice" {
+  tab = open_screen("Alphabets")
+  tab.double_click(css("#spellings td", text: "j"))
+  tab.type(css("#spellings td input"), "zh")
+  tab.press("enter")
+  expect new_order(tab) == "Abai Aqsu Aqtau Eltai Eltai Hromtau Zaisan Zhem"
+  add_spelling(tab, "Ж", "j")
+  expect tab.is_visible("“ж” has a spelling already.") and tab.value("Old letters") == "Ж"
+}
+
+test "a letter with no spelling is filed last and pointed out, until it's given a place" {
+  tab = open_screen("Alphabets")
+  tab.click("Remove the spelling of а")
+  expect new_order(tab) == "Eltаi Eltаi Hromtаu Jem Zаisаn Аbаi Аqsu Аqtаu"
+  tab.click("Add а (7 titles)")
+  expect tab.count(css(".strangers")) == 0
+  expect tab.texts(css("#letters-new .letter")).last() == "А а"
+}
+
+test "a letter is dragged to another place in the order" {
+  tab = open_screen("Alphabets")
+  tab.drag(css("#letters-new .letter", text: "E e"), css("#letters-new .letter", text: "A a"))
+  expect new_order(tab) == "Eltai Eltai Abai Aqsu Aqtau Hromtau Jem Zaisan"
+}
+
+test "the order is retyped, and a mistake in it changes nothing" {
+  tab = open_screen("Alphabets")
+  retype(tab, "z j z")
+  expect tab.texts(role(:alert))
+    == ["“z” is there twice. Give each letter once, in its small form."]
+  tab.click("Cancel")
+  expect tab.is_disabled("Undo")
+  retype(tab, "z j h e a t s q b")
+  expect new_order(tab) == "Zaisan Jem Hromtau Eltai Eltai Aqtau Aqsu Abai"
+}

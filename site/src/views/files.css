@@ -1,1 +1,0 @@
-.panel :global(.worked-out) { color: var(--primary-text) }

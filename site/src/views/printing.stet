@@ -1,0 +1,43 @@
+// The screen with the papers to print, one at a time.
+import icons { Icon }
+import ../desk
+import ./label_sheets { DrawerLabels, FolderLabels }
+
+table Paper     | title: Str      | purpose: Str {
+  drawer_labels | "Drawer labels" | "For the cabinets, the drawers and the dividers' tabs."
+  folder_labels | "Folder labels" | "One for each file, in the order that they stand in today."
+}
+
+var paper = Paper.drawer_labels
+
+pub view Printing() {
+  <div class="print-room">
+    <div class="chooser">
+      for choice in Paper.all {
+        <button
+          class="choice"
+          aria-label={choice.title}
+          aria-pressed={@paper == choice}
+          on.click={@paper = choice}
+        >
+          <strong>{choice.title}</strong>
+          <small>{choice.purpose}</small>
+        </button>
+      }
+      <button class="primary" disabled={desk.archive.files.is_empty()} on.click={Window.print()}>
+        <Icon name={icons.printer}/>"Print this"
+      </button>
+    </div>
+    <article class="paper light">
+      <h2>{@paper.title}</h2>
+      if desk.archive.files.is_empty() {
+        <p>"There's nothing to print until there are files."</p>
+      } else {
+        match @paper {
+          :drawer_labels => <DrawerLabels/>
+          :folder_labels => <FolderLabels/>
+        }
+      }
+    </article>
+  </div>
+}

@@ -1,0 +1,45 @@
+import test_tabs { BrowserTab, css }
+import ../helpers { open_screen, open_with }
+import ../rules/examples { archive_of }
+
+with test_tabs
+
+fn cut_outs(tab: BrowserTab, list: Str, lines: Int) -> List<Text> {
+  tab.texts(css("#{list} li > *")).chunks(lines).map(label => label.join("|"))
+}
+
+test "there's a label for each cabinet, drawer and divider" {
+  tab = open_screen("Print")
+  expect cut_outs(tab, "cabinet-labels", 3)
+    == ["Cabinet 1|A – H|Drawers 1 to 2", "Cabinet 2|J – Z|Drawer 3"]
+  expect cut_outs(tab, "drawer-labels", 3)
+    == ["Drawer 1|A|Cabinet 1", "Drawer 2|E – H|Cabinet 1", "Drawer 3|J – Z|Cabinet 2"]
+  expect cut_outs(tab, "divider-labels", 2) == [
+    "A|Drawer 1, before № 2", "Aq|Drawer 1, before № 8", "E|Drawer 2, before № 6",
+    "H|Drawer 2, before № 1", "J|Drawer 3, before № 4", "Z|Drawer 3, before № 7",
+  ]
+}
+
+test "folder labels are in today's order, and tell namesakes apart" {
+  tab = open_screen("Print")
+  tab.click("Folder labels")
+  expect cut_outs(tab, "folder-labels", 2)[3..] == [
+    "Eltai|Елтай · № 6 · drawer 2", "Jem|Жем · № 4 · drawer 3", "Zaisan|Зайсан · № 7 · drawer 3",
+    "Hromtau|Хромтау · № 1 · drawer 2", "Eltai|Эльтай · № 3 · drawer 2",
+  ]
+}
+
+test "only the paper is printed" {
+  tab = open_screen("Print")
+  expect tab.is_visible("Print this") and tab.is_visible("Undo")
+  tab.set_printing(true)
+  expect tab.is_visible("For the drawers")
+  expect not tab.is_visible("Print this") and not tab.is_visible("Undo")
+}
+
+test "an empty archive has nothing to print" {
+  tab = open_with(archive_of([]))
+  tab.click("Print")
+  expect tab.is_visible("There's nothing to print until there are files.")
+    and tab.is_disabled("Print this")
+}
