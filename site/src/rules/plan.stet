@@ -167,6 +167,9 @@ pub fn Plan.tab(self, run: Run) -> Text {
   labels.wording(@folders[run.span.start], run.label.from.size)
 }
 
+// The tab of the divider that a folder is behind.
+pub fn Plan.tab_before(self, position: Size) -> Text { @tab(@sections[@section_of(position)]) }
+
 pub fn Plan.label(self, run: Run) -> Text { @label_across(run, run) }
 
 pub fn Plan.cabinet_label(self, cabinet: Size) -> Text {

@@ -22,7 +22,7 @@ pub view Inspector() {
 
 view FileDetails(at: Size) {
   (folder, journey) = (desk.plan.folders[at], desk.moving.journeys[at])
-  tab = desk.plan.tab(desk.plan.sections[desk.plan.section_of(at)])
+  tab = desk.plan.tab_before(at)
   address = desk.plan.address(journey.to - 1)
   divider = desk.plan.divider_at(at)
 
@@ -53,7 +53,7 @@ view DividerDetails(kind: Kind, at: Size) {
   drawer = desk.plan.drawer_of(at) + 1
 
   <div class="words" role="status">
-    <strong>"Divider {desk.plan.tab(desk.plan.sections[desk.plan.section_of(at)])}"</strong>
+    <strong>"Divider {desk.plan.tab_before(at)}"</strong>
     <p>
       "{if kind == :drawer { "Begins" } else { "Inside" }} drawer {drawer}, in front of {folder.new_title}."
     </p>

@@ -15,7 +15,7 @@
 .choice small { color: var(--muted-foreground); font-weight: normal }
 .choice[aria-pressed="true"] { border-color: var(--primary); box-shadow: inset 5px 0 var(--primary) }
 
-.paper { background: white; color: black }
+.paper { --background: white; background: white; color: black }
 .paper h2 { margin: 0 0 0.5rem; font: 700 1.5rem var(--font-heading) }
 
 @media screen {

@@ -2,10 +2,13 @@
 import icons { Icon }
 import ../desk
 import ./label_sheets { DrawerLabels, FolderLabels }
+import ./list_sheets { Index, MovingList }
 
 table Paper     | title: Str      | purpose: Str {
   drawer_labels | "Drawer labels" | "For the cabinets, the drawers and the dividers' tabs."
   folder_labels | "Folder labels" | "One for each file, in the order that they stand in today."
+  moving_list   | "Moving list"   | "What to take out of each drawer, and where to put it."
+  index         | "Index"         | "From each old spelling to the new one, and its drawer."
 }
 
 var paper = Paper.drawer_labels
@@ -36,6 +39,8 @@ pub view Printing() {
         match @paper {
           :drawer_labels => <DrawerLabels/>
           :folder_labels => <FolderLabels/>
+          :moving_list => <MovingList/>
+          :index => <Index/>
         }
       }
     </article>

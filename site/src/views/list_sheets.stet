@@ -1,0 +1,115 @@
+// The moving list and the index.
+import fields
+import extra/data_table { Column }
+import ../desk
+import ../rules/moving { Journey }
+
+// Each list has one right order, so no column sorts.
+fn column(field: Str, label: Str, width: data_table.Width? = none) -> Column {
+  data_table.column(field, label, sortable: false, width: width)
+}
+
+fn drawer_today(journey: Journey) -> Text {
+  "{if journey.is_guess { "≈ " } else { "" }}{journey.from}"
+}
+
+data Step { done: Text = "☐", drawer: Text, title: Text, number: Int, then: Text }
+Step is fields.Fields
+
+fn taking_out(journey: Journey) -> Step {
+  file = desk.plan.folders[journey.position].file
+  then = if journey.fate == :reshuffled { "The same drawer" } else { "Drawer {journey.to}" }
+  Step { drawer: drawer_today(journey), title: file.title, number: file.id, then }
+}
+
+fn putting_in(journey: Journey) -> Step {
+  folder = desk.plan.folders[journey.position]
+  neighbor = desk.moving.goes_behind(journey).map(at => desk.plan.folders[at])
+  then = neighbor.map(it => "Behind {it.new_title} (№ {it.file.id})") else "At the front"
+  Step { drawer: "{journey.to}", title: folder.new_title, number: folder.file.id, then }
+}
+
+pub view MovingList() {
+  live lifted = desk.moving.to_take_out()
+
+  if @lifted.is_empty() {
+    <p>"Every file is already where it belongs, so only the labels change."</p>
+    return
+  }
+
+  <p>
+    "Files to lift out: {@lifted.size}. Files that stay where they are: {desk.moving.count(:stays)}. "
+    "Take them all out before you put any back, and no drawer will overflow."
+    if @lifted.any(journey => journey.is_guess) {
+      " A drawer marked ≈ is a guess from the old order."
+    }
+  </p>
+  <h3>"First take out"</h3>
+  <Steps
+    id="take-out"
+    label="Take out"
+    steps={@lifted.map(taking_out)}
+    headings={("From", "Old title", "On the pile for")}
+  />
+  <h3>"Then put in"</h3>
+  <Steps
+    id="put-in"
+    label="Put in"
+    steps={desk.moving.to_put_in().map(putting_in)}
+    headings={("Into", "New title", "Where")}
+  />
+}
+
+view Steps(id: HtmlName, label: Str, steps: List<Step>, headings: (Str, Str, Str)) {
+  live columns = [
+    column("done", "Done", width: 52),
+    column("drawer", "{headings.0} drawer", width: 110),
+    column("title", headings.1),
+    column("number", "№", width: 64),
+    column("then", headings.2),
+  ]
+
+  live table = data_table.table(steps, step => "{step.number}", @columns, is_paged: false)
+
+  <div id={id} class="sheet"><data_table.Table table={@table} label={label} cards={false}/></div>
+}
+
+data Entry {
+  old_title: Text,
+  new_title: Text,
+  number: Int,
+  cabinet: Int,
+  drawer: Int,
+  divider: Text,
+}
+
+Entry is fields.Fields
+
+const index_columns = [
+  column("old_title", "Old title"),
+  column("new_title", "New title"),
+  column("number", "№", width: 56),
+  column("cabinet", "Cabinet", width: 72),
+  column("drawer", "Drawer", width: 72),
+  column("divider", "Divider", width: 80),
+]
+
+fn index_entry(at: Size) -> Entry {
+  (folder, drawer) = (desk.plan.folders[at], desk.plan.drawer_of(at))
+  Entry {
+    old_title: folder.file.title,
+    new_title: folder.new_title,
+    number: folder.file.id,
+    cabinet: desk.plan.cabinet_of(drawer) + 1,
+    drawer: drawer + 1,
+    divider: desk.plan.tab_before(at),
+  }
+}
+
+pub view Index() {
+  live entries = desk.moving.old_order.map(index_entry)
+  live table = data_table.table(@entries, entry => "{entry.number}", index_columns, is_paged: false)
+
+  <p>"Look a file up by its old title, in the order of the old alphabet."</p>
+  <div id="index" class="sheet"><data_table.Table table={@table} label="Index" cards={false}/></div>
+}

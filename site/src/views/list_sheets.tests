@@ -1,0 +1,56 @@
+import test_tabs { BrowserTab, css, open_tab }
+import ../helpers { open_with, rows, small_archive }
+import ../rules/archive { Archive }
+import ../rules/examples { archive_of }
+
+with test_tabs
+
+fn open_paper(archive: Archive, title: Str) -> BrowserTab {
+  tab = open_with(archive)
+  tab.click("Print")
+  tab.click(title)
+  tab
+}
+
+test "the moving list has just the files that must be lifted, and where each goes" {
+  tab = open_paper(small_archive(), "Moving list")
+  expect tab.has_text(css(".paper"), "Files to lift out: 4. Files that stay where they are: 4.")
+  expect rows(tab, "#take-out", 5) == [
+    "☐|2|Жем|4|Drawer 3",
+    "☐|2|Зайсан|7|Drawer 3",
+    "☐|3|Хромтау|1|Drawer 2",
+    "☐|3|Эльтай|3|Drawer 2",
+  ]
+  expect rows(tab, "#put-in", 5) == [
+    "☐|2|Eltai|3|Behind Eltai (№ 6)", "☐|2|Hromtau|1|Behind Eltai (№ 3)",
+    "☐|3|Jem|4|At the front", "☐|3|Zaisan|7|Behind Jem (№ 4)",
+  ]
+}
+
+test "a file that only changes places in its drawer is listed, and a guess is marked" {
+  tab = open_paper(archive_of(["В 5", "Д 5", "Е 5"]), "Moving list")
+  expect rows(tab, "#take-out", 5) == ["☐|≈ 1|В|1|The same drawer"]
+  expect rows(tab, "#put-in", 5) == ["☐|1|V|1|Behind E (№ 3)"]
+  expect tab.has_text(css(".paper"), "A drawer marked ≈ is a guess")
+}
+
+test "the list says so if nothing moves" {
+  tab = open_paper(archive_of(["А 5", "Б 5"]), "Moving list")
+  expect tab.is_visible("Every file is already where it belongs, so only the labels change.")
+}
+
+test "the index has every file, in the old order" {
+  tab = open_paper(small_archive(), "Index")
+  expect rows(tab, "#index", 6) == [
+    "Абай|Abai|2|1|1|A", "Ақсу|Aqsu|8|1|1|Aq", "Ақтау|Aqtau|5|1|1|Aq", "Елтай|Eltai|6|1|2|E",
+    "Жем|Jem|4|2|3|J", "Зайсан|Zaisan|7|2|3|Z", "Хромтау|Hromtau|1|1|2|H", "Эльтай|Eltai|3|1|2|E",
+  ]
+}
+
+test "a printed index has the rows that aren't on the screen too" {
+  tab = open_tab("/")
+  tab.click("Print")
+  tab.click("Index")
+  tab.set_printing(true)
+  expect rows(tab, "#index", 6).size == 137
+}
