@@ -10,10 +10,8 @@ import ./screens { Screen }
 import ./views/files { FileList }
 import ./views/alphabets { Alphabets }
 import ./views/archive_menu { ArchiveMenu }
-import ./views/cabinets { Cabinets }
-import ./views/inspector { Inspector }
+import ./views/plan_screen { PlanScreen }
 import ./views/printing { Printing }
-import ./views/settings { Settings }
 
 type Shortcut = undo | redo
 
@@ -54,7 +52,7 @@ view Page() {
       }
       <tabs.Panel id="screens">
         match screens.current {
-          :cabinets => { <Settings/><Cabinets/><Inspector/> }
+          :cabinets => <PlanScreen/>
           :files => <FileList/>
           :alphabets => <Alphabets/>
           :print => <Printing/>

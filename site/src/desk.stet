@@ -4,6 +4,7 @@ import extra/undo
 import widgets/toasts
 import ./rules/archive { Archive, FileId, Kind }
 import ./rules/arranging { Shift }
+import ./rules/flows
 import ./rules/moving { Moving }
 import ./rules/plan { Plan }
 import ./rules/refilling
@@ -23,14 +24,15 @@ pub live can_redo = @history.can_redo()
 pub live is_unreadable = @store.is_unreadable
 pub live pin_count = @archive.dividers.count(divider => divider.is_pinned)
 
-// The numbers of the drawers that have files in them today, in order.
-pub live drawers_today = Set.of(@moving.journeys.map(journey => journey.from)).keys().sorted()
+pub live old_drawers = flows.old_drawers(@plan, @moving)
+
+// Where one of today's drawers comes among them, since their numbers may have gaps.
+pub fn rank_of(old_drawer: Int) -> Size {
+  @old_drawers.partition_point(drawer => drawer.number < old_drawer)
+}
 
 // Today's drawers make a rainbow, so the new ones show at a glance how far they've been mixed.
-pub fn hue_of(drawer_today: Int) -> Int {
-  rank = @drawers_today.partition_point(drawer => drawer < drawer_today)
-  20 + 320 * rank / max(@drawers_today.size, 1)
-}
+pub fn hue_of(old_drawer: Int) -> Int { 20 + 340 * rank_of(old_drawer) / max(@old_drawers.size, 1) }
 
 // Every change comes through here, as one step for Undo.
 pub fn adopt(take changed: Archive) {

@@ -20,6 +20,12 @@ pub fn pick(chosen: Spot) {
   @picked = (desk.plan.folders[chosen.at].file.id, chosen.divider)
 }
 
+// Picks something that may be out of sight, and scrolls to its drawer.
+pub fn go_to(chosen: Spot) {
+  pick(chosen)
+  Window.scroll_into_view("drawer-{desk.plan.drawer_of(chosen.at)}")
+}
+
 pub fn clear() { @picked = none }
 
 pub fn is_pinned(place: Spot) -> Bool {

@@ -1,0 +1,56 @@
+// Sums up the move as the streams of files between today's drawers and the new ones.
+import ./moving { Moving }
+import ./plan { Plan }
+
+// The streams that share a drawer lie side by side in it. An offset is the thickness of those that
+// come before this one.
+pub data Flow {
+  from: Int,
+  to: Int,
+  files: Int = 0,
+  thickness: Int = 0,
+  from_offset: Int = 0,
+  to_offset: Int = 0,
+}
+
+pub fn flows(plan: Plan, moving: Moving) -> List<Flow> {
+  var sums = Map<(Int, Int), Flow>()
+  for journey in moving.journeys {
+    edit flow =
+      sums.get_or_insert((journey.from, journey.to), Flow { from: journey.from, to: journey.to })
+    flow.files += 1
+    flow.thickness += plan.folders[journey.position].file.thickness
+  }
+
+  var all = sums.values().sorted_by(flow => (flow.from, flow.to))
+  var left = Map<Int, Int>(), arrived = Map<Int, Int>()
+  for edit flow in all {
+    (flow.from_offset, flow.to_offset) = (left.get(flow.from) else 0, arrived.get(flow.to) else 0)
+    left[flow.from] = flow.from_offset + flow.thickness
+    arrived[flow.to] = flow.to_offset + flow.thickness
+  }
+
+  all
+}
+
+// One of today's drawers, with the initials of its first and last old titles.
+pub data OldDrawer { key number: Int, load: Int, first: Text, last: Text }
+
+pub fn old_drawers(plan: Plan, moving: Moving) -> List<OldDrawer> {
+  var drawers = Map<Int, OldDrawer>()
+  for journey in moving.as_they_stand() {
+    file = plan.folders[journey.position].file
+    initial = file.title.first_chars(1)
+    edit drawer = drawers.get_or_insert(journey.from, OldDrawer {
+      number: journey.from,
+      load: 0,
+      first: initial,
+      last: "",
+    })
+
+    drawer.load += file.thickness
+    drawer.last = initial
+  }
+
+  drawers.values()
+}

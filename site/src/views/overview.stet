@@ -1,0 +1,83 @@
+// What the move comes to, in a headline, a chart and any warnings.
+import icons { Icon }
+import ../desk
+import ../picking { Spot }
+import ../rules/shelf
+import ../rules/tables
+import ../screens
+import ./flow_chart { FlowChart }
+
+pub view Overview() {
+  (files, moved) = (desk.plan.folders.size, desk.moving.count(:changes_drawer))
+
+  <section class="panel overview">
+    <div class="story">
+      <h2>
+        "{moved} of {files.with_noun("file", "files")} {if moved == 1 { "changes" } else { "change" }} drawers"
+      </h2>
+      <p id="needs">
+        "The new order takes {desk.plan.drawers.size.with_noun("drawer", "drawers")} in "
+        "{desk.plan.cabinet_count().with_noun("cabinet", "cabinets")}, where today's takes {desk.old_drawers.size}."
+      </p>
+      <Parting/>
+    </div>
+    <FlowChart/>
+    <Namesakes/>
+    <Strangers/>
+  </section>
+}
+
+view FileLink(at: Size, words: Str) {
+  <button class="link" on.click={picking.go_to(Spot { at })}>{words}</button>
+}
+
+view Parting() {
+  (a, b) = desk.moving.widest_parting() else return
+  cabinets = (desk.plan.cabinet_of(a.to - 1) - desk.plan.cabinet_of(b.to - 1)).abs()
+  distance = if cabinets > 1 {
+    "{cabinets} cabinets"
+  } else {
+    (a.to - b.to).abs().with_noun("drawer", "drawers")
+  }
+
+  <p id="parting">
+    <FileLink at={a.position} words={desk.plan.folders[a.position].file.title}/>
+    " and "
+    <FileLink at={b.position} words={desk.plan.folders[b.position].file.title}/>
+    " are neighbors today, and will be {distance} apart."
+  </p>
+}
+
+view Namesakes() {
+  live groups = shelf.namesakes(desk.plan.folders)
+
+  if @groups.is_empty() { return }
+  <details class="note">
+    <summary>
+      "Different old titles now share {@groups.size.with_noun("spelling", "spellings")}. They stay separate files, and their folder labels give the old title too."
+    </summary>
+    <ul id="namesakes">
+      for number, group in @groups key number {
+        <li>
+          <strong>"{desk.plan.folders[group[0]].new_title}: "</strong>
+          for turn, at in group key at {
+            if turn > 0 { ", " }
+            <FileLink at={at} words={desk.plan.folders[at].file.title}/>
+          }
+        </li>
+      }
+    </ul>
+  </details>
+}
+
+view Strangers() {
+  live strangers =
+    tables.strangers(desk.archive.new_alphabet, desk.plan.folders.map(folder => folder.new_title))
+
+  if @strangers.is_empty() { return }
+  <p class="note problem" id="strangers">
+    <Icon name={icons.triangle_alert}/>
+    " The new alphabet has no place for {@strangers.map(stranger => stranger.letter).join(", ")}, so those are filed after its last letter. "
+    <button class="link" on.click={screens.show(:alphabets)}>"Mend the tables"</button>
+  </p>
+}

@@ -1,0 +1,24 @@
+// The main screen: what the move comes to, and the cabinets as they'll be.
+import ../desk
+import ../screens
+import ./cabinets { Cabinets }
+import ./inspector { Inspector }
+import ./overview { Overview }
+import ./settings { Settings }
+
+pub view PlanScreen() {
+  if desk.plan.folders.is_empty() {
+    <div class="panel empty">
+      <h2>"The cabinets are empty"</h2>
+      <p>"Enter some titles and their thicknesses, and they'll be sorted into drawers here."</p>
+      <button class="primary" on.click={screens.show(:files)}>"Add files"</button>
+    </div>
+    <Settings/>
+    return
+  }
+
+  <Overview/>
+  <Settings/>
+  <Cabinets/>
+  <Inspector/>
+}
