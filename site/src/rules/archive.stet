@@ -57,7 +57,7 @@ pub fn files_behind(dividers: [Divider], kind: Kind) -> Set<FileId> {
 pub type Archive {
   pub readonly files: List<Record> = [],
   pub readonly depth: Depth = 400,
-  next_id: FileId = 1,
+  pub readonly next_id: FileId = 1,
   pub filling: Filling = Filling {},
   pub old_alphabet: Alphabet,
   pub new_alphabet: Alphabet,

@@ -1,5 +1,5 @@
 // The files in one long row, in the order of the new alphabet, before they're put into drawers.
-import ./archive { Archive, Record, ids_ascend }
+import ./archive { Archive, Record, Title, ids_ascend }
 import ./keys { Key, Order, Symbol, precedes }
 import ./spelling { Speller }
 
@@ -35,6 +35,11 @@ fn Reader.folder(self, file: Record) -> Folder {
   symbols = @new_order.symbols(new_title)
   key = Key(symbols, @old_order.symbols(file.title), file.id)
   Folder { file, new_title, symbols, key }
+}
+
+// The folder that a file with this title would have, if it were the next to be added.
+pub fn folder_to_come(archive: Archive, title: Title) -> Folder {
+  Reader(archive).folder(Record { id: archive.next_id, title, thickness: 1 })
 }
 
 pub fn shelve(archive: Archive) -> List<Folder> {

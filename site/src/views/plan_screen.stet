@@ -2,7 +2,9 @@
 import ../desk
 import ../screens
 import ./cabinets { Cabinets }
+import ./finder { Finder }
 import ./inspector { Inspector }
+import ./outline { Outline }
 import ./overview { Overview }
 import ./settings { Settings }
 
@@ -18,7 +20,15 @@ pub view PlanScreen() {
   }
 
   <Overview/>
-  <Settings/>
-  <Cabinets/>
-  <Inspector/>
+  <div class="workroom">
+    <nav class="panel" aria-label="Outline"><Finder/><Outline/></nav>
+    <div>
+      <Settings/>
+      <p class="hint">
+        "Drag a divider's tab to move it and pin it. A folder has the color of the drawer that it's in today, and the hatching is room for growth."
+      </p>
+      <Cabinets/>
+      <Inspector/>
+    </div>
+  </div>
 }

@@ -1,0 +1,32 @@
+import ./examples { Sketch, archive_of, sketched }
+import ./presets { Preset }
+import ./refilling
+
+// The labels are "B – E" and "M – Ş".
+fn drawer_of(title: Title) -> Size? {
+  made = archive_of(["Бейнеу 50", "Есіл 50", "Мақат 50", "Шу 50"])
+  place_for(made, Plan(made), title)?.drawer
+}
+
+expect drawer_of("Ертіс") == 0
+expect drawer_of("Maqta") == 1
+
+// These come before the first label, between the two, and after the last.
+expect drawer_of("Абай") == 0
+expect drawer_of("Кеген") == 0
+expect drawer_of("Зайсан") == 1
+
+test "a title is sent to a drawer in which it keeps the whole archive in order" (
+  sketches: List<Sketch>,
+  preset: Preset,
+  newcomer: Sketch,
+) {
+  var made = sketched(sketches, preset, 20)
+  refilling.refill(edit made)
+  plan = Plan(made)
+  title = (sketched([newcomer], preset, 0).files.first() else return).title
+  place = place_for(made, plan, title) else return
+  span = plan.drawers[place.drawer].span
+  key = shelf.folder_to_come(made, title).key
+  expect span.start <= plan.folders.count(folder => folder.key.ranks < key.ranks) <= span.end
+}

@@ -1,0 +1,21 @@
+import test_tabs { css }
+import ../helpers { open_small, picked }
+
+with test_tabs
+
+test "a file is found by its old title or its new one" {
+  tab = open_small()
+  tab.type("Find a title", "elt")
+  expect tab.texts(css("[role=option] small")) == ["Елтай · drawer 2", "Эльтай · drawer 2"]
+  tab.type("Find a title", "зай")
+  tab.press("enter")
+  expect picked(tab)[0] == "Zaisan" and tab.value("Find a title") == ""
+}
+
+test "a title that isn't on file is sent to a drawer by the labels" {
+  tab = open_small()
+  tab.type("Find a title", "Шу")
+  expect tab.texts(css("#not-on-file")) == ["Not on file. Şu would go in cabinet 2, drawer 3."]
+  tab.type("Find a title", " ")
+  expect tab.count(css("#not-on-file")) == 0
+}

@@ -1,0 +1,1 @@
+.outline { min-height: 0; font-size: 0.9rem }

@@ -1,0 +1,72 @@
+// The plan as a tree of cabinets, drawers, dividers and files.
+import extra/tree_view { Item, Tree }
+import ../desk
+import ../picking { Spot }
+import ../rules/packing { Span }
+import ../rules/plan
+
+// An item's id is its level and a number, as in "drawer 3". A divider or a file has its position.
+fn cabinet_item(cabinet: Size) -> Item {
+  drawers = desk.plan.drawers_in(cabinet)
+  Item {
+    id: "cabinet {cabinet}",
+    label: "Cabinet {cabinet + 1}",
+    detail: desk.plan.cabinet_label(cabinet),
+    children: List.filled_by(drawers.end - drawers.start, n => drawer_item(drawers.start + n)),
+    starts_open: true,
+  }
+}
+
+fn drawer_item(at: Size) -> Item {
+  drawer = desk.plan.drawers[at]
+  sections = desk.plan.sections_in(drawer)
+  Item {
+    id: "drawer {at}",
+    label: "Drawer {at + 1}",
+    detail: desk.plan.label(drawer),
+    children: desk.plan.sections[sections.start..sections.end].map(divider_item),
+  }
+}
+
+fn divider_item(section: plan.Run) -> Item {
+  Span { start, end } = section.span
+  Item {
+    id: "divider {start}",
+    label: desk.plan.tab(section),
+    detail: (end - start).with_noun("file", "files"),
+    children: List.filled_by(end - start, n => file_item(start + n)),
+  }
+}
+
+fn file_item(at: Size) -> Item {
+  folder = desk.plan.folders[at]
+  Item { id: "file {at}", label: folder.new_title, detail: folder.file.title }
+}
+
+fn choose(id: Str) {
+  (level, some(digits)) = id.cut(' ') else panic("an id has two words")
+  at = Size(digits.to_int() else panic("an id ends with a number"))
+  match level {
+    "file" => picking.go_to(Spot { at })
+    "divider" => picking.go_to(Spot { at, divider: desk.plan.divider_at(at) })
+    else => {
+      picking.clear()
+      Window.scroll_into_view("{level}-{at}")
+    }
+  }
+}
+
+pub view Outline() {
+  live items = List.filled_by(desk.plan.cabinet_count(), cabinet => cabinet_item(cabinet))
+  live selected =
+    picking.spot.map(spot => "{if spot.divider is none { "file" } else { "divider" }} {spot.at}")
+
+  <Tree
+    class="outline"
+    items={@items}
+    label="Cabinets, drawers and dividers"
+    selected={@selected}
+    selects_branches={true}
+    on.select={choose(value)}
+  />
+}
