@@ -10,10 +10,12 @@ import ./rules/plan { Plan }
 import ./rules/refilling
 import ./rules/sample
 
+live example = sample.ministry()
+
 var history = undo.History<Archive>.new(max_steps: 100)
 
 // After another tab has saved, Undo would erase its work.
-live store = storage.slot("archive", sample.ministry(), on.outside_change: @history.clear())
+live store = storage.slot("archive", @example, on.outside_change: @history.clear())
 
 pub live archive = @store.value
 pub live plan = Plan(@archive)
@@ -22,6 +24,7 @@ pub live moving = Moving(@plan)
 pub live can_undo = @history.can_undo()
 pub live can_redo = @history.can_redo()
 pub live is_unreadable = @store.is_unreadable
+pub live is_sample = @archive.files == @example.files
 pub live pin_count = @archive.dividers.count(divider => divider.is_pinned)
 
 pub live old_drawers = flows.old_drawers(@plan, @moving)

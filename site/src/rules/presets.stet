@@ -11,11 +11,13 @@ const cyrillic_letters =
 const common_spellings = "а=a б=b в=v г=g д=d е=e ж=j з=z к=k қ=q л=l м=m н=n о=o п=p р=r с=s т=t "
   + "ф=f х=h һ=h ц=ts ъ= ы=y ь= э=e"
 
-pub table Preset | title: Str {
-  umlauts        | "2021, with umlauts: ä ğ ş"
-  acutes         | "2018, with acutes: á ǵ sh"
-  apostrophes    | "2017, with apostrophes: a' g' s'"
+pub table Preset | year: Int | features: Str {
+  umlauts        | 2021      | "umlauts: ä ğ ş"
+  acutes         | 2018      | "acutes: á ǵ sh"
+  apostrophes    | 2017      | "apostrophes: a' g' s'"
 }
+
+pub fn Preset.title(self) -> Text { "{@year}, with {@features}" }
 
 table letters_of(preset: Preset) -> Str {
   :umlauts     => "a ä b d e f g ğ h ı i/İ j k l m n ñ o ö p q r s ş t u ū ü v y z"

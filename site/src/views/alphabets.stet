@@ -1,9 +1,7 @@
 // The screen on which the clerk says how titles are respelled, and how they're ordered.
-import widgets/dialog
 import ../desk
-import ../rules/presets { Preset }
-import ../rules/tables
 import ./letter_order { LetterOrder }
+import ./preset_buttons { Presets }
 import ./spellings { Spellings }
 
 pub view Alphabets() {
@@ -30,27 +28,5 @@ pub view Alphabets() {
         on.change={desk.revise(it => it.old_alphabet = copy value)}
       />
     </div>
-  </div>
-}
-
-pub view Presets() {
-  live chosen = tables.preset_of(desk.archive)
-
-  action choose(preset: Preset) {
-    skip if running
-
-    question = "Replace your own spellings and new order?"
-    if @chosen is none
-        and not await dialog.confirm(question, accept: "Replace", is_destructive: true) {
-      return
-    }
-
-    desk.revise(it => it.use_preset(preset))
-  }
-
-  <div class="presets" role="group" aria-label="Ready-made alphabets">
-    for preset in Preset.all {
-      <button aria-pressed={@chosen == preset} on.click={choose(preset)}>{preset.title}</button>
-    }
   </div>
 }

@@ -14,6 +14,11 @@ import ../screens
 pub view ArchiveMenu() {
   var is_opening = false
 
+  if desk.is_sample {
+    <p class="sample">
+      "A made-up archive. " <button class="link" on.click={start_empty()}>"Start your own"</button>
+    </p>
+  }
   <Menu class="ghost" aria-label="Archive">
     view label() {
       <span class="wide-only">"Archive"</span><Icon name={icons.chevron_down}/>

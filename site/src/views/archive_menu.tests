@@ -49,3 +49,10 @@ test "the clerk is told if what was saved can't be read" {
   tab.visit("/")
   expect tab.is_visible("What this browser had saved can't be read, so this is the sample.")
 }
+
+test "the sample says that it's made up, until it's replaced" {
+  tab = test_tabs.open_tab("/")
+  tab.click("Start your own")
+  tab.click("Remove all")
+  expect tab.is_visible("0 files on record") and not tab.is_visible("Start your own")
+}

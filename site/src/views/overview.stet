@@ -6,6 +6,7 @@ import ../rules/shelf
 import ../rules/tables
 import ../screens
 import ./flow_chart { FlowChart }
+import ./preset_buttons { Presets }
 
 pub view Overview() {
   (files, moved) = (desk.plan.folders.size, desk.moving.count(:changes_drawer))
@@ -13,13 +14,14 @@ pub view Overview() {
   <section class="panel overview">
     <div class="story">
       <h2>
-        "{moved} of {files.with_noun("file", "files")} {if moved == 1 { "changes" } else { "change" }} drawers"
+        "{moved.with_commas()} of {files.with_noun("file", "files")} {if moved == 1 { "changes" } else { "change" }} drawers"
       </h2>
       <p id="needs">
         "The new order takes {desk.plan.drawers.size.with_noun("drawer", "drawers")} in "
         "{desk.plan.cabinet_count().with_noun("cabinet", "cabinets")}, where today's takes {desk.old_drawers.size}."
       </p>
       <Parting/>
+      <Presets is_brief={true}/>
     </div>
     <FlowChart/>
     <Namesakes/>

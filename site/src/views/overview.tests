@@ -6,7 +6,7 @@ with test_tabs
 
 test "the headline counts the files that change drawers, and names two that part" {
   tab = open_small()
-  expect tab.texts(css(".story > *")) == [
+  expect tab.texts(css(".story > h2, .story > p")) == [
     "4 of 8 files change drawers",
     "The new order takes 3 drawers in 2 cabinets, where today's takes 3.",
     "Елтай and Жем are neighbors today, and will be 1 drawer apart.",
@@ -45,4 +45,10 @@ test "empty cabinets say what to do" {
   tab = open_with(archive_of([]))
   tab.click("Add files")
   expect tab.is_visible("0 files on record")
+}
+
+test "another alphabet can be tried without leaving the cabinets" {
+  tab = open_small()
+  tab.click("2017, with apostrophes: a' g' s'")
+  expect helpers.spines(tab, 1) == ["Abai'", "Aqsy'", "Aqtay'"]
 }
