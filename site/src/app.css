@@ -26,6 +26,12 @@ h1 { display: flex; align-items: center; gap: 0.7rem; margin: 0; font-size: 1.2r
 
 main { max-width: 96rem; margin-inline: auto; padding: 1.25rem 1.5rem 3rem }
 
+@media (width < 44rem) {
+  .masthead { padding-inline: 0.75rem }
+  main { padding: 0.75rem 0.75rem 2rem }
+  .tools { font-size: 0.9rem }
+}
+
 @media print {
   .masthead { display: none }
   main { padding: 0 }

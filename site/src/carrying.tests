@@ -79,3 +79,15 @@ test "the page scrolls while a divider is held at the edge of the window" {
   wait(500ms)
   expect tab.bounding_box(css("#cabinets")).y < before - 50.0
 }
+
+test "a finger drags a divider, and a touch that's taken away moves nothing" {
+  is_canceled = each(false, true)
+  tab = open_small()
+  tab.resize(1280, 1400)
+  tab.finger_down("Divider E", 8.0, 8.0)
+  tray = css("#tray-0")
+  tab.finger_move(tray, tab.bounding_box(tray).width * 0.55, 60.0)
+  if is_canceled { tab.cancel_touch() } else { tab.finger_up() }
+  expect plates(tab)[0] == if is_canceled { "A" } else { "A – Aqs" }
+  expect tab.count(css(".marker, .lifted")) == 0
+}

@@ -21,7 +21,7 @@ pub view ArchiveMenu() {
   }
   <Menu class="ghost" aria-label="Archive">
     view label() {
-      <span class="wide-only">"Archive"</span><Icon name={icons.chevron_down}/>
+      "Archive"<Icon name={icons.chevron_down}/>
     }
     <MenuItem on.click={save_copy()}>"Save a copy"</MenuItem>
     <MenuItem on.click={@is_opening = true}>"Open a copy…"</MenuItem>

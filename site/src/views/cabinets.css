@@ -111,7 +111,7 @@ h3 span { margin-left: 0.5rem; color: var(--muted-foreground); font-weight: norm
   pointer-events: none;
 }
 
-.divider.begins-drawer { --divider: var(--primary) }
+.divider.begins-drawer { --divider: var(--primary-text) }
 
 .tab {
   display: flex;

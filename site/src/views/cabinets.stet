@@ -5,6 +5,7 @@ import ../desk
 import ../picking { Spot }
 import ../rules/plan { Run }
 import ../rules/refilling
+import ./label_text { LabelText }
 
 pub view Cabinets() {
   <div class="cabinets" id="cabinets" class.dragging={carrying.held is not none}>
@@ -34,7 +35,7 @@ view Drawer(at: Size, drawer: Run) {
   <div class="drawer" id="drawer-{at}" role="group" aria-label="Drawer {at + 1}">
     <div class="front">
       <span class="drawer-number">"Drawer {at + 1}"</span>
-      <strong class="plate">{desk.plan.label(drawer)}</strong>
+      <strong class="plate"><LabelText text={desk.plan.label(drawer)}/></strong>
       <span class="load" class.tight={@load > @limit}>"{@load} of {desk.plan.depth} mm"</span>
     </div>
     <div class="tray" id="tray-{at}">
@@ -56,6 +57,7 @@ view Spine(position: Size) {
   <button
     class="spine tinted"
     tabindex="-1"
+    aria-label={folder.new_title}
     class.picked={picking.spot == Spot { at: position }}
     title="{folder.new_title} ({folder.file.title})"
     on.click={picking.pick(Spot { at: position })}

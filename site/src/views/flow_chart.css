@@ -1,4 +1,4 @@
-.chart { display: grid; grid-template-columns: auto minmax(0, 1fr); align-items: center; gap: 0 0.6rem; margin: 0 }
+.chart { display: grid; grid-template-columns: auto minmax(0, 1fr); align-content: start; align-items: center; gap: 0 0.6rem; margin: 0 }
 
 .side { grid-column: 1; color: var(--muted-foreground); font-size: 0.75rem; letter-spacing: 0.08em; text-transform: uppercase }
 

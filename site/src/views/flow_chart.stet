@@ -15,15 +15,12 @@ var pointed: Pointed? = none
 
 live slot_width = chart_width / F64(max(max(desk.old_drawers.size, desk.plan.drawers.size), 1))
 
-// Today's drawers may be fuller than they should be.
-live scale = {
-  fullest = max(desk.old_drawers.map(drawer => drawer.load).max() else 0, desk.plan.depth)
-  @slot_width * fullest_share / F64(fullest)
-}
-
-// Where a ribbon's left edge meets a drawer, whose ribbons are centered on it.
-fn left_edge(slot: Int, load: Int, offset: Int) -> F64 {
-  (F64(slot) + 0.5) * @slot_width + (F64(offset) - F64(load) / 2.0) * @scale
+// Where a ribbon's edges meet a drawer, whose ribbons are centered on it. One of today's drawers
+// may be fuller than it should be, and then its ribbons are squeezed to fit.
+fn edges(slot: Int, load: Int, offset: Int, thickness: Int) -> (F64, F64) {
+  scale = @slot_width * fullest_share / F64(max(load, desk.plan.depth))
+  left = (F64(slot) + 0.5) * @slot_width + (F64(offset) - F64(load) / 2.0) * scale
+  (left, left + F64(thickness) * scale)
 }
 
 // Pointing at a drawer lights its ribbons. Otherwise a picked file lights its own.
@@ -95,10 +92,9 @@ pub view FlowChart() {
 
 view Ribbon(flow: Flow) {
   slot = desk.rank_of(flow.from)
-  top = left_edge(slot, desk.old_drawers[slot].load, flow.from_offset)
-  bottom = left_edge(flow.to - 1, desk.plan.load(desk.plan.drawers[flow.to - 1]), flow.to_offset)
-  (top_right, bottom_right) =
-    (top + F64(flow.thickness) * @scale, bottom + F64(flow.thickness) * @scale)
+  (top, top_right) = edges(slot, desk.old_drawers[slot].load, flow.from_offset, flow.thickness)
+  new_load = desk.plan.load(desk.plan.drawers[flow.to - 1])
+  (bottom, bottom_right) = edges(flow.to - 1, new_load, flow.to_offset, flow.thickness)
 
   <path
     class="ribbon tinted"

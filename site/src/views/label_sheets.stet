@@ -1,7 +1,11 @@
 // The replacement labels, laid out to be printed and cut apart.
 import ../desk
+import ./label_text { LabelText }
 
 pub view DrawerLabels() {
+  <p>
+    "A label covers both of its ends, so Aq – Bal holds every title that begins with Bal too. An end in quotation marks is that title and no longer one. A new title that falls between two labels goes in the earlier drawer."
+  </p>
   <h3>"For the cabinets"</h3>
   <ul class="cut-outs large" id="cabinet-labels">
     for cabinet in 0..desk.plan.cabinet_count() {
@@ -44,7 +48,7 @@ pub view DrawerLabels() {
 
 // A long label is set smaller, and never cut short.
 view Words(text: Str) {
-  <strong class.long={text.char_count() > 12}>{text}</strong>
+  <strong class.long={text.char_count() > 12}><LabelText text={text}/></strong>
 }
 
 // These are in the order that the files stand in today, so they can be stuck on before the move.

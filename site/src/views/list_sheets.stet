@@ -49,7 +49,7 @@ pub view MovingList() {
     id="take-out"
     label="Take out"
     steps={@lifted.map(taking_out)}
-    headings={("From", "Old title", "On the pile for")}
+    headings={("From", "Old title", "Goes to")}
   />
   <h3>"Then put in"</h3>
   <Steps
@@ -111,5 +111,8 @@ pub view Index() {
   live table = data_table.table(@entries, entry => "{entry.number}", index_columns, is_paged: false)
 
   <p>"Look a file up by its old title, in the order of the old alphabet."</p>
+  <p id="new-order">
+    "The drawers are in this order: {desk.archive.new_alphabet.letters.map(letter => letter.capital).join(" ")}"
+  </p>
   <div id="index" class="sheet"><data_table.Table table={@table} label="Index" cards={false}/></div>
 }

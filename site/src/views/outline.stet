@@ -56,10 +56,26 @@ fn choose(id: Str) {
   }
 }
 
+// The tree scrolls the page to its selected row. Where it's above the drawers and not beside them,
+// that would carry the clerk away from what she had just picked, so there it selects nothing.
+const beside_the_drawers = "(width >= 60rem)"
+
+fn id_of(spot: Spot) -> Text {
+  if spot.divider is none { "file {spot.at}" } else { "divider {spot.at}" }
+}
+
 pub view Outline() {
+  var is_beside = Window.matches_media(beside_the_drawers)
+
   live items = List.filled_by(desk.plan.cabinet_count(), cabinet => cabinet_item(cabinet))
-  live selected =
-    picking.spot.map(spot => "{if spot.divider is none { "file" } else { "divider" }} {spot.at}")
+  live selected = if @is_beside { picking.spot.map(id_of) } else { none }
+
+  task follow_the_window {
+    loop {
+      await Window.wait_for(["resize"])
+      @is_beside = Window.matches_media(beside_the_drawers)
+    }
+  }
 
   <Tree
     class="outline"

@@ -22,3 +22,10 @@ test "the keys reach any divider or file through the outline" {
   for key in ["down", "down", "enter"] { tab.press(key) }
   expect picked(tab)[0] == "Aqtau"
 }
+
+test "on a phone, picking a file doesn't scroll away to the outline" {
+  tab = test_tabs.open_tab("/")
+  tab.resize(390, 800)
+  tab.click("Rudnyi")
+  expect 0.0 < tab.bounding_box(css(".spine.picked")).y < 800.0
+}

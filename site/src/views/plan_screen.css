@@ -1,6 +1,6 @@
 .workroom { display: grid; grid-template-columns: minmax(0, 1fr); align-items: start; gap: 1.25rem }
 
-nav { display: flex; flex-direction: column; gap: 0.5rem; max-height: 17rem; padding: 0.6rem }
+nav.panel { display: flex; flex-direction: column; gap: 0.5rem; max-height: 17rem; padding: 0.6rem }
 
 .hint { margin: 0 0 0.6rem; color: var(--muted-foreground); font-size: 0.85rem }
 
@@ -8,5 +8,5 @@ nav { display: flex; flex-direction: column; gap: 0.5rem; max-height: 17rem; pad
 
 @media screen and (width >= 60rem) {
   .workroom { grid-template-columns: 17.5rem minmax(0, 1fr) }
-  nav { position: sticky; top: 1rem; max-height: calc(100dvh - 2rem) }
+  nav.panel { position: sticky; top: 1rem; max-height: calc(100dvh - 2rem) }
 }
