@@ -18,7 +18,9 @@ pub type Plan {
   claim is_in_order(@folders)
   claim divides(@folders, @drawers) and divides(@folders, @sections)
   // No drawer holds more than it has room for.
-  claim every drawer in @drawers { load(@folders, drawer.span) <= @depth }
+  claim every drawer in @drawers {
+    @folders[drawer.span.start..drawer.span.end].sum(folder => folder.file.thickness) <= @depth
+  }
 
 // Whether the runs take up all of the folders, one after another, and each is truly labeled.
 spec fn divides(folders: [Folder], runs: [Run]) -> Bool {
