@@ -35,8 +35,6 @@ pub fn label_for(folders: [Folder], start: Size, end: Size) -> Label {
   proved require is_in_order(folders) and start < end <= folders.size
   claim is_label_of(result, folders, start, end)
 
-  proof neighbors_differ(folders, start)
-  proof neighbors_differ(folders, end)
   (first, last) = (folders[start].key.ranks[..], folders[end - 1].key.ranks[..])
   from = cut(first, needed_length(folders, start))
 

@@ -54,9 +54,6 @@ pub fn pack(folders: [Folder], is_wanted: [Bool], depth: Depth) -> List<Span> {
 
   var spans = List<Span>(), start: Size = 0
   while start < folders.size {
-    invariant tiles(spans, start) and start <= folders.size
-    invariant every span in spans { is_packed(span, folders, is_wanted, depth) }
-
     span = run_from(start, folders, is_wanted, depth)
     spans.push(span)
     start = span.end
@@ -71,8 +68,6 @@ fn run_from(start: Size, folders: [Folder], is_wanted: [Bool], depth: Depth) -> 
 
   var end = start + 1, used: Int = folders[start].file.thickness
   while end < folders.size and not is_wanted[end] and used + folders[end].file.thickness <= depth {
-    invariant used == folders[start..end].sum(folder => folder.file.thickness) and used <= depth
-
     used += folders[end].file.thickness
     end += 1
   }

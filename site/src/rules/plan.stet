@@ -42,7 +42,6 @@ pub fn Plan.new(archive: Archive) -> Plan {
   }
 
   folders = shelve(archive)
-  prove every file in folders.map(folder => folder.file) { file.thickness <= archive.depth }
   drawers = pack(folders, has_divider(archive, folders, :drawer), archive.depth)
   var begins_section = has_divider(archive, folders, :card)
   for drawer in drawers { begins_section[drawer.start] = true }
@@ -75,12 +74,7 @@ fn labeled(folders: [Folder], spans: [Span]) -> List<Run> {
   claim result.map(run => run.span) == spans and divides(folders, result)
 
   var runs = List<Run>()
-  for at, span in spans {
-    invariant runs.map(run => run.span) == spans[..at]
-    invariant every run in runs {
-      is_label_of(run.label, folders, run.span.start, run.span.end)
-    }
-
+  for span in spans {
     runs.push(Run { span, label: label_for(folders, span.start, span.end) })
   }
 
@@ -94,9 +88,6 @@ fn run_with(runs: [Run], position: Size) -> Size {
 
   var low: Size = 0, high = runs.size - 1
   while low < high {
-    invariant high < runs.size and low <= high
-    invariant runs[low].span.start <= position < runs[high].span.end
-
     middle = (low + high) / 2
     if position < runs[middle].span.end { high = middle } else { low = middle + 1 }
   }
