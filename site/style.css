@@ -63,6 +63,3 @@
 .line-of-fields label { width: 8.5rem; gap: 0.15rem; font-size: 0.85rem }
 .line-of-fields > button { align-self: end }
 
-/* A click gives a grid's whole table the focus, and the browser would scroll the page to show more
-   of it, so that the second half of a double click landed on another row. */
-table[role="grid"] { scroll-margin-bottom: -100000px }

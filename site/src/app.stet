@@ -7,9 +7,9 @@ import widgets/toasts
 import widgets/tooltips
 import ./desk
 import ./screens { Screen }
-import ./views/files { FileList }
 import ./views/alphabets { Alphabets }
 import ./views/archive_menu { ArchiveMenu }
+import ./views/files { FileList }
 import ./views/plan_screen { PlanScreen }
 import ./views/printing { Printing }
 

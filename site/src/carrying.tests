@@ -21,6 +21,8 @@ test "a drawer's divider is dragged into the drawer above, and says what that wo
   tab = open_and_lift("Divider E")
   point_into(tab, 1, 55.0)
   expect tab.texts(css(".marker")) == ["Drawer 1: 50 mm · Drawer 2: 100 mm"]
+  tray = tab.bounding_box(css("#tray-0"))
+  expect (tab.bounding_box(css(".marker")).x - (tray.x + tray.width / 2.0)).abs() < 2.0
   expect plates(tab) == ["A", "E – H", "J – Z"]
   tab.pointer_up()
   expect plates(tab) == ["A – Aqs", "Aqt – H", "J – Z"]

@@ -1,6 +1,7 @@
 import ./examples { Sketch, archive_of, sketched }
 import ./plan { Plan }
 import ./presets { Preset }
+import ./alphabet
 
 fn refilled(take archive: Archive) -> List<Text> {
   refill(edit archive)
@@ -44,6 +45,11 @@ test "only a change that a refill goes by calls for one" {
   expect not needs_refill(before, after)
   after.correct(1, archive.Entry { title: "Абай", thickness: 11 })
   expect needs_refill(before, after)
+
+  // The old order decides between namesakes, so it can move a file from one drawer to the next.
+  var reordered = copy before
+  reordered.old_alphabet = alphabet.Alphabet.read("й б а")
+  expect needs_refill(before, reordered)
 }
 
 test "a refill keeps its limits and its pins" (

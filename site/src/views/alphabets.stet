@@ -8,7 +8,9 @@ pub view Alphabets() {
   <header class="intro">
     <h2>"Spellings and letter order"</h2>
     <p>
-      "Start from one of Kazakh's Latin alphabets, and change whatever your instructions spell differently. Drag a letter to move it in the order. The cabinets are refilled after each change."
+      "Start from one of Kazakh's Latin alphabets, and change whatever your instructions spell "
+      "differently. Drag a letter to move it in the order. "
+      "The cabinets are refilled after each change."
     </p>
   </header>
   <Presets/>

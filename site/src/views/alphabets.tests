@@ -74,3 +74,15 @@ test "the order is retyped, and a mistake in it changes nothing" {
   retype(tab, "z j h e a t s q b")
   expect new_order(tab) == "Zaisan Jem Hromtau Eltai Eltai Aqtau Aqsu Abai"
 }
+
+test "the old order is that of the index, and decides between namesakes" {
+  tab = open_screen("Alphabets")
+  tab.click("Retype the old order")
+  tab.type(css("textarea"), "э х з ж е а б қ с т")
+  tab.click("Use this order")
+  tab.click("Print")
+  tab.click("Index")
+  expect tab.texts(css("#index td:first-child"))[..3] == ["Эльтай", "Хромтау", "Зайсан"]
+  tab.click("Moving list")
+  expect rows(tab, "#put-in", 5)[0] == "☐|2|Eltai|3|At the front"
+}

@@ -7,6 +7,8 @@ h3 span { margin-left: 0.5rem; color: var(--muted-foreground); font-weight: norm
   display: grid;
   grid-template-columns: 10.5rem minmax(0, 1fr);
   scroll-margin: 2rem 0 7rem;
+  break-inside: avoid;
+  print-color-adjust: exact;
 }
 
 .front {
@@ -65,6 +67,8 @@ h3 span { margin-left: 0.5rem; color: var(--muted-foreground); font-weight: norm
   text-align: center;
   white-space: nowrap;
 }
+
+@container (width < 4.5rem) { .free span { visibility: hidden } }
 
 .spine {
   position: relative;

@@ -41,7 +41,7 @@ view Drawer(at: Size, drawer: Run) {
     <div class="tray" id="tray-{at}">
       <div class="growth" style.width="{share(desk.plan.depth - @limit)}%"></div>
       for position in drawer.span.start..drawer.span.end { <Spine position={position}/> }
-      <span class="free">"{desk.plan.depth - @load} mm free"</span>
+      <div class="free"><span>"{desk.plan.depth - @load} mm free"</span></div>
       for section in @sections.start..@sections.end {
         <Divider drawer={drawer} section={desk.plan.sections[section]}/>
       }

@@ -38,3 +38,14 @@ test "a first visit has the sample, and none of its tabs overlap, even on a phon
   for at in 1..boxes.size { expect not boxes[at - 1].overlaps(boxes[at]) }
   expect not tab.overflows_horizontally(css("html"))
 }
+
+fn hue(tab: test_tabs.BrowserTab, target: Str) -> Text {
+  (tab.attribute(target, "style") else "").cut_text("--hue:").1?.cut(';').0 else ""
+}
+
+test "a folder has the color of the drawer that it's in today" {
+  tab = open_small()
+  hues = ["Abai", "Jem", "Hromtau"].map(title => hue(tab, title))
+  expect hues == [1, 2, 3].map(drawer => hue(tab, css("#old-drawers > :nth-child({drawer}) .box")))
+  expect Set.of(hues).size == 3
+}

@@ -8,6 +8,7 @@ import ../desk
 import ../rules/archive { DrawerNumber, Entry, FileId, Thickness, Title, tidy }
 import ./file_form { FileForm }
 import ./list_dialog { ListDialog }
+import ./steady { Steady }
 
 data Row {
   id: FileId,
@@ -96,21 +97,23 @@ pub view FileList() {
         <Icon name={icons.trash_2}/>"Remove ticked"
       </button>
     </div>
-    <grid.Grid
-      table={@table}
-      cursor={@cursor}
-      label="All files"
-      empty="There are no files yet. Add the first above."
-      style.max-height="60vh"
-    >
-      view cell(row, field) {
-        if field == "drawer_today" and row.drawer_today is none {
-          <span class="muted">"≈ {row.guess}"</span>
-        } else {
-          {@table.cell_text(row, field)}
+    <Steady>
+      <grid.Grid
+        table={@table}
+        cursor={@cursor}
+        label="All files"
+        empty="There are no files yet. Add the first above."
+        style.max-height="60vh"
+      >
+        view cell(row, field) {
+          if field == "drawer_today" and row.drawer_today is none {
+            <span class="muted">"≈ {row.guess}"</span>
+          } else {
+            {@table.cell_text(row, field)}
+          }
         }
-      }
-    </grid.Grid>
+      </grid.Grid>
+    </Steady>
   </div>
   if @is_adding_list { <ListDialog on.close={@is_adding_list = false}/> }
 }

@@ -31,6 +31,8 @@ test "a new file is respelled and placed, and the form is ready for the next" {
   expect tab.value("Thickness in mm") == "" and tab.is_focused("Title in the old spelling")
   tab.click("Add file")
   expect tab.is_visible("9 files on record")
+  add(tab, "Әже", "1", "12")
+  expect rows(tab, "main", 6)[0] == "10|Әже|1|12|Äje|1"
 }
 
 test "a form with a mistake keeps what was typed, and says what's wrong" {
@@ -52,6 +54,7 @@ test "a cell is corrected in place, unless the file would no longer fit" {
   expect tab.is_visible("“Зайсан” is 120 mm thick, which won't fit in a drawer of 100 mm.")
   expect tab.is_disabled("Undo")
   retype(tab, "Зайсан", "Ізбасар")
+  expect rows(tab, "main", 6)[1] == "7|Ізбасар|45|2|Izbasar|3"
   tab.click("Cabinets")
   expect spines(tab, 3) == ["Izbasar", "Jem"]
 }

@@ -31,7 +31,9 @@ view FileDetails(at: Size) {
     <p>"Was {folder.file.title} · № {folder.file.id} · {folder.file.thickness} mm"</p>
     <p>
       if journey.fate == :changes_drawer {
-        "Moves from drawer {journey.from}{if journey.is_guess { " (a guess)" } else { "" }} to {address}, behind {tab}."
+        "Moves from drawer {journey.from}"
+        if journey.is_guess { " (a guess)" }
+        " to {address}, behind {tab}."
       } else {
         "Stays in {address}, behind {tab}."
       }

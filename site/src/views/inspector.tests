@@ -23,6 +23,7 @@ test "the arrow keys move a drawer's divider, pin it, and stop when the drawer i
   tab.press_in("Divider E", "left")
   expect plates(tab) == ["A – Aqs", "Aqt – H", "J – Z"]
   expect loads(tab) == ["50 of 100 mm", "100 of 100 mm", "80 of 100 mm"]
+  expect tab.texts(css(".load.tight")) == ["100 of 100 mm"]
   expect tab.is_focused("Divider Aqt, pinned")
   tab.press("left")
   expect tab.is_visible("Drawer 2 would hold 120 mm, and has room for 100.")

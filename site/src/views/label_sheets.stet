@@ -4,7 +4,9 @@ import ./label_text { LabelText }
 
 pub view DrawerLabels() {
   <p>
-    "A label covers both of its ends, so Aq – Bal holds every title that begins with Bal too. An end in quotation marks is that title and no longer one. A new title that falls between two labels goes in the earlier drawer."
+    "A label covers both of its ends, so Aq – Bal holds every title that begins with Bal too. "
+    "An end in quotation marks is that title and no longer one. "
+    "A new title that falls between two labels goes in the earlier drawer."
   </p>
   <h3>"For the cabinets"</h3>
   <ul class="cut-outs large" id="cabinet-labels">

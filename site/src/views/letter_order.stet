@@ -91,7 +91,8 @@ view RetypeDialog(age: Str, alphabet: Alphabet, on.change: Alphabet, on.close) {
         "The letters, with spaces between them"
         <textarea autofocus spellcheck="false" value={edit @text}></textarea>
         <small>
-          "A letter may have several characters, as sh does. Give an unusual capital after a slash, as in i/İ."
+          "A letter may have several characters, as sh does. "
+          "Give an unusual capital after a slash, as in i/İ."
         </small>
       </label>
       if @problem is some(reason) { <p class="problem" role="alert">{reason}</p> }

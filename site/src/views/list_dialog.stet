@@ -49,7 +49,8 @@ pub view ListDialog(on.close) {
           on.input={@problem = none}
         ></textarea>
         <small>
-          "The old title, its thickness in mm, and its drawer today if you know it. You can paste the columns from a spreadsheet."
+          "The old title, its thickness in mm, and its drawer today if you know it. "
+          "You can paste the columns from a spreadsheet."
         </small>
       </label>
       if @problem is some(reason) { <p class="problem" role="alert">{reason}</p> }

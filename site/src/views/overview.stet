@@ -9,16 +9,18 @@ import ./flow_chart { FlowChart }
 import ./preset_buttons { Presets }
 
 pub view Overview() {
-  (files, moved) = (desk.plan.folders.size, desk.moving.count(:changes_drawer))
+  moved = desk.moving.count(:changes_drawer)
+  files = desk.plan.folders.size.with_noun("file", "files")
+  drawers = desk.plan.drawers.size.with_noun("drawer", "drawers")
+  cabinets = desk.plan.cabinet_count().with_noun("cabinet", "cabinets")
 
   <section class="panel overview">
     <div class="story">
       <h2>
-        "{moved.with_commas()} of {files.with_noun("file", "files")} {if moved == 1 { "changes" } else { "change" }} drawers"
+        "{moved.with_commas()} of {files} {if moved == 1 { "changes" } else { "change" }} drawers"
       </h2>
       <p id="needs">
-        "The new order takes {desk.plan.drawers.size.with_noun("drawer", "drawers")} in "
-        "{desk.plan.cabinet_count().with_noun("cabinet", "cabinets")}, where today's takes {desk.old_drawers.size}."
+        "The new order takes {drawers} in {cabinets}, where today's takes {desk.old_drawers.size}."
       </p>
       <Parting/>
       <Presets is_brief={true}/>
@@ -56,7 +58,8 @@ view Namesakes() {
   if @groups.is_empty() { return }
   <details class="note">
     <summary>
-      "Different old titles now share {@groups.size.with_noun("spelling", "spellings")}. They stay separate files, and their folder labels give the old title too."
+      "Different old titles now share {@groups.size.with_noun("spelling", "spellings")}. "
+      "They stay separate files, and their folder labels give the old title too."
     </summary>
     <ul id="namesakes">
       for number, group in @groups key number {
@@ -79,7 +82,8 @@ view Strangers() {
   if @strangers.is_empty() { return }
   <p class="note problem" id="strangers">
     <Icon name={icons.triangle_alert}/>
-    " The new alphabet has no place for {@strangers.map(stranger => stranger.letter).join(", ")}, so those are filed after its last letter. "
+    " The new alphabet has no place for {@strangers.map(stranger => stranger.letter).join(", ")}, "
+    "so those are filed after its last letter. "
     <button class="link" on.click={screens.show(:alphabets)}>"Mend the tables"</button>
   </p>
 }

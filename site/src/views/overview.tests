@@ -21,8 +21,11 @@ test "a file that only changes places in its drawer isn't counted" {
     and tab.count(css(".note")) == 0
 }
 
-test "in the sample, neighbors end up cabinets apart" {
-  expect open_tab("/").texts(css("#parting"))
+test "the sample needs another drawer, and has neighbors that end up cabinets apart" {
+  tab = open_tab("/")
+  expect tab.texts(css("#needs"))
+    == ["The new order takes 11 drawers in 3 cabinets, where today's takes 10."]
+  expect tab.texts(css("#parting"))
     == ["Бюджет 2025 and Вагон паркі are neighbors today, and will be 2 cabinets apart."]
 }
 

@@ -25,7 +25,9 @@ pub view PlanScreen() {
     <div>
       <Settings/>
       <p class="hint">
-        "Drag a divider's tab to move it and pin it. A folder has the color of the drawer that it's in today, and the hatching is room for growth."
+        "Drag a divider's tab to move it and pin it. "
+        "A folder has the color of the drawer that it's in today, "
+        "and the hatching is room for growth."
       </p>
       <Cabinets/>
       <Inspector/>

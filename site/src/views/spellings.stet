@@ -8,6 +8,7 @@ import ../desk
 import ../rules/alphabet { Casing }
 import ../rules/spelling { Spelling }
 import ../rules/tables
+import ./steady { Steady }
 
 data Row { at: Size, before: Text, after: Text, example: Text }
 Row is fields.Fields
@@ -73,29 +74,31 @@ pub view Spellings() {
   <section class="panel stack" id="spellings">
     <h3>"Spellings " <small>"Double-click to change one. The longest match wins."</small></h3>
     <SpellingForm/>
-    <grid.Grid
-      table={@table}
-      cursor={@cursor}
-      label="Spellings"
-      empty="With no spellings, each title stays as it is."
-      style.max-height="62vh"
-    >
-      view cell(row, field) {
-        if field == "actions" {
-          <button
-            class="ghost icon small"
-            aria-label="Remove the spelling of {row.before}"
-            on.click={remove(row)}
-          >
-            <Icon name={icons.x}/>
-          </button>
-        } else if field == "after" and row.after.is_empty() {
-          <span class="muted">"dropped"</span>
-        } else {
-          {@table.cell_text(row, field)}
+    <Steady>
+      <grid.Grid
+        table={@table}
+        cursor={@cursor}
+        label="Spellings"
+        empty="With no spellings, each title stays as it is."
+        style.max-height="62vh"
+      >
+        view cell(row, field) {
+          if field == "actions" {
+            <button
+              class="ghost icon small"
+              aria-label="Remove the spelling of {row.before}"
+              on.click={remove(row)}
+            >
+              <Icon name={icons.x}/>
+            </button>
+          } else if field == "after" and row.after.is_empty() {
+            <span class="muted">"dropped"</span>
+          } else {
+            {@table.cell_text(row, field)}
+          }
         }
-      }
-    </grid.Grid>
+      </grid.Grid>
+    </Steady>
   </section>
 }
 
