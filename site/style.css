@@ -31,7 +31,7 @@
   }
 }
 
-@media screen { body { background: var(--desk) } }
+@media screen { :root, body { background: var(--desk) } }
 
 @page { margin: 14mm }
 

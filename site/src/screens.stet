@@ -1,4 +1,5 @@
 // Which of the page's screens is showing.
+import ./picking
 
 pub table Screen | title: Str {
   cabinets       | "Cabinets"
@@ -9,4 +10,8 @@ pub table Screen | title: Str {
 
 pub var current = Screen.cabinets
 
-pub fn show(screen: Screen) { @current = screen }
+// What was picked is let go, or the cabinets would open scrolled down to it.
+pub fn show(screen: Screen) {
+  @current = screen
+  picking.clear()
+}

@@ -140,7 +140,7 @@ h3 span { margin-left: 0.5rem; color: var(--muted-foreground); font-weight: norm
 
 .tab span { overflow: hidden; text-overflow: ellipsis }
 .tab :global(svg) { flex: none; width: 0.85rem; height: 0.85rem; fill: currentColor }
-.divider:has(svg) { --divider: var(--pin) }
+.divider.pinned { --divider: var(--pin) }
 .tab[aria-pressed="true"] { outline: 3px solid var(--foreground); outline-offset: 1px }
 
 .spine:hover { translate: 0 -3px }

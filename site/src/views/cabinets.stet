@@ -81,6 +81,7 @@ view Divider(drawer: Run, section: Run) {
   <div
     class="divider"
     class.begins-drawer={start == 0}
+    class.pinned={picking.is_pinned(spot)}
     class.lifted={carrying.held == spot}
     style.left="{share(start)}%"
     style.width="{share(end - start)}%"

@@ -80,3 +80,11 @@ test "two tabs follow each other, and neither undoes the other's work" {
   expect first.is_disabled("Undo")
   expect first.is_visible("Divider J, pinned") and second.is_visible("Divider Aqt, pinned")
 }
+
+test "nothing is picked after a visit to another screen" {
+  tab = open_small()
+  tab.click("Divider E")
+  tab.click("Files")
+  tab.click("Cabinets")
+  expect picked(tab) == []
+}
