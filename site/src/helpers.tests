@@ -3,6 +3,7 @@ import json
 import test_tabs { BrowserTab, css, open_blank_tab }
 import ./rules/archive { Archive }
 import ./rules/examples { archive_of }
+import ./rules/presets { Preset }
 import ./rules/refilling
 
 // Eight files in drawers of 100 mm, two to a cabinet. By hand, the new order and its drawers are:
@@ -30,6 +31,14 @@ pub fn open_with(archive: Archive) -> BrowserTab {
 }
 
 pub fn open_small() -> BrowserTab { open_with(small_archive()) }
+
+// Opens files such as "Абай 300", in drawers of 400 mm with 20% for growth.
+pub fn open_files(lines: [Text], preset: Preset = :umlauts) -> BrowserTab {
+  var made = archive_of(lines, depth: 400, growth: 20)
+  made.use_preset(preset)
+  refilling.refill(edit made)
+  open_with(made)
+}
 
 pub fn plates(tab: BrowserTab) -> List<Text> { tab.texts(css(".drawer .plate")) }
 

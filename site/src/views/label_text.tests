@@ -1,0 +1,47 @@
+import test_tabs { css }
+import ../helpers { open_files, plates, rows, spines, tabs_of }
+
+with test_tabs
+
+test "a title's dash is a space on labels, and stays on its folder and in the index" {
+  tab = open_files([
+    "Астана_–_Алматы_жолы 300",
+    "Астана_–_Павлодар_жолы 300",
+    "Балқаш 200",
+    "Есіл 100",
+  ])
+  labels: List<Text> = ["A – Astana A", "Astana P", "B – E"]
+  expect plates(tab) == labels and tab.texts(css("#new-drawers b")) == labels
+  expect tabs_of(tab) == ["A", "Astana P", "B", "E"]
+  expect tab.texts(css("[role=treeitem]"))[2] == "Drawer 2 Astana P"
+  expect spines(tab, 2) == ["Astana – Pavlodar joly"]
+  tab.click("Print")
+  expect tab.texts(css("#drawer-labels strong")) == labels
+  tab.click("Index")
+  expect rows(tab, "#index", 6)[1] == "Астана – Павлодар жолы|Astana – Pavlodar joly|2|1|2|Astana P"
+}
+
+test "a hyphen or a dash between numbers is a space on labels" {
+  tab = open_files(["Бағдарлама_2020-2024 300", "Бағдарлама_2020—2025 300", "Есіл 300"])
+  expect plates(tab) == ["B – Bağdarlama 2020 2024", "Bağdarlama 2020 2025", "E"]
+}
+
+test "a title's quotation marks are left off labels, and stay on its folder's label" {
+  tab = open_files(["“Қазақтелеком”_АҚ 300", "«Қазпошта»_АҚ 300", `"Самұрық"_қоры 300`])
+  expect plates(tab) == ["Q – Qaza", "Qazp", "S"]
+  expect tab.texts(css(".cabinet h3")) == ["Cabinet 1 Q – S"]
+  expect tab.texts(css("#old-drawers b")) == ["Қ", "Қ", "С"]
+  tab.click("Print")
+  tab.click("Folder labels")
+  expect tab.texts(css("#folder-labels strong"))[1] == "«Qazpoşta» AQ"
+}
+
+test "an exact title has just the label's own quotation marks" {
+  tab = open_files(["«Абай» 300", "Абай_–_Семей_жолы 300", "Есіл 300"])
+  expect plates(tab) == ["A – “Abai”", "Abai S", "E"]
+}
+
+test "apostrophes stay on labels" {
+  tab = open_files(["Әл-Фараби 300", "Әл-Хорезми 300", "Есіл 300"], preset: :apostrophes)
+  expect plates(tab) == ["A' – A'l F", "A'l H", "E"]
+}
