@@ -1,3 +1,4 @@
+import unicode
 import ./alphabet { Alphabet }
 import ./archive { Divider }
 import ./examples { Sketch, archive_of, sketched }
@@ -41,46 +42,69 @@ test "an empty archive needs no cabinet" {
 // What follows is a clerk who has only the printed labels and the two alphabets. She shares no code
 // with the keys or the labels, so this tests the wording, which the proofs stop short of.
 
-// Writes each letter, number and space of a title as nine digits, so that text order is filing
-// order.
+const dashes = "-‐‑‒–—―−"
+const quotation_marks = `«»“”„"`
+
+fn has_any(text: Str, marks: Str) -> Bool { marks.char_list().any(mark => text.contains("{mark}")) }
+
+fn in_small_letters(title: Str, alphabet: Alphabet) -> Text {
+  var small: Text = title.replace("’", "'")
+  for letter in alphabet.letters {
+    small = small.replace(letter.capital.first_chars(1), letter.small.first_chars(1))
+  }
+
+  unicode.lower(small)
+}
+
+// Writes each letter, number and gap of a title as nine digits, so that text order is filing order.
 fn in_digits(title: Str, alphabet: Alphabet) -> Text {
-  var rest = title.trim(), digits = ""
+  small = in_small_letters(title, alphabet)
+  var rest = small[..], words: List<Text> = [""]
   while not rest.is_empty() {
-    number = rest[..rest.bytes.skip(0, ascii_set("2"))]
+    (next, number) = (rest.first_chars(1), rest[..rest.bytes.skip(0, ascii_set("0123456789"))])
     letter = alphabet.letters.filter(it => rest.starts_with(it.small)).max_by(it => it.small.size)
     (rank, size) = if letter is some(found) {
       (100_000 + (alphabet.letters.find(found) else 0), found.small.size)
-    } else if not number.is_empty() {
-      (number.to_int() else 0, number.size)
-    } else if rest.starts_with(" ") {
-      (1, rest.size - rest.trim_start().size)
+    } else if number.to_int() is some(value) {
+      (2 + value, number.size)
+    } else if next.char_list().any(unicode.is_letter) {
+      (200_000 + Int(next.char_list()[0]), next.size)
     } else {
-      (200_000, rest.first_chars(1).size)
+      if has_any(next, " /-–—") { words.push("") }
+      rest = rest[next.size..]
+      continue
     }
 
-    digits.add(rank.zero_pad(9))
+    words[words.size - 1].add(rank.zero_pad(9))
     rest = rest[size..]
   }
 
-  digits
+  words.filter(word => not word.is_empty()).join("000000001")
+}
+
+// She would take a dash for the middle of a label, and a quotation mark for an exact title.
+fn read_words(words: Str, alphabet: Alphabet) -> Text {
+  if has_any(words, dashes) or has_any(words, quotation_marks) { panic("a stray mark: {words}") }
+  if words.is_blank() or words != archive.tidy(words) { panic("a stray space: {words}") }
+  in_digits(words, alphabet)
 }
 
 // How a file compares with one end of a label: below 0 if it's before, and 0 if that end covers it.
 fn compare_with(ending: Str, folder: Folder, archive: Archive) -> Int {
   title = in_digits(folder.new_title, archive.new_alphabet)
-  (quoted, some(note)) = ending.trim_prefix("“").cut_text("”") else {
-    start = in_digits(ending, archive.new_alphabet)
+  (quoted, some(note)) = (ending.strip_prefix("“") else "").cut_text("”") else {
+    start = read_words(ending, archive.new_alphabet)
     return if title.starts_with(start) { 0 } else if title < start { -1 } else { 1 }
   }
 
-  named = in_digits(quoted, archive.new_alphabet)
+  named = read_words(quoted, archive.new_alphabet)
   if title != named {
     return if title < named { -1 } else { 1 }
   }
 
   (old_title, some(number)) = note.trim_prefix(" (").trim_suffix(")").cut_text(", № ") else return 0
   ours = (in_digits(folder.file.title, archive.old_alphabet), Int(folder.file.id))
-  theirs = (in_digits(old_title, archive.old_alphabet), number.to_int() else 0)
+  theirs = (read_words(old_title, archive.old_alphabet), number.to_int() else 0)
   if ours == theirs { 0 } else if ours < theirs { -1 } else { 1 }
 }
 
@@ -89,13 +113,7 @@ fn leads_to(label: Str, folder: Folder, archive: Archive) -> Bool {
   compare_with(from, folder, archive) >= 0 and compare_with(to else from, folder, archive) <= 0
 }
 
-test "the printed labels lead to each file's drawer, and to no other" (
-  sketches: List<Sketch>,
-  preset: Preset,
-  breaks: List<u8>,
-) {
-  var archive = sketched(sketches, preset, 0)
-  archive.dividers = breaks.map(at => Divider { kind: :drawer, before: Int(at) % 12 + 1 })
+fn expect_true_labels(archive: Archive) {
   plan = Plan(archive)
   for position, folder in plan.folders {
     drawer = plan.drawer_of(position)
@@ -111,4 +129,46 @@ test "the printed labels lead to each file's drawer, and to no other" (
       plan.sections.last_where(section => compare_with(plan.tab(section), folder, archive) >= 0)
     expect last_tab == plan.sections[plan.section_of(position)]
   }
+}
+
+test "the printed labels lead to each file's drawer, and to no other" (
+  sketches: List<Sketch>,
+  preset: Preset,
+  breaks: List<u8>,
+) {
+  var archive = sketched(sketches, preset, 0)
+  archive.dividers = breaks.map(at => Divider { kind: :drawer, before: Int(at) % 12 + 1 })
+  expect_true_labels(archive)
+}
+
+// Some pairs of these make one letter or number, such as С and х in 2018, or а and ’ in 2017.
+const characters = "аСхИі2" + "_/.,()'’" + dashes + quotation_marks
+
+type Few = List<u8> where 1 <= it.size <= 4
+
+test "they do so whatever punctuation or capitals the titles have" (
+  stem: Few,
+  titles: List<(Few, Bool)>,
+  preset: Preset,
+) {
+  // Half of all the picks are letters and numbers, and half of the titles begin alike.
+  all = characters.char_list()
+  lines = titles.map(((picks, has_stem)) => {
+    chars = (if has_stem { stem + picks } else { copy picks }).map(
+      pick => all[Int(pick) / 2 % (if pick % 2 == 0 { 6 } else { all.size })]
+    )
+    "{Text.from_chars(chars)} 40"
+  })
+
+  var archive = archive_of(lines)
+  archive.use_preset(preset)
+  expect_true_labels(archive)
+}
+
+test "any mark may stand before, between or after letters and numbers, or alone" {
+  (preset, mark) = (each(Preset.all), each(characters.char_list()[6..]))
+  titles = "* ** *Сх С*х Сх* Сх С_*_х а*'х а'х 2*5 25 3 Е*л Э*л".replace("*", "{mark}")
+  var archive = archive_of(titles.words().list().map(title => "{title} 100"))
+  archive.use_preset(preset)
+  expect_true_labels(archive)
 }
