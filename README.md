@@ -43,7 +43,8 @@ These are only tested:
 - Respelling a title, and turning it into a key. So it's a test, and not a proof, that the keys'
   order is the entered alphabet's.
 - The words on a label, and the labels of cabinets and dividers. A separate reader, which has only
-  those words and the alphabets, has to find each file of generated archives.
+  those words and the alphabets, has to find each file of generated archives, whatever punctuation
+  or capitals their titles have.
 - That a refill leaves the room for growth and chooses the best breaks, which is compared with
   trying every choice on small archives.
 - That following the moving list gives the plan, with no drawer overflowing as files are put in.
@@ -60,9 +61,18 @@ The brief leaves these open.
   under it too. In the 2018 alphabet I is the capital of both i and ı, and is filed as i.
 - **The ready-made tables are a starting point.** They weren't checked against the decrees, and
   their spellings of ё, ц, ч, щ, э, ю and я are common choices where an alphabet has no such letter.
-- **Labels.** "Aq – Bal" covers all that begins with Bal too. An end in quotation marks is that
-  title and no longer one. If a break parts files that are spelled alike, the labels give their old
-  titles and numbers. A new title that falls between two labels goes in the earlier drawer.
+- **Labels.** "Aq – Bal" covers all that begins with Bal too, but a number counts whole, so "Is 2"
+  doesn't cover Is 25. An end in quotation marks is that title and no longer one. If a break parts
+  files that are spelled alike, the labels give their old titles and numbers. A new title that falls
+  between two labels goes in the earlier drawer.
+- **Punctuation on labels.** On the labels of cabinets, drawers and dividers, a title's hyphen or
+  dash (- – —) is one space, and its quotation marks (« » “ ” „ ") are left off. Apostrophes stay.
+  Everywhere else a title keeps its punctuation. An end is always filed as its title is, so:
+  - A dot parts what would otherwise join into one letter or number: 2«5» is written 2·5.
+  - Rarer dashes, such as a non-breaking hyphen or a minus sign, don't part words in filing. They're
+    left off, and not made a space.
+  - A mark that the alphabet has as part of a letter stays.
+  - Titles with no letter or number are filed first, as if spelled alike, and are written “…”.
 - **Breaks.** A refill weighs few drawers, short labels and even loads, and may use a drawer more
   to get shorter labels. It uses the room for growth only for one thick file, or to keep files that
   are spelled alike together. By hand you may use all of that room, but no more.

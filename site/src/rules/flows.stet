@@ -37,20 +37,19 @@ pub fn flows(plan: Plan, moving: Moving) -> List<Flow> {
 pub data OldDrawer { key number: Int, load: Int, first: Text, last: Text }
 
 pub fn old_drawers(plan: Plan, moving: Moving) -> List<OldDrawer> {
-  var drawers = Map<Int, OldDrawer>()
+  var drawers = Map<Int, List<Size>>()
   for journey in moving.as_they_stand() {
-    file = plan.folders[journey.position].file
-    initial = file.title.first_chars(1)
-    edit drawer = drawers.get_or_insert(journey.from, OldDrawer {
-      number: journey.from,
-      load: 0,
-      first: initial,
-      last: "",
-    })
-
-    drawer.load += file.thickness
-    drawer.last = initial
+    drawers.get_or_insert(journey.from, []).push(journey.position)
   }
 
-  drawers.values()
+  drawers.map((number, positions) => OldDrawer {
+    number,
+    load: positions.sum(at => plan.folders[at].file.thickness),
+    first: old_initial(plan, positions[0]),
+    last: old_initial(plan, positions[positions.size - 1]),
+  })
+}
+
+fn old_initial(plan: Plan, position: Size) -> Text {
+  plan.old_order.plain(plan.folders[position].file.title).first_chars(1)
 }

@@ -65,6 +65,54 @@ fn ranks_of(symbols: [Symbol]) -> List<Int> { symbols.map(symbol => Int(symbol.r
 
 pub fn Order.ranks(self, title: Str) -> List<Int> { ranks_of(@symbols(title)) }
 
+// A title as labels write it. They have a use of their own for dashes and quotation marks, so it
+// has none, and yet it's filed just as the title is.
+pub fn Order.plain(self, title: Str) -> Text {
+  pieces = @plain_pieces(title)
+  chars = @casing.fold(pieces.join(""))
+  var written = "", at: Size = 0, has_symbol = false
+  for piece in pieces {
+    (rank, size) = @next_symbol(chars[at..])
+    has_symbol = has_symbol or rank is not none
+    written.add(piece)
+
+    // Without its marks, s«h» would read as the letter sh, and 2«5» as 25.
+    if size > piece.char_count() { written.add("·") }
+    at += piece.char_count()
+  }
+
+  if has_symbol { written } else { "…" }
+}
+
+// The letters, numbers, spaces and other marks that a label keeps of a title. A dash that filing
+// passes over can't be a space, so it's left off, and a mark that's part of a letter stays.
+fn Order.plain_pieces(self, title: Str) -> List<Text> {
+  (chars, folded) = (title.char_list(), @casing.fold(title))
+  var pieces = List<Text>(), at: Size = 0
+  while at < chars.size {
+    (char, (_, size)) = (chars[at], @next_symbol(folded[at..]))
+    if size > 0 {
+      pieces.push(Text.from_chars(chars[at..at + size]))
+    } else if is_gap(char) and char != '/' {
+      if not pieces.is_empty() and pieces.last() != " " { pieces.push(" ") }
+    } else if not is_dash(char) and not is_quotation_mark(char) {
+      pieces.push("{char}")
+    }
+
+    at += max(size, 1)
+  }
+
+  if pieces.last() == " " { pieces.truncate(pieces.size - 1) }
+  pieces
+}
+
+// A minus sign and a soft hyphen look like dashes too.
+fn is_dash(char: Char) -> Bool {
+  unicode.category(char) == :dash_punctuation or char is '−' | '\u{ad}'
+}
+
+fn is_quotation_mark(char: Char) -> Bool { char is '«' | '»' | '“' | '”' | '„' | '"' }
+
 // The letters of a title that the alphabet has no place for, in their small forms.
 pub fn Order.strangers(self, title: Str) -> List<Char> {
   @ranks(title)

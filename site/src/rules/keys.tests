@@ -33,6 +33,20 @@ test "each symbol knows where it ends in its title" {
   expect symbols.map(symbol => Int(symbol.end)) == [3, 4, 6, 8]
 }
 
+fn plain(letters: Str, title: Str) -> Text { Order(Alphabet.read(letters)).plain(title) }
+
+test plain {
+  "a b", "– «A» — b-a, „b“/a’ –"              => "A b a, b/a’"
+  // A dot parts what would otherwise become one letter or number.
+  "s h", "S«h»"                               => "Sh"
+  "s h sh", "S«h» 2«5» s«s»"                  => "S·h 2·5 ss"
+  "a a'", "«a»'"                              => "a·'"
+  // Filing passes over a non-breaking hyphen, so a space would lead elsewhere.
+  "a b", "a\u{2011}b a \u{2011} b 2\u{2011}5" => "ab a b 2·5"
+  // A mark that's part of a letter isn't the title's punctuation.
+  `a a" b-`, `"a" b-a-a`                      => `a" b-a a`
+}
+
 // This model spells each title with one ASCII character for each letter, and compares those.
 test "any order of any letters agrees with a plain model" (seed: u8, a: List<Pick>, b: List<Pick>) {
   pool = ["ä", "қ", "sh", "b"]

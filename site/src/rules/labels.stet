@@ -1,6 +1,6 @@
 // A label says which titles a run of folders holds, as in "Aq – Bal". Each end of it is the start
 // of a folder's key, cut just long enough to differ from the folder next door.
-import ./keys { precedes, shared_length }
+import ./keys { Order, precedes, shared_length }
 import ./shelf { Folder, is_in_order }
 
 part proofs/labels
@@ -55,11 +55,12 @@ fn cut(key: [Int], length: Size) -> [Int] {
 
 // Writes the first `length` ranks of a folder's key. Quotation marks mean that title and no longer
 // one. A title that several files share is followed by the old title and the file's number.
-pub fn wording(folder: Folder, length: Size) -> Text {
+pub fn wording(folder: Folder, length: Size, new_order: Order, old_order: Order) -> Text {
   if folder.symbols.get(length - 1) is some(symbol) {
-    return folder.new_title.first_chars(symbol.end)
+    return new_order.plain(folder.new_title.first_chars(symbol.end))
   }
 
-  if length == folder.symbols.size + 1 { return "“{folder.new_title}”" }
-  "“{folder.new_title}” ({folder.file.title}, № {folder.file.id})"
+  exact = "“{new_order.plain(folder.new_title)}”"
+  if length == folder.symbols.size + 1 { return exact }
+  "{exact} ({old_order.plain(folder.file.title)}, № {folder.file.id})"
 }

@@ -2,12 +2,15 @@ import ./examples { archive_of }
 
 // The labels of the runs that begin at these positions.
 fn written(titles: [Text], starts: [Size]) -> List<Text> {
-  folders = shelf.shelve(archive_of(titles.map(title => "{title} 1")))
+  archive = archive_of(titles.map(title => "{title} 1"))
+  folders = shelf.shelve(archive)
+  (new_order, old_order) = (Order(archive.new_alphabet), Order(archive.old_alphabet))
   List.filled_by(starts.size, at => {
     (start, end) = (starts[at], starts.get(at + 1) else folders.size)
     if not (start < end <= folders.size) { panic("that's no run") }
     label = label_for(folders, start, end)
-    "{wording(folders[start], label.from.size)} – {wording(folders[end - 1], label.to.size)}"
+    from = wording(folders[start], label.from.size, new_order, old_order)
+    "{from} – {wording(folders[end - 1], label.to.size, new_order, old_order)}"
   })
 }
 
@@ -33,4 +36,14 @@ test "a label doesn't end with a space, or in the middle of a number" {
 test "a break between titles that are spelled alike names the files" {
   expect written(["Арал", "Эльтай", "Елтай", "Жем"], [0, 2])
     == ["A – “Eltai” (Елтай, № 3)", "“Eltai” (Эльтай, № 2) – J"]
+}
+
+test "an old title loses its dashes and quotation marks too" {
+  expect written(["«Эльтай»-2", "Елтай_—_2"], [0, 1])
+    == ["E – “Eltai 2” (Елтай 2, № 2)", "“Eltai 2” (Эльтай 2, № 1) – “Eltai 2” (Эльтай 2, № 1)"]
+}
+
+test "a title with no letter or number is written as three dots" {
+  expect written(["—", "Абай"], [0]) == ["“…” – A"]
+  expect written(["«»", "?!", "Абай"], [0, 1]) == ["“…” – “…” (…, № 1)", "“…” (…, № 2) – A"]
 }

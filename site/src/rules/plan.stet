@@ -1,6 +1,7 @@
 // The plan says which drawer each file goes in, which divider it's behind, and what the labels say.
 // Its claims are the page's rules, and only `Plan.new` can make one.
 import ./archive { Archive, Depth, DrawerCount, Kind, files_behind }
+import ./keys { Order }
 import ./labels { Label, is_label_of, label_for }
 import ./packing { Span, load, pack, tiles }
 import ./shelf { Folder, is_in_order, shelve }
@@ -14,6 +15,8 @@ pub type Plan {
   pub readonly sections: List<Run>,
   pub readonly depth: Depth,
   pub readonly drawers_per_cabinet: DrawerCount,
+  pub readonly new_order: Order,
+  pub readonly old_order: Order,
 }
   claim is_in_order(@folders)
   claim divides(@folders, @drawers) and divides(@folders, @sections)
@@ -52,6 +55,8 @@ pub fn Plan.new(archive: Archive) -> Plan {
     folders,
     depth: archive.depth,
     drawers_per_cabinet: archive.filling.drawers_per_cabinet,
+    new_order: Order(archive.new_alphabet),
+    old_order: Order(archive.old_alphabet),
   }
 }
 
@@ -155,10 +160,12 @@ pub fn Plan.sections_in(self, drawer: Run) -> Span {
   Span { start: @section_of(drawer.span.start), end: @section_of(drawer.span.end - 1) + 1 }
 }
 
-// What's written on the tab of the divider that a run begins with.
-pub fn Plan.tab(self, run: Run) -> Text {
-  labels.wording(@folders[run.span.start], run.label.from.size)
+fn Plan.wording(self, position: Size, length: Size) -> Text {
+  labels.wording(@folders[position], length, @new_order, @old_order)
 }
+
+// What's written on the tab of the divider that a run begins with.
+pub fn Plan.tab(self, run: Run) -> Text { @wording(run.span.start, run.label.from.size) }
 
 // The tab of the divider that a folder is behind.
 pub fn Plan.tab_before(self, position: Size) -> Text { @tab(@sections[@section_of(position)]) }
@@ -171,7 +178,7 @@ pub fn Plan.cabinet_label(self, cabinet: Size) -> Text {
 }
 
 fn Plan.label_across(self, first: Run, last: Run) -> Text {
-  ending = labels.wording(@folders[last.span.end - 1], last.label.to.size)
+  ending = @wording(last.span.end - 1, last.label.to.size)
   if first.label.from == last.label.to { ending } else { "{@tab(first)} – {ending}" }
 }
 

@@ -5,7 +5,9 @@ import ./label_text { LabelText }
 pub view DrawerLabels() {
   <p>
     "A label covers both of its ends, so Aq – Bal holds every title that begins with Bal too. "
+    "A number counts whole, so Is 2 doesn't cover Is 25. "
     "An end in quotation marks is that title and no longer one. "
+    "Titles with no letter or number come first, and are all written “…”. "
     "A new title that falls between two labels goes in the earlier drawer."
   </p>
   <h3>"For the cabinets"</h3>

@@ -20,6 +20,12 @@ test "there's a label for each cabinet, drawer and divider" {
   ]
 }
 
+test "the sheet says how to read a number, and a title that has no letter" {
+  tab = open_screen("Print")
+  expect tab.has_text(css(".paper"), "A number counts whole, so Is 2 doesn't cover Is 25.")
+  expect tab.has_text(css(".paper"), "no letter or number come first, and are all written “…”.")
+}
+
 test "folder labels are in today's order, and tell namesakes apart" {
   tab = open_screen("Print")
   tab.click("Folder labels")
