@@ -1,4 +1,4 @@
-import test_tabs { css }
+import test_tabs { BrowserTab, css }
 import ../helpers { open_files, plates, rows, spines, tabs_of }
 
 with test_tabs
@@ -44,4 +44,24 @@ test "an exact title has just the label's own quotation marks" {
 test "apostrophes stay on labels" {
   tab = open_files(["Әл-Фараби 300", "Әл-Хорезми 300", "Есіл 300"], preset: :apostrophes)
   expect plates(tab) == ["A' – A'l F", "A'l H", "E"]
+}
+
+// No front is taller than that of a drawer with a short label, and nothing spills out of one.
+fn expect_neat_fronts(tab: BrowserTab) {
+  usual = test_tabs.open_tab("/", browser: "other").bounding_box(css("#drawer-0 .front")).height
+  expect tab.bounding_boxes(css(".front")).filter(front => front.height > usual) == []
+  expect not tab.overflows_horizontally(css("html, .front, .plate"))
+}
+
+test "a long label fits on the front of its drawer" {
+  minutes = "Алқа_отырыстарының_хаттамалары,_2000_ж.,"
+  tab = open_files([
+    "Алматы_облысы 300",
+    "Алматы_–_Павлодар_жолы 150",
+    "{minutes}_2 150",
+    "{minutes}_3 300",
+  ])
+  expect plates(tab)[1] == "Almaty P – Alqa otyrystarynyñ hattamalary, 2000 j., 2"
+  expect_neat_fronts(tab)
+  expect tab.bounding_box(css("#drawer-1 .front")).x < tab.bounding_box(css("#tray-1")).x
 }
