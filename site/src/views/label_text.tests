@@ -1,4 +1,5 @@
 import test_tabs { BrowserTab, css }
+import unicode
 import ../helpers { open_files, plates, rows, spines, tabs_of }
 
 with test_tabs
@@ -64,4 +65,50 @@ test "a long label fits on the front of its drawer" {
   expect plates(tab)[1] == "Almaty P – Alqa otyrystarynyñ hattamalary, 2000 j., 2"
   expect_neat_fronts(tab)
   expect tab.bounding_box(css("#drawer-1 .front")).x < tab.bounding_box(css("#tray-1")).x
+}
+
+// Each title is the start of the next, and fills a drawer. So the labels come in every length.
+fn open_lengths(title: Str, step: Int) -> BrowserTab {
+  open_files(List.filled_by(title.char_count() / step, n => {
+    "{title.first_chars((n + 1) * step).trim().replace(" ", "_")} 300"
+  }))
+}
+
+test "labels of any length fit, in any window" {
+  set_time_limit(120s)
+  title = "Су ресурстары комитетінің облыстық басқармаларымен хат алмасу, 2000 ж."
+  tab = match each(0..4) {
+    0 => open_lengths(title, 1)
+    1 => open_lengths(unicode.upper(title), 2)
+    2 => open_lengths("Мм ".repeat(66), 6)
+    else => open_lengths("М".repeat(200), 10)
+  }
+
+  expect_neat_fronts(tab)
+  tab.resize(720, 800)
+  expect not tab.overflows_horizontally(css("html, .front, .plate"))
+  tab.resize(360, 700)
+  expect not tab.overflows_horizontally(css("html, .front, .plate"))
+}
+
+// An M is about 0.8 times as wide as a line is high, so a word of them on two lines has half that.
+fn broken_words(tab: BrowserTab, labels: Str) -> List<Text> {
+  (ends, boxes) = (tab.texts(css("{labels} span")), tab.bounding_boxes(css("{labels} span")))
+  var broken = List<Text>()
+  for at, end in ends {
+    letters = end.char_list().count(char => char == 'M')
+    if boxes[at].width / boxes[at].height < 0.6 * F64(letters) { broken.push(end) }
+  }
+
+  broken
+}
+
+test "a long word isn't broken on a drawer's front, or on paper" {
+  tab = open_lengths("М".repeat(20), 1)
+  expect broken_words(tab, ".plate") == []
+  tab.resize(360, 700)
+  expect broken_words(tab, ".plate") == []
+  sheet = open_lengths("М".repeat(12), 1)
+  sheet.click("Print")
+  expect broken_words(sheet, ".cut-outs") == []
 }
