@@ -73,6 +73,9 @@ The brief leaves these open.
     left off, and not made a space.
   - A mark that the alphabet has as part of a letter stays.
   - Titles with no letter or number are filed first, as if spelled alike, and are written “…”.
+- **Long labels** are set smaller, so that no word is broken unless it's longer than a line. One that
+  still won't fit on a drawer's front is drawn across the top of that drawer. The chart, the outline
+  and a narrow tab show only the start of one.
 - **Breaks.** A refill weighs few drawers, short labels and even loads, and may use a drawer more
   to get shorter labels. It uses the room for growth only for one thick file, or to keep files that
   are spelled alike together. By hand you may use all of that room, but no more.

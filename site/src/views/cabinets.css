@@ -1,6 +1,6 @@
 .cabinet { display: grid; gap: 0.5rem; margin-bottom: 1.5rem; scroll-margin: 1rem }
 
-h3 { margin: 0; font: 700 1.25rem var(--font-heading) }
+h3 { margin: 0; font: 700 1.25rem var(--font-heading); overflow-wrap: anywhere }
 h3 span { margin-left: 0.5rem; color: var(--muted-foreground); font-weight: normal }
 
 .drawer {
@@ -35,6 +35,11 @@ h3 span { margin-left: 0.5rem; color: var(--muted-foreground); font-weight: norm
   font: 700 1.25rem/1.15 var(--font-heading);
   overflow-wrap: anywhere;
 }
+
+:is(.lettering-medium, .lettering-small) .front { gap: 0.3rem; padding: 0.5rem }
+.lettering-medium .plate { padding-block: 0.3rem; font-size: 1rem }
+.lettering-small .plate { padding-block: 0.3rem; font-size: 0.8rem }
+.lettering-banner .plate { grid-column: 1 / -1; margin-block: 0.5rem 0.2rem; font-size: 1rem; text-align: center }
 
 .load.tight { color: #ffd479; font-weight: 600 }
 
@@ -184,4 +189,7 @@ h3 span { margin-left: 0.5rem; color: var(--muted-foreground); font-weight: norm
   .drawer { grid-template-columns: minmax(0, 1fr) }
   .front { grid-template-columns: auto 1fr auto; align-items: center; gap: 0.75rem; padding: 0.4rem 0.75rem; border-radius: 6px }
   .plate { padding: 0.15rem; font-size: 1.05rem }
+  .load { grid-column: -2 }
+  :is(.lettering-medium, .lettering-small) .plate { grid-area: 2 / 1 / auto / -1 }
+  .lettering-banner .plate { font-size: 0.8rem }
 }

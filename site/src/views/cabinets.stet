@@ -5,7 +5,7 @@ import ../desk
 import ../picking { Spot }
 import ../rules/plan { Run }
 import ../rules/refilling
-import ./label_text { LabelText }
+import ./label_text { LabelText, fits }
 
 pub view Cabinets() {
   <div class="cabinets" id="cabinets" class.dragging={carrying.held is not none}>
@@ -27,15 +27,34 @@ fn offset(drawer: Run, position: Size) -> Int {
   desk.plan.folders[drawer.span.start..position].sum(folder => folder.file.thickness)
 }
 
+// A label is set in the largest type that fits the drawer's front. If none does, it goes
+// across the top of the drawer as a banner. The ems and lines are what cabinets.css leaves room
+// for.
+type Lettering = large | medium | small | banner
+
+fn lettering_for(label: Str) -> Lettering {
+  if fits(label, 5.9, 2) { return :large }
+  if fits(label, 8.4, 4) { return :medium }
+  if fits(label, 10.5, 5) { :small } else { :banner }
+}
+
 view Drawer(at: Size, drawer: Run) {
   live load = desk.plan.load(drawer)
   live limit = refilling.fill_limit(desk.archive)
   live sections = desk.plan.sections_in(drawer)
+  live label = desk.plan.label(drawer)
+  live lettering = lettering_for(@label)
 
-  <div class="drawer" id="drawer-{at}" role="group" aria-label="Drawer {at + 1}">
+  <div
+    class="drawer lettering-{@lettering.name}"
+    id="drawer-{at}"
+    role="group"
+    aria-label="Drawer {at + 1}"
+  >
+    if @lettering == :banner { <Plate label={@label}/> }
     <div class="front">
       <span class="drawer-number">"Drawer {at + 1}"</span>
-      <strong class="plate"><LabelText text={desk.plan.label(drawer)}/></strong>
+      if @lettering != :banner { <Plate label={@label}/> }
       <span class="load" class.tight={@load > @limit}>"{@load} of {desk.plan.depth} mm"</span>
     </div>
     <div class="tray" id="tray-{at}">
@@ -48,6 +67,10 @@ view Drawer(at: Size, drawer: Run) {
       if carrying.landing is some(landing) and landing.drawer == at { <Marker landing={landing}/> }
     </div>
   </div>
+}
+
+view Plate(label: Str) {
+  <strong class="plate"><LabelText text={label}/></strong>
 }
 
 // There are too many folders for Tab to stop at, so the keys reach them through the outline.

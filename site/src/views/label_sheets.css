@@ -24,17 +24,21 @@ li {
 }
 
 strong { font-family: var(--font-heading); line-height: 1.15 }
+
+/* A word that's broken across lines would read as two, so the type shrinks until the widest fits. */
+.large strong, .tabs strong { font-size: clamp(7pt, (var(--width) - 5mm) / var(--widest-word), var(--size)) }
+
 small { color: #444; font-size: 8pt }
 
 .large { --width: 55mm }
 .large li { min-height: 32mm }
-.large strong { font-size: 30pt }
-.large strong.long { font-size: 13pt }
+.large strong { --size: 30pt }
+.large strong.long { --size: 13pt }
 .large small { font-size: 9pt; letter-spacing: 0.08em; text-transform: uppercase }
 
 .tabs { --width: 40mm }
-.tabs strong { font-size: 16pt }
-.tabs strong.long { font-size: 10pt }
+.tabs strong { --size: 16pt }
+.tabs strong.long { --size: 10pt }
 
 .folders { --width: 55mm }
 .folders li { min-height: 16mm; text-align: start }

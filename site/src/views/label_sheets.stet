@@ -1,6 +1,6 @@
 // The replacement labels, laid out to be printed and cut apart.
 import ../desk
-import ./label_text { LabelText }
+import ./label_text { LabelText, widest_word }
 
 pub view DrawerLabels() {
   <p>
@@ -50,9 +50,9 @@ pub view DrawerLabels() {
   </ul>
 }
 
-// A long label is set smaller, and never cut short.
+// A label that's long, or has a long word, is set smaller, and never cut short.
 view Words(text: Str) {
-  <strong class.long={text.char_count() > 12}><LabelText text={text}/></strong>
+  <strong class.long={text.char_count() > 12} style.--widest-word={widest_word(text)}><LabelText text={text}/></strong>
 }
 
 // These are in the order that the files stand in today, so they can be stuck on before the move.

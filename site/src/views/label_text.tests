@@ -47,11 +47,12 @@ test "apostrophes stay on labels" {
   expect plates(tab) == ["A' – A'l F", "A'l H", "E"]
 }
 
-// No front is taller than that of a drawer with a short label, and nothing spills out of one.
+// No front is taller than one with a short label, nothing spills out, and the trays keep one scale.
 fn expect_neat_fronts(tab: BrowserTab) {
   usual = test_tabs.open_tab("/", browser: "other").bounding_box(css("#drawer-0 .front")).height
   expect tab.bounding_boxes(css(".front")).filter(front => front.height > usual) == []
   expect not tab.overflows_horizontally(css("html, .front, .plate"))
+  expect Set.of(tab.bounding_boxes(css(".tray")).map(tray => tray.width.to_fixed(0))).size == 1
 }
 
 test "a long label fits on the front of its drawer" {
@@ -64,7 +65,7 @@ test "a long label fits on the front of its drawer" {
   ])
   expect plates(tab)[1] == "Almaty P – Alqa otyrystarynyñ hattamalary, 2000 j., 2"
   expect_neat_fronts(tab)
-  expect tab.bounding_box(css("#drawer-1 .front")).x < tab.bounding_box(css("#tray-1")).x
+  expect tab.count(css(".front .plate")) == 3
 }
 
 // Each title is the start of the next, and fills a drawer. So the labels come in every length.
