@@ -1,5 +1,5 @@
 import test_tabs { BrowserTab, css, in_row, role }
-import ../helpers { loads, open_screen, rows, spines }
+import ../helpers { loads, open_files, open_screen, rows, spines }
 
 with test_tabs
 
@@ -68,4 +68,25 @@ test "ticked files are removed together" {
   expect tab.is_visible("6 files on record") and tab.is_disabled("Remove ticked")
   tab.click("Cabinets")
   expect loads(tab) == ["75 of 100 mm", "75 of 100 mm"]
+}
+
+// Each file's drawer today, in the order that the files were added.
+fn drawers_today(tab: BrowserTab) -> List<Text> {
+  rows(tab, "main", 6).reversed().map(row => row.split('|').list()[3])
+}
+
+test "what's left of a crammed drawer is guessed to be in it, and is moved" {
+  tab = open_files(["Абай 200 1", "Ақсу 190", "Арал 20", "Балқаш 200 2", "Бейнеу 100"])
+  expect tab.texts(css(".overview h2")) == ["4 of 5 files change drawers"]
+  tab.click("Files")
+  expect drawers_today(tab) == ["1", "≈ 1", "≈ 1", "2", "≈ 2"]
+  tab.click("Print")
+  tab.click("Moving list")
+  expect rows(tab, "#take-out", 5)[..2] == ["☐|≈ 1|Ақсу|2|Drawer 2", "☐|≈ 1|Арал|3|Drawer 2"]
+}
+
+test "guesses stop short of the next drawer that's entered, and go on after the last" {
+  tab = open_files(["Абай 300 1", "Ақсу 300", "Арал 300", "Балқаш 100 3", "Бейнеу 350"])
+  tab.click("Files")
+  expect drawers_today(tab) == ["1", "≈ 2", "≈ 2", "3", "≈ 4"]
 }
