@@ -14,7 +14,8 @@ browser. It's written in Stet, whose pages are experimental, and has been tried 
 
 It opens on a made-up archive. "Start your own" empties that.
 
-1. **Files.** Enter each old title and its thickness, or paste a list from a spreadsheet.
+1. **Files.** Enter each old title and its thickness, or paste a list from a spreadsheet. Give
+   today's drawer for the first file of each drawer, and for the very last file too.
 2. **Alphabets.** Start from Kazakh's Latin alphabet of 2021, 2018 or 2017. Change any spelling, and
    drag or retype the order of the letters.
 3. **Cabinets.** See where each drawer's files go, and set the drawers' depth and the room for
@@ -37,6 +38,9 @@ is its new title, old title and number, turned into the letters' places in their
 - **No drawer holds more than its depth.** An archive can't have a file that's thicker than that.
 - **A refill keeps every pinned divider** (refilling.stet), and a file that has a drawer's divider
   in front of it is first in its drawer.
+- **Every guess at today's drawer is right** (today.stet), however full the drawers are, if the files
+  stand in the old order, no drawer's number is skipped, and the drawers of each drawer's first file
+  and of the very last file are entered. Sorting the files into the old order is only tested.
 
 These are only tested:
 
@@ -47,6 +51,7 @@ These are only tested:
   or capitals their titles have.
 - That a refill leaves the room for growth and chooses the best breaks, which is compared with
   trying every choice on small archives.
+- The guesses when less is entered or a number is skipped, which are compared with a plain model.
 - That following the moving list gives the plan, with no drawer overflowing as files are put in.
 - Reading lists, saving, and all that the page draws and does.
 
@@ -84,8 +89,13 @@ The brief leaves these open.
 - **Drawers** are all the same depth, are numbered straight through the cabinets, and are as many
   as it takes. Dividers count as having no thickness, and a folder's is in whole millimeters.
 - **Today's drawer** is optional. Where it's blank, the file is taken to follow the one before it in
-  the old order, and the guess is marked ≈. The moving list takes each drawer to be in the old
-  order, and lifts as few files as it can.
+  the old order, starting from drawer 1, and the guess is marked ≈. Guesses go on to the next number
+  when a drawer is full. But if the next file that's entered has a higher number, they never reach
+  it: the drawer just before takes whatever is left, however full that makes it. Between two files
+  of one drawer they stay in it. After the last entered file nothing stops them, which is why to
+  enter the very last. An empty drawer or a skipped number looks like one with no file entered, so
+  enter the last file before it too.
+- **The moving list** takes each drawer to be in the old order, and lifts as few files as it can.
 - **Size.** An archive has at most 5,000 files. At that size a change took up to a second here.
 
 ## The code

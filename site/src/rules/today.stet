@@ -30,12 +30,13 @@ spec fn is_entered_from(folders: [Folder], order: [Size], drawers: [Int]) -> Boo
 }
 
 // A file whose drawer wasn't entered is taken to follow the one before it in the old order, in the
-// next drawer if that one is full. But it's never put beyond the next file whose drawer is known.
+// next drawer if that one is full. But it never goes on into or past the drawer of the next file
+// that was entered, so a drawer may be crammed.
 pub fn locate(folders: [Folder], order: [Size], depth: Int) -> List<Whereabouts> {
   proved require is_order_of(order, folders)
   claim result.size == folders.size
 
-  // With that much entered, every guess is right, however full the drawers are.
+  // If the clerk has entered enough, every guess is right, however full the drawers are.
   claim every drawers: List<Int> {
     if is_entered_from(folders, order, drawers) {
       every turn, at in order { result[at].drawer == drawers[turn] }
@@ -63,7 +64,9 @@ pub fn locate(folders: [Folder], order: [Size], depth: Int) -> List<Whereabouts>
     if file.drawer_today is some(known) {
       drawer = known
     } else {
-      while (loads.get(drawer) else 0) + file.thickness > depth and next_known[turn] != drawer {
+      while (loads.get(drawer) else 0) + file.thickness > depth
+          and next_known[turn] != drawer
+          and next_known[turn] != drawer + 1 {
         drawer += 1
       }
 

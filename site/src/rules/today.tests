@@ -16,7 +16,7 @@ test "with no drawers entered, they're taken to be filled in the old order" {
   expect located(["Х 1", "В 50", "Ж 50", "А 60"]) == "А~1 В~2 Ж~2 Х~3"
 }
 
-test "a file follows the one before it, so the first of each drawer is enough" {
+test "a file follows the one before it" {
   expect located(["А 10 3", "Б 10", "В 10 7", "Г 10"]) == "А3 Б~3 В7 Г~7"
 }
 
@@ -26,6 +26,11 @@ test "a guess counts the files that are known to be in a drawer" {
 
 test "a guess between two files of one drawer is that drawer, even if it's full" {
   expect located(["А 60 1", "Б 50", "В 40 1"]) == "А1 Б~1 В1"
+}
+
+test "what overflows is taken to be in a skipped drawer, unless the file before that is entered" {
+  expect located(["А 60 1", "Б 50", "В 50", "Г 10 3"]) == "А1 Б~2 В~2 Г3"
+  expect located(["А 60 1", "Б 50", "В 50 1", "Г 10 3"]) == "А1 Б~1 В1 Г3"
 }
 
 // The drawers of files that are given in the old order, each as its thickness and any drawer today.

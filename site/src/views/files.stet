@@ -83,7 +83,8 @@ pub view FileList() {
     <h2>"{desk.archive.files.size.with_noun("file", "files")} on record"</h2>
     <p>
       "Double-click a cell to correct it. Where “Drawer today” is blank, it's guessed from the old "
-      "order, so it's enough to fill it in for the first file of each drawer."
+      "order. Fill it in for the first file of each drawer, and for the very last file too. If a "
+      "drawer is empty or its number is skipped, also fill it in for the last file before it."
     </p>
   </header>
   <div class="panel stack">

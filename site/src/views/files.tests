@@ -89,4 +89,5 @@ test "guesses stop short of the next drawer that's entered, and go on after the 
   tab = open_files(["Абай 300 1", "Ақсу 300", "Арал 300", "Балқаш 100 3", "Бейнеу 350"])
   tab.click("Files")
   expect drawers_today(tab) == ["1", "≈ 2", "≈ 2", "3", "≈ 4"]
+  expect tab.has_text(css(".intro"), "first file of each drawer, and for the very last file too.")
 }
