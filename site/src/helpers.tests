@@ -57,6 +57,14 @@ pub fn enter(tab: BrowserTab, field: Str, text: Str) {
   tab.press("enter")
 }
 
+// Fills in the form on the Files screen.
+pub fn add(tab: BrowserTab, title: Str, thickness: Str, drawer: Str = "") {
+  tab.type("Title in the old spelling", title)
+  tab.type("Thickness in mm", thickness)
+  tab.type("Its drawer today", drawer)
+  tab.click("Add file")
+}
+
 pub fn open_screen(title: Str) -> BrowserTab {
   tab = open_small()
   tab.click(title)

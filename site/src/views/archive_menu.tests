@@ -1,5 +1,5 @@
-import test_tabs { BrowserTab, css, open_blank_tab }
-import ../helpers { open_small, plates }
+import test_tabs { BrowserTab, css, in_row, open_blank_tab, role }
+import ../helpers { add, open_small, plates, rows }
 
 with test_tabs
 
@@ -55,4 +55,27 @@ test "the sample says that it's made up, until it's replaced" {
   tab.click("Start your own")
   tab.click("Remove all")
   expect tab.is_visible("0 files on record") and not tab.is_visible("Start your own")
+}
+
+// The number and the title of each file on the Files screen, newest first.
+fn numbered(tab: BrowserTab) -> List<Text> {
+  rows(tab, "main", 6).map(row => row.split('|').list()[..2].join(" "))
+}
+
+test "starting your own begins the numbers again, and removing files doesn't" {
+  tab = test_tabs.open_tab("/")
+  tab.click("Start your own")
+  tab.click("Remove all")
+  add(tab, "Абай", "20")
+  add(tab, "Вагон", "20")
+  expect numbered(tab) == ["2 Вагон", "1 Абай"]
+  tab.click(in_row("Абай", role(:checkbox)))
+  tab.click(in_row("Вагон", role(:checkbox)))
+  tab.click("Remove ticked")
+  add(tab, "Есіл", "20")
+  expect numbered(tab) == ["3 Есіл"]
+  for _ in 0..5 { tab.click("Undo") }
+  expect tab.is_visible("137 files on record")
+  add(tab, "Жем", "20")
+  expect numbered(tab)[0] == "138 Жем"
 }

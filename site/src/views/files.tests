@@ -1,14 +1,7 @@
 import test_tabs { BrowserTab, css, in_row, role }
-import ../helpers { loads, open_files, open_screen, rows, spines }
+import ../helpers { add, loads, open_files, open_screen, rows, spines }
 
 with test_tabs
-
-fn add(tab: BrowserTab, title: Str, thickness: Str, drawer: Str = "") {
-  tab.type("Title in the old spelling", title)
-  tab.type("Thickness in mm", thickness)
-  tab.type("Its drawer today", drawer)
-  tab.click("Add file")
-}
 
 fn retype(tab: BrowserTab, cell: Str, text: Str) {
   tab.double_click(css("td", text: cell))
