@@ -79,3 +79,27 @@ test "starting your own begins the numbers again, and removing files doesn't" {
   add(tab, "Жем", "20")
   expect numbered(tab)[0] == "138 Жем"
 }
+
+type Before = sample | own_files | some_ticked | all_removed
+
+test "a fresh start keeps the settings, and nothing of the files that were there" {
+  before = each(Before.all)
+  tab = if before == :sample { test_tabs.open_tab("/") } else { open_small() }
+  tab.click("Files")
+  if before == :some_ticked { tab.click(in_row("Хромтау", role(:checkbox))) }
+  if before == :all_removed {
+    tab.click(css("thead input[type=checkbox]"))
+    tab.click("Remove ticked")
+  }
+
+  choose(tab, "Start with no files…")
+  tab.click("Remove all")
+  add(tab, "Шу", "20")
+  expect numbered(tab) == ["1 Шу"] and tab.is_disabled("Remove ticked")
+  tab.reload()
+  expect tab.texts(css(".load"))
+    == [if before == :sample { "20 of 400 mm" } else { "20 of 100 mm" }]
+  tab.click("Files")
+  add(tab, "Жем", "20")
+  expect numbered(tab) == ["2 Жем", "1 Шу"]
+}
