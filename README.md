@@ -96,6 +96,8 @@ The brief leaves these open.
   enter the very last. An empty drawer or a skipped number looks like one with no file entered, so
   enter the last file before it too.
 - **The moving list** takes each drawer to be in the old order, and lifts as few files as it can.
+- **Files' numbers** begin again at 1 after "Start your own" or "Start with no files…", which keep
+  the tables and the settings. Removing ticked files never frees a number.
 - **Size.** An archive has at most 5,000 files. At that size a change took up to a second here.
 
 ## The code

@@ -132,10 +132,18 @@ pub fn Archive.correct(edit self, id: FileId, entry: Entry) {
 
 pub fn Archive.remove(edit self, ids: [FileId]) {
   claim @files == (old @files).filter(file => not ids.has(file.id))
+  claim @next_id == old @next_id
 
   proof ids_ascend(@files)
   @files.retain(file => not ids.has(file.id))
   @dividers.retain(divider => not ids.has(divider.before))
+}
+
+// Unlike removing every file, this frees their numbers. The tables and the settings stay.
+pub fn Archive.start_over(edit self) {
+  @files = []
+  @dividers = []
+  @next_id = 1
 }
 
 pub fn Archive.set_depth(edit self, depth: Depth) {

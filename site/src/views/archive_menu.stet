@@ -47,7 +47,7 @@ action start_empty() {
     accept: "Remove all",
     is_destructive: true,
   ) {
-    desk.revise(it => it.remove(it.files.map(file => file.id)))
+    desk.revise(it => it.start_over())
     screens.show(:files)
   }
 }
