@@ -89,7 +89,6 @@ fn next_known_drawers(folders: [Folder], order: [Size]) -> List<Int?> {
 
   var next = List<Int?>(), known: Int? = none
   for at in reverse order {
-    invariant next.is_empty() or known == next[next.size - 1]
     invariant every drawers: List<Int> {
       if is_entered_from(folders, order, drawers) {
         every back, ahead in next {
