@@ -27,9 +27,8 @@ fn offset(drawer: Run, position: Size) -> Int {
   desk.plan.folders[drawer.span.start..position].sum(folder => folder.file.thickness)
 }
 
-// A label is set in the largest type that fits the drawer's front. If none does, it goes
-// across the top of the drawer as a banner. The ems and lines are what cabinets.css leaves room
-// for.
+// A label is set in the largest type that fits the drawer's front, or else as a banner across the
+// top of the drawer. The ems and lines are what cabinets.css leaves room for.
 type Lettering = large | medium | small | banner
 
 fn lettering_for(label: Str) -> Lettering {

@@ -52,7 +52,9 @@ pub view DrawerLabels() {
 
 // A label that's long, or has a long word, is set smaller, and never cut short.
 view Words(text: Str) {
-  <strong class.long={text.char_count() > 12} style.--widest-word={widest_word(text)}><LabelText text={text}/></strong>
+  <strong class.long={text.char_count() > 12} style.--widest-word={widest_word(text)}>
+    <LabelText text={text}/>
+  </strong>
 }
 
 // These are in the order that the files stand in today, so they can be stuck on before the move.
