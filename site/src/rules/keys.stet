@@ -61,7 +61,7 @@ fn Order.next_symbol(self, text: [Char]) -> (Rank?, Size) {
 
 fn is_gap(char: Char) -> Bool { char is '-' | '–' | '—' | '/' or char.is_space() }
 
-fn ranks_of(symbols: [Symbol]) -> List<Int> { symbols.map(symbol => Int(symbol.rank)) }
+pub fn ranks_of(symbols: [Symbol]) -> List<Int> { symbols.map(symbol => Int(symbol.rank)) }
 
 pub fn Order.ranks(self, title: Str) -> List<Int> { ranks_of(@symbols(title)) }
 
@@ -120,7 +120,7 @@ pub fn Order.strangers(self, title: Str) -> List<Char> {
     .filter_map(rank => Char.of(u32(rank - @first_stranger)))
 }
 
-const end_of_titles = -1
+pub const end_of_titles = -1
 
 // What a file is sorted by: its new title, then its old title, and then its number. So two files
 // never tie, even if they come to be spelled alike.
@@ -163,3 +163,16 @@ pub fn precedes(a: [Int], b: [Int]) -> Bool {
 }
 
 pub proof fn is_dictionary_order(a: List<Int>, b: List<Int>) { claim precedes(a, b) == (a < b) }
+
+pub spec fn begins_with_title(key: [Int], title: [Int]) -> Bool {
+  title.size < key.size
+    and key[title.size] == end_of_title
+    and every at, rank in title { key[at] == rank and rank > end_of_title }
+}
+
+// The end of a title ranks below all else, so what follows it in a key can only settle a tie.
+pub proof fn title_decides(title: [Int], key: [Int], later_title: [Int], later_key: [Int]) {
+  require begins_with_title(key, title), begins_with_title(later_key, later_title)
+  require precedes(key, later_key)
+  claim not precedes(later_title, title)
+}

@@ -1,10 +1,10 @@
 // The plan says which drawer each file goes in, which divider it's behind, and what the labels say.
 // Its claims are the page's rules, and only `Plan.new` can make one.
 import ./archive { Archive, Depth, DrawerCount, Kind, files_behind }
-import ./keys { Order }
+import ./keys { Order, precedes, ranks_of }
 import ./labels { Label, is_label_of, label_for }
 import ./packing { Span, load, pack, tiles }
-import ./shelf { Folder, is_in_order, shelve }
+import ./shelf { Folder, follows_tables, is_in_order, shelve }
 
 // A drawer, or the section of one that's behind a divider.
 pub data Run { span: Span, label: Label }
@@ -36,6 +36,12 @@ pub fn Plan.new(archive: Archive) -> Plan {
   // Every file is there once, with its own title and thickness.
   claim is_permutation(result.folders.map(folder => folder.file), archive.files)
   claim result.depth == archive.depth
+  claim result.drawers_per_cabinet == archive.filling.drawers_per_cabinet
+
+  // The keys, and the words on the labels, come from this archive's own tables.
+  claim every folder in result.folders { follows_tables(folder, archive) }
+  claim identical(result.new_order, Order(archive.new_alphabet))
+  claim identical(result.old_order, Order(archive.old_alphabet))
 
   // A file that has a drawer's divider in front of it is first in its drawer.
   claim every drawer in result.drawers {
@@ -58,6 +64,18 @@ pub fn Plan.new(archive: Archive) -> Plan {
     new_order: Order(archive.new_alphabet),
     old_order: Order(archive.old_alphabet),
   }
+}
+
+// No file stands behind one whose new title comes later. This is the order that a clerk sees, and
+// it's worded without the keys, as a check on them.
+pub proof fn new_titles_ascend(plan: Plan, earlier: Size, later: Size) {
+  require earlier < later < plan.folders.size
+
+  spec a = plan.folders[earlier]
+  spec b = plan.folders[later]
+  claim not precedes(ranks_of(b.symbols), ranks_of(a.symbols))
+
+  keys.title_decides(ranks_of(a.symbols), a.key.ranks, ranks_of(b.symbols), b.key.ranks)
 }
 
 spec fn is_divided(archive: Archive, folder: Folder, kind: Kind) -> Bool {

@@ -3,8 +3,14 @@ import ./archive { Archive, Record, Title, ids_ascend }
 import ./keys { Key, Order, Symbol, precedes }
 import ./spelling { Speller }
 
-// `symbols` are those of the new title.
-pub data Folder { file: Record, new_title: Text, symbols: List<Symbol>, key: Key }
+// `symbols` are those of the new title. Only this module can make a folder, or change one.
+pub type Folder {
+  pub readonly file: Record,
+  pub readonly new_title: Text,
+  pub readonly symbols: List<Symbol>,
+  pub readonly key: Key,
+}
+  claim keys.begins_with_title(@key.ranks, keys.ranks_of(@symbols))
 
 // What the folder was sorted by before: its old title, and then its number.
 pub fn Folder.old_key(self) -> [Int] { @key.ranks[@symbols.size + 1..] }
@@ -15,6 +21,18 @@ pub spec fn is_in_order(folders: [Folder]) -> Bool {
       precedes(folders[earlier].key.ranks, folders[later].key.ranks)
     }
   }
+}
+
+// Whether a folder's new title is its own old title respelled by the archive's table, and its key
+// is that new title in the new alphabet, then its old title in the old one, and then its number.
+pub spec fn follows_tables(folder: Folder, archive: Archive) -> Bool {
+  speller = Speller(archive.spellings, archive.old_alphabet, archive.new_alphabet)
+  (new_order, old_order) = (Order(archive.new_alphabet), Order(archive.old_alphabet))
+  old_key = old_order.ranks(folder.file.title) + [keys.end_of_titles, folder.file.id]
+  folder.new_title == speller.respell(folder.file.title)
+    and folder.symbols == new_order.symbols(folder.new_title)
+    and folder.key.ranks == new_order.ranks(folder.new_title) + [keys.end_of_title] + old_key
+    and folder.old_key() == old_key
 }
 
 // The tables of an archive, ready to use.
@@ -39,11 +57,15 @@ fn Reader.folder(self, file: Record) -> Folder {
 
 // The folder that a file with this title would have, if it were the next to be added.
 pub fn folder_to_come(archive: Archive, title: Title) -> Folder {
+  claim result.file.title == title and result.file.id == archive.next_id
+  claim follows_tables(result, archive)
+
   Reader(archive).folder(Record { id: archive.next_id, title, thickness: 1 })
 }
 
 pub fn shelve(archive: Archive) -> List<Folder> {
   claim is_permutation(result.map(folder => folder.file), archive.files)
+  claim every folder in result { follows_tables(folder, archive) }
   claim is_in_order(result)
 
   reader = Reader(archive)
@@ -51,6 +73,7 @@ pub fn shelve(archive: Archive) -> List<Folder> {
   for at, file in archive.files {
     invariant folders.map(folder => folder.file) == archive.files[..at]
     invariant every folder in folders { folder.key.id() == folder.file.id }
+    invariant every folder in folders { follows_tables(folder, archive) }
 
     folders.push(reader.folder(file))
   }

@@ -13,8 +13,15 @@ spec fn is_order_of(order: [Size], folders: [Folder]) -> Bool {
 // The folders' positions, in the order of the old alphabet.
 pub fn old_order(folders: [Folder]) -> List<Size> {
   claim is_order_of(result, folders)
+  claim every later in 0..result.size {
+    every earlier in 0..later {
+      folders[result[earlier]].old_key() <= folders[result[later]].old_key()
+    }
+  }
 
-  List.filled_by(folders.size, at => Size(at)).sorted_by(at => folders[at].old_key())
+  var order = List.filled_by(folders.size, at => Size(at))
+  order.sort_with((a, b) => folders[a].old_key() < folders[b].old_key())
+  order
 }
 
 // Whether the files really stand in these drawers, which follow on in the old order with no number
