@@ -42,8 +42,8 @@ pub data Divider is Json { kind: Kind, before: FileId, is_pinned: Bool = false }
 
 // The files that have a divider of this kind in front of them.
 pub fn files_behind(dividers: [Divider], kind: Kind) -> Set<FileId> {
-  claim every divider in dividers {
-    if divider.kind == kind { result.has(divider.before) }
+  claim every id: FileId {
+    result.has(id) == any divider in dividers { divider.kind == kind and divider.before == id }
   }
 
   var ids = Set<FileId>()

@@ -62,6 +62,66 @@ pub fn pack(folders: [Folder], is_wanted: [Bool], depth: Depth) -> List<Span> {
   spans
 }
 
+// Divides runs that already fit, at each position where `is_wanted` is true and nowhere else.
+pub fn subdivide(folders: [Folder], runs: [Span], is_wanted: [Bool], depth: Depth) -> List<Span> {
+  proved require is_wanted.size == folders.size and tiles(runs, folders.size)
+  proved require every folder in folders { folder.file.thickness <= depth }
+  proved require every run in runs { load(folders, run) <= depth }
+  claim tiles(result, folders.size)
+  claim every span in result {
+    every at in span.start + 1..span.end { not is_wanted[at] and not begins_run(runs, at) }
+  }
+
+  claim every span in result {
+    span.end == folders.size or is_wanted[span.end] or begins_run(runs, span.end)
+  }
+
+  var begins: List<Bool> = is_wanted
+  for turn, run in runs {
+    invariant begins.size == folders.size
+    invariant every at, is_start in begins {
+      is_start == (is_wanted[at] or begins_run(runs[..turn], at))
+    }
+
+    begins[run.start] = true
+  }
+
+  spans = pack(folders, begins, depth)
+  prove every span in spans {
+    if span.end < folders.size and not begins[span.end] {
+      load(folders, span) + folders[span.end].file.thickness <= depth
+    }
+  } by {
+    next_one_fits(folders, runs, span, depth)
+  }
+
+  spans
+}
+
+spec fn begins_run(runs: [Span], at: Int) -> Bool {
+  any run in runs { run.start == at }
+}
+
+// If no run begins between a span's first folder and the one after its last, all are in one run.
+proof fn next_one_fits(folders: [Folder], runs: [Span], span: Span, depth: Depth) {
+  require tiles(runs, folders.size), span.end < folders.size
+  require every run in runs {
+    load(folders, run) <= depth and not (span.start < run.start <= span.end)
+  }
+
+  claim load(folders, span) + folders[span.end].file.thickness <= depth
+
+  if runs.find_where(run => span.end < run.end) is some(at) {
+    run = runs[at]
+    prove run.start <= span.start
+    prove folders[run.start..run.end]
+      == folders[run.start..span.start]
+        + folders[span.start..span.end + 1]
+        + folders[span.end + 1..run.end]
+    prove load(folders, span) + folders[span.end].file.thickness <= load(folders, run)
+  }
+}
+
 fn run_from(start: Size, folders: [Folder], is_wanted: [Bool], depth: Depth) -> Span {
   proved require start < folders.size == is_wanted.size and folders[start].file.thickness <= depth
   claim result.start == start and is_packed(result, folders, is_wanted, depth)

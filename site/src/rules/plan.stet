@@ -3,7 +3,7 @@
 import ./archive { Archive, Depth, DrawerCount, Kind, files_behind }
 import ./keys { Order, precedes, ranks_of }
 import ./labels { Label, is_label_of, label_for }
-import ./packing { Span, load, pack, tiles }
+import ./packing { Span, load, pack, subdivide, tiles }
 import ./shelf { Folder, follows_tables, is_in_order, shelve }
 
 // A drawer, or the section of one that's behind a divider.
@@ -23,6 +23,12 @@ pub type Plan {
   // No drawer holds more than it has room for.
   claim every drawer in @drawers {
     @folders[drawer.span.start..drawer.span.end].sum(folder => folder.file.thickness) <= @depth
+  }
+  // A section never runs on from one drawer into the next.
+  claim every drawer in @drawers {
+    every section in @sections {
+      not (section.span.start < drawer.span.start < section.span.end)
+    }
   }
 
 // Whether the runs take up all of the folders, one after another, and each is truly labeled.
@@ -50,11 +56,32 @@ pub fn Plan.new(archive: Archive) -> Plan {
     }
   }
 
+  // A drawer ends only at such a divider, or where the next file won't fit.
+  claim every drawer in result.drawers {
+    if result.folders.get(drawer.span.end) is some(next) {
+      is_divided(archive, next, :drawer)
+        or result.load(drawer) + next.file.thickness > archive.depth
+    }
+  }
+
+  // A file that has a card in front of it, pinned or not, is first in its section.
+  claim every section in result.sections {
+    every at in section.span.start + 1..section.span.end {
+      not is_divided(archive, result.folders[at], :card)
+    }
+  }
+
+  // A section ends only at a card, or with its drawer.
+  claim every section in result.sections {
+    if result.folders.get(section.span.end) is some(next) {
+      is_divided(archive, next, :card)
+        or any drawer in result.drawers { drawer.span.start == section.span.end }
+    }
+  }
+
   folders = shelve(archive)
   drawers = pack(folders, has_divider(archive, folders, :drawer), archive.depth)
-  var begins_section = has_divider(archive, folders, :card)
-  for drawer in drawers { begins_section[drawer.start] = true }
-  sections = pack(folders, begins_section, archive.depth)
+  sections = subdivide(folders, drawers, has_divider(archive, folders, :card), archive.depth)
   Plan {
     drawers: labeled(folders, drawers),
     sections: labeled(folders, sections),
@@ -84,9 +111,7 @@ spec fn is_divided(archive: Archive, folder: Folder, kind: Kind) -> Bool {
 
 fn has_divider(archive: Archive, folders: [Folder], kind: Kind) -> List<Bool> {
   claim result.size == folders.size
-  claim every at, folder in folders {
-    if is_divided(archive, folder, kind) { result[at] }
-  }
+  claim every at, folder in folders { result[at] == is_divided(archive, folder, kind) }
 
   ids = files_behind(archive.dividers, kind)
   folders.map(folder => ids.has(folder.file.id))
@@ -143,10 +168,17 @@ pub fn Plan.drawer_of(self, position: Size) -> Size {
   run_with(@drawers, position)
 }
 
+spec fn is_inside(inner: Span, outer: Span) -> Bool {
+  outer.start <= inner.start and inner.end <= outer.end
+}
+
 pub fn Plan.section_of(self, position: Size) -> Size {
   require position < @folders.size
   claim result < @sections.size
   claim @sections[result].span.start <= position < @sections[result].span.end
+
+  // The divider that the index names for a file is in the drawer that it names.
+  claim is_inside(@sections[result].span, @drawers[@drawer_of(position)].span)
 
   run_with(@sections, position)
 }
@@ -175,6 +207,12 @@ pub fn Plan.drawers_in(self, cabinet: Size) -> Span {
 }
 
 pub fn Plan.sections_in(self, drawer: Run) -> Span {
+  claim if @drawers.has(drawer) {
+    every at, section in @sections {
+      is_inside(section.span, drawer.span) == (result.start <= at < result.end)
+    }
+  }
+
   Span { start: @section_of(drawer.span.start), end: @section_of(drawer.span.end - 1) + 1 }
 }
 
