@@ -6,7 +6,7 @@ import ./labels { Label, is_label_of, label_for }
 import ./packing { Span, load, pack, subdivide, tiles }
 import ./shelf { Folder, follows_tables, is_in_order, shelve }
 
-// A drawer, or the section of one that's behind a divider.
+// A cabinet, a drawer, or the section of a drawer that's behind a divider.
 pub data Run { span: Span, label: Label }
 
 pub type Plan {
@@ -180,6 +180,17 @@ pub fn Plan.section_of(self, position: Size) -> Size {
   // The divider that the index names for a file is in the drawer that it names.
   claim is_inside(@sections[result].span, @drawers[@drawer_of(position)].span)
 
+  // The tabs up to this one come no later than the file, and all the rest come after it.
+  claim every at, section in @sections {
+    precedes(@folders[position].key.ranks, section.label.from) == (at > result)
+  }
+
+  prove every section in @sections {
+    precedes(@folders[position].key.ranks, section.label.from) == (position < section.span.start)
+  } by {
+    labels.from_divides(section.label, @folders, section.span.start, section.span.end, position)
+  }
+
   run_with(@sections, position)
 }
 
@@ -198,12 +209,53 @@ pub fn Plan.load(self, run: Run) -> Int { load(@folders, run.span) }
 
 pub fn Plan.cabinet_count(self) -> Int { @drawers.size.ceil_div(@drawers_per_cabinet) }
 
-pub fn Plan.cabinet_of(self, drawer: Int) -> Int { drawer / @drawers_per_cabinet }
+pub fn Plan.cabinet_of(self, drawer: Int) -> Int {
+  claim if 0 <= drawer < @drawers.size { 0 <= result < @cabinet_count() }
+
+  drawer / @drawers_per_cabinet
+}
 
 // The drawers of a cabinet that have files in them.
 pub fn Plan.drawers_in(self, cabinet: Size) -> Span {
+  claim result.end <= @drawers.size and result.end - result.start <= @drawers_per_cabinet
+  claim every at in 0..@drawers.size {
+    (result.start <= at < result.end) == (@cabinet_of(at) == cabinet)
+  }
+
   start = cabinet * @drawers_per_cabinet
   Span { start, end: min(start + @drawers_per_cabinet, @drawers.size) }
+}
+
+// All of a cabinet's files, as one run.
+fn Plan.cabinet(self, cabinet: Size) -> Run {
+  claim is_label_of(result.label, @folders, result.span.start, result.span.end)
+
+  // Its label covers the files in its own drawers, and no others.
+  claim every position, folder in @folders {
+    result.label.covers(folder.key.ranks) == (@cabinet_of(@drawer_of(position)) == cabinet)
+  }
+
+  drawers = @drawers_in(cabinet)
+  (first, last) = (@drawers[drawers.start], @drawers[drawers.end - 1])
+  span = Span { start: first.span.start, end: last.span.end }
+  label = Label { from: first.label.from, to: last.label.to }
+  prove every position, folder in @folders {
+    label.covers(folder.key.ranks) == (span.start <= position < span.end)
+  } by {
+    labels.covers_its_own(label, @folders, span.start, span.end, position)
+  }
+
+  Run { span, label }
+}
+
+pub proof fn cabinet_labels_never_overlap(plan: Plan, earlier: Size, later: Size, key: [Int]) {
+  require earlier < later < plan.cabinet_count()
+  claim not (plan.cabinet(earlier).label.covers(key) and plan.cabinet(later).label.covers(key))
+
+  (a, b) = (plan.cabinet(earlier), plan.cabinet(later))
+  labels.never_overlap(
+    plan.folders, a.label, a.span.start, a.span.end, b.label, b.span.start, b.span.end, key,
+  )
 }
 
 pub fn Plan.sections_in(self, drawer: Run) -> Span {
@@ -226,17 +278,12 @@ pub fn Plan.tab(self, run: Run) -> Text { @wording(run.span.start, run.label.fro
 // The tab of the divider that a folder is behind.
 pub fn Plan.tab_before(self, position: Size) -> Text { @tab(@sections[@section_of(position)]) }
 
-pub fn Plan.label(self, run: Run) -> Text { @label_across(run, run) }
-
-pub fn Plan.cabinet_label(self, cabinet: Size) -> Text {
-  drawers = @drawers_in(cabinet)
-  @label_across(@drawers[drawers.start], @drawers[drawers.end - 1])
+pub fn Plan.label(self, run: Run) -> Text {
+  ending = @wording(run.span.end - 1, run.label.to.size)
+  if run.label.from == run.label.to { ending } else { "{@tab(run)} – {ending}" }
 }
 
-fn Plan.label_across(self, first: Run, last: Run) -> Text {
-  ending = @wording(last.span.end - 1, last.label.to.size)
-  if first.label.from == last.label.to { ending } else { "{@tab(first)} – {ending}" }
-}
+pub fn Plan.cabinet_label(self, cabinet: Size) -> Text { @label(@cabinet(cabinet)) }
 
 // The divider that's seen in front of a folder, if there is one.
 pub fn Plan.divider_at(self, position: Size) -> Kind? {

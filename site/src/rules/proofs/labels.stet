@@ -12,6 +12,11 @@ proof fn keys_differ(earlier: keys.Key, later: keys.Key) {
   prove earlier.ranks[earlier.ranks.size - 2] == -1
 }
 
+pub proof fn from_divides(label: Label, folders: [Folder], start: Size, end: Size, at: Size) {
+  require is_in_order(folders), is_label_of(label, folders, start, end), at < folders.size
+  claim precedes(folders[at].key.ranks, label.from) == (at < start)
+}
+
 proof fn to_divides(label: Label, folders: [Folder], start: Size, end: Size, at: Size) {
   require is_in_order(folders), is_label_of(label, folders, start, end), at < folders.size
   claim is_past(folders[at].key.ranks, label.to) == (at >= end)
