@@ -19,7 +19,7 @@ test "the widest parting is of neighbors in one drawer" {
   expect Moving(Plan(archive_of(["Б 1", "В 1"]))).widest_parting() is none
 }
 
-test "the longest rise is as long as a plain search finds" (numbers: List<u8>) {
+fn plain_longest_rise(numbers: [Size]) -> Int {
   var best = List<Int>()
   for at, number in numbers {
     var length = 1
@@ -30,7 +30,12 @@ test "the longest rise is as long as a plain search finds" (numbers: List<u8>) {
     best.push(length)
   }
 
-  expect longest_rising(numbers.map(number => Size(number))).size == (best.max() else 0)
+  best.max() else 0
+}
+
+test "the longest rise is as long as a plain search finds" (bytes: List<u8>) {
+  numbers = bytes.map(number => Size(number))
+  expect longest_rising(numbers).size == plain_longest_rise(numbers)
 }
 
 test "following the moving list turns today's drawers into the plan's" (
@@ -56,6 +61,12 @@ test "following the moving list turns today's drawers into the plan's" (
   var room = Map<Int, List<Size>>(), trolley = Set<Size>()
   for position in moving.old_order {
     room.get_or_insert(moving.journeys[position].from, []).push(position)
+  }
+
+  // No more files are lifted from a drawer than have to be.
+  for number, drawer in room {
+    expect drawer.count(position => moving.journeys[position].fate == :stays)
+      == plain_longest_rise(drawer.filter(position => plan.drawer_of(position) + 1 == number))
   }
 
   for journey in moving.to_take_out() {

@@ -4,15 +4,16 @@ import ./shelf { Folder }
 // `drawer` is a number as people count. It's a guess if the clerk didn't enter it.
 pub data Whereabouts { drawer: Int, is_guess: Bool }
 
-spec fn is_order_of(order: [Size], folders: [Folder]) -> Bool {
-  order.size == folders.size and every turn, at in order {
-    at < folders.size and every earlier in 0..turn { order[earlier] != at }
+// Whether each position up to `size` is there once.
+pub spec fn is_order_of(order: [Size], size: Int) -> Bool {
+  order.size == size and every turn, at in order {
+    at < size and every earlier in 0..turn { order[earlier] != at }
   }
 }
 
 // The folders' positions, in the order of the old alphabet.
 pub fn old_order(folders: [Folder]) -> List<Size> {
-  claim is_order_of(result, folders)
+  claim is_order_of(result, folders.size)
   claim every later in 0..result.size {
     every earlier in 0..later {
       folders[result[earlier]].old_key() <= folders[result[later]].old_key()
@@ -40,8 +41,14 @@ spec fn is_entered_from(folders: [Folder], order: [Size], drawers: [Int]) -> Boo
 // next drawer if that one is full. But it never goes on into or past the drawer of the next file
 // that was entered, so a drawer may be crammed.
 pub fn locate(folders: [Folder], order: [Size], depth: Int) -> List<Whereabouts> {
-  proved require is_order_of(order, folders)
+  proved require is_order_of(order, folders.size)
   claim result.size == folders.size
+
+  // A drawer that was entered is taken as it is, and any other is marked as a guess.
+  claim every at in order {
+    result[at].is_guess == (folders[at].file.drawer_today is none)
+      and (result[at].is_guess or folders[at].file.drawer_today == result[at].drawer)
+  }
 
   // If the clerk has entered enough, every guess is right, however full the drawers are.
   claim every drawers: List<Int> {
@@ -87,7 +94,7 @@ pub fn locate(folders: [Folder], order: [Size], depth: Int) -> List<Whereabouts>
 }
 
 fn next_known_drawers(folders: [Folder], order: [Size]) -> List<Int?> {
-  proved require is_order_of(order, folders)
+  proved require is_order_of(order, folders.size)
   claim every drawers: List<Int> {
     if is_entered_from(folders, order, drawers) {
       every turn, drawer in drawers { result[turn] == drawer or result[turn] == drawer + 1 }
