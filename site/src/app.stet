@@ -6,12 +6,16 @@ import widgets/tabs
 import widgets/toasts
 import widgets/tooltips
 import ./desk
+import ./rules/archive { Archive }
 import ./screens { Screen }
 import ./views/alphabets { Alphabets }
 import ./views/archive_menu { ArchiveMenu }
 import ./views/files { FileList }
 import ./views/plan_screen { PlanScreen }
 import ./views/printing { Printing }
+
+// Nothing on the page starts the archive over until the clerk has said yes.
+claim before Archive.start_over(_) { dialog.confirm returned true }
 
 type Shortcut = undo | redo
 

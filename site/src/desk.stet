@@ -2,7 +2,7 @@
 import storage
 import extra/undo
 import widgets/toasts
-import ./rules/archive { Archive, FileId, Kind }
+import ./rules/archive { Archive, FileId, Kind, differ_only_in_dividers }
 import ./rules/arranging { Shift }
 import ./rules/flows
 import ./rules/moving { Moving }
@@ -54,12 +54,7 @@ pub fn revise<E>(change: fn(edit Archive) fails E) fails E {
 
 pub fn refill() { revise(changed => refilling.refill(edit changed)) }
 
-pub fn unpin_all() {
-  revise(changed => {
-    changed.dividers.clear()
-    refilling.refill(edit changed)
-  })
-}
+pub fn unpin_all() { revise(changed => refilling.unpin_all(edit changed)) }
 
 pub fn undo() {
   var earlier = copy @archive
@@ -73,6 +68,8 @@ pub fn redo() {
 
 // Returns false, and tells the clerk why, if the shift can't be made.
 pub fn shift_divider(shift: Shift) -> Bool {
+  claim before adopt(changed) { differ_only_in_dividers(changed, @archive) }
+
   var changed = copy @archive
   arranging.make(edit changed, @plan, shift) catch objection {
     toasts.show(objection.message(), kind: :warning)
@@ -84,6 +81,8 @@ pub fn shift_divider(shift: Shift) -> Bool {
 }
 
 pub fn set_pinned(kind: Kind, before: FileId, is_pinned: Bool) {
+  claim before adopt(changed) { differ_only_in_dividers(changed, @archive) }
+
   var changed = copy @archive
   arranging.set_pinned(edit changed, kind, before, is_pinned)
   adopt(changed)

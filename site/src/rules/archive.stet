@@ -73,6 +73,15 @@ pub type Archive {
 
 pub Archive is Json
 
+// The files, their numbers, the depth, the tables and the settings are the same in both.
+pub spec fn differ_only_in_dividers(a: Archive, b: Archive) -> Bool {
+  identical(a, Archive { ..b, dividers: a.dividers })
+}
+
+pub spec fn differ_only_in_spellings(a: Archive, b: Archive) -> Bool {
+  identical(a, Archive { ..b, spellings: a.spellings })
+}
+
 pub type Refusal = too_thick(title: Text, thickness: Int, depth: Int) | too_many | gone
 
 pub fn Refusal.message(self) -> Text {
@@ -96,6 +105,12 @@ pub fn Archive.new() -> Archive {
 }
 
 pub fn Archive.use_preset(edit self, preset: Preset) {
+  claim identical(self, Archive {
+    ..old self,
+    new_alphabet: preset.alphabet(),
+    spellings: preset.spellings(),
+  })
+
   @new_alphabet = preset.alphabet()
   @spellings = preset.spellings()
 }
@@ -109,7 +124,11 @@ fn Entry.numbered(self, id: FileId) -> Record {
 }
 
 pub fn Archive.add(edit self, entry: Entry) -> ignorable FileId {
+  spec has_room = old @files.size < max_files and FileId.of(old @next_id + 1) is not none
+  claim succeeds == (has_room and entry.thickness <= @depth)
   claim if succeeds { @files == old @files + [entry.numbered(result)] }
+  claim if succeeds { result == old @next_id and @next_id == result + 1 }
+  claim identical(self, Archive { ..old self, files: @files, next_id: @next_id })
   claim if fails { identical(self, old self) }
 
   check_fit(entry, @depth)
@@ -121,6 +140,8 @@ pub fn Archive.add(edit self, entry: Entry) -> ignorable FileId {
 }
 
 pub fn Archive.correct(edit self, id: FileId, entry: Entry) {
+  claim succeeds == (entry.thickness <= @depth and any file in old @files { file.id == id })
+  claim identical(self, Archive { ..old self, files: @files })
   claim @files.size == old @files.size
   claim every at, file in old @files { file.id == id or @files[at] == file }
   claim if succeeds { @files.has(entry.numbered(id)) } else { identical(self, old self) }
@@ -133,6 +154,8 @@ pub fn Archive.correct(edit self, id: FileId, entry: Entry) {
 pub fn Archive.remove(edit self, ids: [FileId]) {
   claim @files == (old @files).filter(file => not ids.has(file.id))
   claim @next_id == old @next_id
+  claim @dividers == (old @dividers).filter(divider => not ids.has(divider.before))
+  claim identical(self, Archive { ..old self, files: @files, dividers: @dividers })
 
   proof ids_ascend(@files)
   @files.retain(file => not ids.has(file.id))
@@ -141,6 +164,8 @@ pub fn Archive.remove(edit self, ids: [FileId]) {
 
 // Unlike removing every file, this frees their numbers. The tables and the settings stay.
 pub fn Archive.start_over(edit self) {
+  claim identical(self, Archive { ..old self, files: [], dividers: [], next_id: 1 })
+
   @files = []
   @dividers = []
   @next_id = 1
@@ -149,6 +174,7 @@ pub fn Archive.start_over(edit self) {
 pub fn Archive.set_depth(edit self, depth: Depth) {
   claim succeeds == every file in old @files { file.thickness <= depth }
   claim if succeeds { @depth == depth } else { identical(self, old self) }
+  claim identical(self, Archive { ..old self, depth: @depth })
 
   if @files.max_by(file => file.thickness) is some(file) and file.thickness > depth {
     fail Refusal.too_thick(file.title, file.thickness, depth)

@@ -1,5 +1,5 @@
 // What the clerk does to dividers by hand. Each change touches one divider and leaves the rest.
-import ./archive { Archive, Divider, FileId, Kind }
+import ./archive { Archive, Divider, FileId, Kind, differ_only_in_dividers }
 import ./packing
 import ./plan { Plan, Run }
 
@@ -51,8 +51,20 @@ pub fn try_out(plan: Plan, shift: Shift) -> List<Load> fails Objection {
 
 // A divider that's put somewhere by hand is pinned there, so that the next refill respects it.
 pub fn make(edit archive: Archive, plan: Plan, shift: Shift) fails Objection {
-  claim identical(archive.files, old archive.files)
+  claim differ_only_in_dividers(archive, old archive)
   claim if fails { identical(archive, old archive) }
+
+  // It's pinned in its new place and gone from its old one, and every other divider is as it was.
+  claim if succeeds {
+    every divider: Divider {
+      archive.dividers.has(divider)
+        == if is_at(divider, shift.kind, shift.to, plan) {
+          divider.is_pinned
+        } else {
+          (old archive.dividers).has(divider) and not is_at(divider, shift.kind, shift.from, plan)
+        }
+    }
+  }
 
   _ = try_out(plan, shift)
   if shift.from is some(from) {
@@ -64,11 +76,27 @@ pub fn make(edit archive: Archive, plan: Plan, shift: Shift) fails Objection {
   }
 }
 
+spec fn is_at(divider: Divider, kind: Kind, position: Size?, plan: Plan) -> Bool {
+  divider.kind == kind and position is some(at) and plan.folders.get(at)?.file.id == divider.before
+}
+
 fn take_out(edit dividers: List<Divider>, kind: Kind, before: FileId) {
   dividers.retain(divider => divider.kind != kind or divider.before != before)
 }
 
 pub fn set_pinned(edit archive: Archive, kind: Kind, before: FileId, is_pinned: Bool) {
+  claim differ_only_in_dividers(archive, old archive)
+
+  // This divider is there, pinned or not as was asked, and every other is as it was.
+  claim every divider: Divider {
+    archive.dividers.has(divider)
+      == if divider.kind == kind and divider.before == before {
+        divider.is_pinned == is_pinned
+      } else {
+        (old archive.dividers).has(divider)
+      }
+  }
+
   take_out(edit archive.dividers, kind, before)
   archive.dividers.push(Divider { kind, before, is_pinned })
 }

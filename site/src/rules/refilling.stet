@@ -1,5 +1,5 @@
 // Places the dividers afresh, around those that the clerk has pinned.
-import ./archive { Archive, Divider, Kind }
+import ./archive { Archive, Divider, Kind, differ_only_in_dividers }
 import ./breaks { Limits }
 import ./packing
 import ./shelf { Folder }
@@ -10,14 +10,26 @@ pub fn fill_limit(archive: Archive) -> Int {
 }
 
 pub fn refill(edit archive: Archive) {
-  claim identical(archive.files, old archive.files)
+  claim differ_only_in_dividers(archive, old archive)
   claim every divider in old archive.dividers {
     if divider.is_pinned { archive.dividers.has(divider) }
+  }
+
+  claim every divider in archive.dividers {
+    if divider.is_pinned { (old archive.dividers).has(divider) }
   }
 
   var dividers = archive.dividers.filter(divider => divider.is_pinned)
   dividers.append(proposals(archive, dividers))
   archive.dividers = dividers
+}
+
+pub fn unpin_all(edit archive: Archive) {
+  claim differ_only_in_dividers(archive, old archive)
+  claim every divider in archive.dividers { not divider.is_pinned }
+
+  archive.dividers.clear()
+  refill(edit archive)
 }
 
 fn proposals(archive: Archive, pins: [Divider]) -> List<Divider> {

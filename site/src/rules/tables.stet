@@ -1,6 +1,6 @@
 // Checks on the tables of spellings and letters.
 import ./alphabet { Alphabet, Casing }
-import ./archive { Archive, tidy }
+import ./archive { Archive, differ_only_in_spellings, tidy }
 import ./keys { Order }
 import ./presets { Preset }
 import ./spelling { Spelling }
@@ -16,6 +16,9 @@ pub fn Fault.message(self) -> Text {
 
 // Replaces the table of spellings, unless it would be unclear which row applies.
 pub fn set_spellings(edit archive: Archive, spellings: [Spelling]) fails Fault {
+  claim differ_only_in_spellings(archive, old archive)
+  claim if fails { identical(archive, old archive) }
+
   casing = Casing(archive.old_alphabet)
   tidied = spellings.map(row => Spelling { before: tidy(row.before), after: tidy(row.after) })
   var seen = Set<List<Char>>()
