@@ -92,3 +92,62 @@ test "moving a drawer's divider moves no other" (sketches: List<Sketch>, moves: 
     expect is_pinned(made, :drawer, plan.folders[to].file.id)
   }
 }
+
+// A plain model of the cabinets: where the dividers of each kind stand, hidden cards included.
+type Marks = List<(Kind, Int)>
+
+// The marks after a shift, or none if a clerk with real drawers couldn't make it.
+fn shifted(marks: Marks, shift: Shift, thicknesses: [Int]) -> Marks? {
+  var moved = marks.filter(((kind, at)) => kind != shift.kind or shift.from != at)
+  if shift.to is some(to) {
+    if to == 0 or to == thicknesses.size { return none }
+    if moved.has((:drawer, to)) or moved.has((shift.kind, to)) { return none }
+    moved.push((shift.kind, to))
+  }
+
+  var load = 0
+  for at, thickness in thicknesses {
+    load = thickness + if moved.has((:drawer, at)) { 0 } else { load }
+    if load > 100 { return none }
+  }
+
+  moved
+}
+
+type Deed = put_in | move | take_out
+type Deeds = List<(Deed, Kind, u8, u8)> where it.size <= 12
+
+test "any divider is put in, moved or taken out just as in a plain model" (
+  sketches: List<Sketch>,
+  deeds: Deeds,
+) {
+  var made = sketched(sketches, :umlauts, 30)
+  if made.files.size < 2 { return }
+  refill(edit made)
+  var plan = Plan(made)
+  thicknesses = plan.folders.map(folder => Int(folder.file.thickness))
+  var marks: Marks = made.dividers.map(divider => {
+    at = plan.folders.find_where(folder => folder.file.id == divider.before) else panic("no file")
+    (divider.kind, Int(at))
+  })
+
+  for (deed, new_kind, source, target) in deeds {
+    (from, to) = (1 + Int(source) % (thicknesses.size - 1), Int(target) % (thicknesses.size + 1))
+    shift = match (deed, plan.divider_at(from)) {
+      (:move, some(kind)) => Shift { kind, from, to }
+      (:take_out, some(kind)) => Shift { kind, from }
+      else => Shift { kind: new_kind, to }
+    }
+
+    marks = shifted(marks, shift, thicknesses) else {
+      expect make(edit made, plan, shift) fails _
+      continue
+    }
+
+    make(edit made, plan, shift)
+    plan = Plan(made)
+    for at in 1..thicknesses.size {
+      expect plan.divider_at(at) == Kind.all.first_where(kind => marks.has((kind, at)))
+    }
+  }
+}

@@ -52,13 +52,37 @@ test "only a change that a refill goes by calls for one" {
   expect needs_refill(before, reordered)
 }
 
+type Change = title | added | removed | spelling | new_order | depth | growth | spacing
+
+test "each change that could move a divider calls for a refill by itself" {
+  before = archive_of(["Абай 10"])
+  var after = copy before
+  match each(Change.all) {
+    :title => after.correct(1, archive.Entry { title: "Шу", thickness: 10 })
+    :added => _ = after.add(archive.Entry { title: "Абай", thickness: 10 })
+    :removed => after.remove([1])
+    :spelling => after.spellings[0].after = "z"
+    :new_order => after.new_alphabet = alphabet.Alphabet.read("i b a")
+    :depth => after.set_depth(101)
+    :growth => after.filling.growth_percent = 1
+    :spacing => after.filling.spacing = 20
+  }
+
+  expect needs_refill(before, after)
+}
+
 test "a refill keeps its limits and its pins" (
   sketches: List<Sketch>,
   preset: Preset,
   growth: archive.GrowthPercent,
   pins: List<(Kind, u8)>,
+  extra_depth: u8,
+  extra_spacing: u8,
 ) {
+  (depth, spacing) = (100 + Int(extra_depth), 20 + Int(extra_spacing))
   var made = sketched(sketches, preset, growth)
+  made.set_depth(depth)
+  made.filling.spacing = spacing
   if made.files.is_empty() { return }
   made.dividers = pins.map(((kind, at)) => {
     Divider { kind, before: made.files[Int(at) % made.files.size].id, is_pinned: true }
@@ -66,8 +90,8 @@ test "a refill keeps its limits and its pins" (
 
   refill(edit made)
   plan = Plan(made)
-  expect_limit(plan, plan.drawers, 100 - growth)
-  expect_limit(plan, plan.sections, 40)
+  expect_limit(plan, plan.drawers, depth - (depth * growth).ceil_div(100))
+  expect_limit(plan, plan.sections, spacing)
   for divider in made.dividers {
     runs = if divider.kind == :drawer { plan.drawers[..] } else { plan.sections[..] }
     expect runs.any(run => plan.folders[run.span.start].file.id == divider.before)
