@@ -10,12 +10,17 @@ pub data Letter is Json { key small: Text, capital: Text }
 pub data Alphabet is Json { letters: List<Letter> }
   where Set.of(letters.map(letter => letter.small)).size == letters.size
 
-pub type Mistake = repeated(Text) | unreadable(Text)
+// Labels use these for a range, an exact title, a title with no letters, and to part two letters.
+// If one were a letter too, a label could be read in two ways.
+const label_marks = ['–', '“', '…', '·']
+
+pub type Mistake = repeated(Text) | unreadable(Text) | reserved(Char)
 
 pub fn Mistake.message(self) -> Text {
   match self {
     :repeated(letter) => "“{letter}” is there twice. Give each letter once, in its small form."
     :unreadable(word) => "“{word}” should be a letter and a capital of the same length, as in i/İ."
+    :reserved(mark) => "The mark {mark} has its own meaning on labels, so it can't be in a letter."
   }
 }
 
@@ -34,14 +39,19 @@ pub fn Letter.usual(text: Str) -> Letter {
 fn Letter.read(word: Str) -> Letter {
   (first, some(second)) = word.cut('/') else return Letter.usual(word)
   if first.is_empty() or first.char_count() != second.char_count() { fail Mistake.unreadable(word) }
-  if first.char_list().any(unicode.is_upper) { return Letter { small: second, capital: first } }
-  Letter { small: first, capital: second }
+  if not first.char_list().any(unicode.is_upper) { return Letter { small: first, capital: second } }
+  if second.char_list().any(unicode.is_upper) { fail Mistake.unreadable(word) }
+  Letter { small: second, capital: first }
 }
 
 // Reads letters that are separated by spaces or commas.
 pub fn Alphabet.read(text: Str) -> Alphabet fails Mistake {
   var letters = List<Letter>()
   for word in unicode.words(unicode.nfc(text).replace(",", " ").replace("’", "'")) {
+    for char in word.chars {
+      if label_marks.has(char) { fail Mistake.reserved(char) }
+    }
+
     letter = Letter.read(word)
     if letters.any(other => other.small == letter.small) { fail Mistake.repeated(letter.small) }
     letters.push(letter)

@@ -1,3 +1,5 @@
+import ./edits { Edited }
+
 fn letters(text: Str) -> List<Text> {
   Alphabet.read(text).letters.map(letter => "{letter.capital} {letter.small}")
 }
@@ -13,6 +15,14 @@ expect Alphabet.read("a b A") fails Mistake.repeated("a")
 expect Alphabet.read("a sh/S") fails Mistake.unreadable("sh/S")
 expect Alphabet.read("/") fails Mistake.unreadable("/")
 
+// Two capitals would change places each time that the order was retyped.
+expect Alphabet.read("I/İ") fails Mistake.unreadable("I/İ")
+
+test "a mark that labels use can't be a letter, or in one" {
+  mark = each('–', '“', '…', '·')
+  expect Alphabet.read(each("a {mark}", "l{mark}l", "a/{mark}")) fails Mistake.reserved(_)
+}
+
 test "an alphabet is written with only the capitals that are unusual" {
   expect Alphabet.read("a ä ı/I i/İ sh").write() == "a ä ı i/İ sh"
 }
@@ -25,4 +35,11 @@ test "an alphabet's own capitals come before Unicode's" {
 
 test "a capital that two letters share is read as the first" {
   expect Casing(Alphabet.read("i/I ı/I")).small('I') == 'i'
+}
+
+test "an order that's retyped just as it's shown doesn't change" (edited: Edited) {
+  archive = edited.archive()
+  for alphabet in [archive.old_alphabet, archive.new_alphabet] {
+    expect Alphabet.read(alphabet.write()) == alphabet
+  }
 }

@@ -1,6 +1,7 @@
 import unicode
 import ./alphabet { Alphabet }
 import ./archive { Divider }
+import ./edits { Edited }
 import ./examples { Sketch, archive_of, sketched }
 import ./presets { Preset }
 
@@ -48,12 +49,12 @@ const quotation_marks = `«»“”„"`
 fn has_any(text: Str, marks: Str) -> Bool { marks.char_list().any(mark => text.contains("{mark}")) }
 
 fn in_small_letters(title: Str, alphabet: Alphabet) -> Text {
-  var small: Text = title.replace("’", "'")
-  for letter in alphabet.letters {
-    small = small.replace(letter.capital.first_chars(1), letter.small.first_chars(1))
-  }
+  smalls = title.replace("’", "'").char_list().map(char => {
+    owner = alphabet.letters.first_where(letter => letter.capital.first_chars(1) == "{char}")
+    owner.map(letter => Text(letter.small.first_chars(1))) else unicode.lower_simple("{char}")
+  })
 
-  unicode.lower(small)
+  smalls.join("")
 }
 
 // Writes each letter, number and gap of a title as nine digits, so that text order is filing order.
@@ -82,17 +83,31 @@ fn in_digits(title: Str, alphabet: Alphabet) -> Text {
   words.filter(word => not word.is_empty()).join("000000001")
 }
 
-// She would take a dash for the middle of a label, and a quotation mark for an exact title.
+// She would take a dash for the middle of a label, and a quotation mark for an exact title. She
+// knows those that are in her alphabet's letters, but the label's own two always mislead her.
 fn read_words(words: Str, alphabet: Alphabet) -> Text {
-  if has_any(words, dashes) or has_any(words, quotation_marks) { panic("a stray mark: {words}") }
+  strays = (dashes + quotation_marks).char_list().filter(mark => {
+    mark is '–' | '“' or not alphabet.letters.any(letter => letter.small.contains("{mark}"))
+  })
+
+  if has_any(words, Text.from_chars(strays)) { panic("a stray mark: {words}") }
   if words.is_blank() or words != archive.tidy(words) { panic("a stray space: {words}") }
   in_digits(words, alphabet)
+}
+
+// An exact title, and any note after it. A closing quotation mark may be a letter of either title,
+// so the title ends at the last one that could close it.
+fn cut_quoted(ending: Str) -> (Text, Text)? {
+  inside = try ending.strip_prefix("“")
+  if inside.strip_suffix("”") is some(title) { return (title, "") }
+  parts = inside.split_text("” (").list()
+  (parts[..parts.size - 1].join("” ("), parts[parts.size - 1])
 }
 
 // How a file compares with one end of a label: below 0 if it's before, and 0 if that end covers it.
 fn compare_with(ending: Str, folder: Folder, archive: Archive) -> Int {
   title = in_digits(folder.new_title, archive.new_alphabet)
-  (quoted, some(note)) = (ending.strip_prefix("“") else "").cut_text("”") else {
+  (quoted, note) = cut_quoted(ending) else {
     start = read_words(ending, archive.new_alphabet)
     return if title.starts_with(start) { 0 } else if title < start { -1 } else { 1 }
   }
@@ -102,7 +117,7 @@ fn compare_with(ending: Str, folder: Folder, archive: Archive) -> Int {
     return if title < named { -1 } else { 1 }
   }
 
-  (old_title, some(number)) = note.trim_prefix(" (").trim_suffix(")").cut_text(", № ") else return 0
+  (old_title, some(number)) = note.trim_suffix(")").cut_text(", № ") else return 0
   ours = (in_digits(folder.file.title, archive.old_alphabet), Int(folder.file.id))
   theirs = (read_words(old_title, archive.old_alphabet), number.to_int() else 0)
   if ours == theirs { 0 } else if ours < theirs { -1 } else { 1 }
@@ -115,6 +130,12 @@ fn leads_to(label: Str, folder: Folder, archive: Archive) -> Bool {
 
 fn expect_true_labels(archive: Archive) {
   plan = Plan(archive)
+  filed = plan.folders.map(folder => {
+    new_title = in_digits(folder.new_title, archive.new_alphabet)
+    (new_title, in_digits(folder.file.title, archive.old_alphabet), Int(folder.file.id))
+  })
+
+  expect filed == filed.sorted()
   for position, folder in plan.folders {
     drawer = plan.drawer_of(position)
     for at, other in plan.drawers {
@@ -122,7 +143,8 @@ fn expect_true_labels(archive: Archive) {
     }
 
     for cabinet in 0..plan.cabinet_count() {
-      expect leads_to(plan.cabinet_label(cabinet), folder, archive) == (cabinet == drawer / 4)
+      expect leads_to(plan.cabinet_label(cabinet), folder, archive)
+        == (cabinet == drawer / archive.filling.drawers_per_cabinet)
     }
 
     last_tab =
@@ -170,5 +192,22 @@ test "any mark may stand before, between or after letters and numbers, or alone"
   titles = "* ** *Сх С*х Сх* Сх С_*_х а*'х а'х 2*5 25 3 Е*л Э*л".replace("*", "{mark}")
   var archive = archive_of(titles.words().list().map(title => "{title} 100"))
   archive.use_preset(preset)
+  expect_true_labels(archive)
+}
+
+test "they do so whatever a clerk has done to the tables, the dividers and the cabinets" (
+  edited: Edited,
+  dividers: List<(Kind, u8)>,
+  drawers_per_cabinet: DrawerCount,
+) {
+  var archive = edited.archive()
+  archive.dividers = dividers.map(((kind, at)) => Divider { kind, before: Int(at) % 12 + 1 })
+  archive.filling.drawers_per_cabinet = drawers_per_cabinet
+  expect_true_labels(archive)
+}
+
+test "cabinets of every size are labeled, whether or not the last is full" {
+  var archive = archive_of(List.filled_by(each(1, 12, 25), n => "Іс_{n / 2} 100"))
+  archive.filling.drawers_per_cabinet = DrawerCount(each(1..13))
   expect_true_labels(archive)
 }

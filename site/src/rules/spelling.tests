@@ -1,3 +1,4 @@
+import ./edits { Edited }
 import ./presets { Preset }
 
 fn spelled(preset: Preset, title: Str) -> Text {
@@ -32,4 +33,37 @@ test "a new spelling isn't respelled in its turn" {
   alphabet = Alphabet.read("a b")
   swap = [Spelling { before: "A", after: "b" }, Spelling { before: "b", after: "A" }]
   expect Speller(swap, alphabet, alphabet).respell("Abba") == "Baab"
+}
+
+// Tries each row of the table at each place. It's only for text in small letters.
+fn plainly_respelled(title: Str, table_rows: [Spelling]) -> Text {
+  var rest = title, respelled = ""
+  while not rest.is_empty() {
+    kept = Spelling { before: rest.first_chars(1), after: rest.first_chars(1) }
+    rows = table_rows.filter(row => rest.starts_with(row.before))
+    longest = rows.sorted_by(row => -row.before.size).first() else kept
+    respelled.add(longest.after)
+    rest = rest[longest.before.size..]
+  }
+
+  if respelled.is_blank() { title } else { respelled }
+}
+
+fn in_small_letters(text: Str) -> Text { unicode.lower(text).replace("’", "'") }
+
+test "any edited table respells as a plain model does" (edited: Edited) {
+  archive = edited.archive()
+  rows = archive.spellings.map(row => {
+    Spelling { before: in_small_letters(row.before), after: in_small_letters(row.after) }
+  })
+
+  speller = Speller(archive.spellings, presets.cyrillic(), Alphabet.read("a"))
+  for file in archive.files {
+    title = in_small_letters(file.title)
+    expect speller.respell(title) == plainly_respelled(title, rows)
+
+    // A title's capitals change nothing but the case.
+    expect unicode.upper(speller.respell(file.title))
+      == unicode.upper(speller.respell(unicode.lower(file.title)))
+  }
 }

@@ -75,6 +75,13 @@ test "the order is retyped, and a mistake in it changes nothing" {
   expect new_order(tab) == "Zaisan Jem Hromtau Eltai Eltai Aqtau Aqsu Abai"
 }
 
+test "a dash that's typed for a range of letters is refused, since labels have a use for it" {
+  tab = open_screen("Alphabets")
+  retype(tab, "a – z")
+  expect tab.texts(role(:alert))
+    == ["The mark – has its own meaning on labels, so it can't be in a letter."]
+}
+
 test "the old order is that of the index, and decides between namesakes" {
   tab = open_screen("Alphabets")
   tab.click("Retype the old order")
