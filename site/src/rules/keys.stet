@@ -69,19 +69,25 @@ pub fn Order.ranks(self, title: Str) -> List<Int> { ranks_of(@symbols(title)) }
 // has none, and yet it's filed just as the title is.
 pub fn Order.plain(self, title: Str) -> Text {
   pieces = @plain_pieces(title)
-  chars = @casing.fold(pieces.join(""))
+  joined = pieces.join("")
+  (chars, folded) = (joined.char_list(), @casing.fold(joined))
   var written = "", at: Size = 0, has_symbol = false
   for piece in pieces {
-    (rank, size) = @next_symbol(chars[at..])
+    (rank, size) = @next_symbol(folded[at..])
     has_symbol = has_symbol or rank is not none
     written.add(piece)
 
     // Without its marks, s«h» would read as the letter sh, and 2«5» as 25.
-    if size > piece.char_count() { written.add("·") }
     at += piece.char_count()
+    if size > piece.char_count() or is_joining_accent(chars, at) { written.add("·") }
   }
 
   if has_symbol { written } else { "…" }
+}
+
+// Whether this character would make another letter of the one before it.
+fn is_joining_accent(chars: [Char], at: Size) -> Bool {
+  chars.get(at) is some(char) and unicode.compose_chars(chars[at - 1], char) is not none
 }
 
 // The letters, numbers, spaces and other marks that a label keeps of a title. A dash that filing

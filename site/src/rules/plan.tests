@@ -48,8 +48,9 @@ const quotation_marks = `«»“”„"`
 
 fn has_any(text: Str, marks: Str) -> Bool { marks.char_list().any(mark => text.contains("{mark}")) }
 
+// On paper, an accent that was typed after its letter looks like one that's part of it.
 fn in_small_letters(title: Str, alphabet: Alphabet) -> Text {
-  smalls = title.replace("’", "'").char_list().map(char => {
+  smalls = unicode.nfc(title).replace("’", "'").char_list().map(char => {
     owner = alphabet.letters.first_where(letter => letter.capital.first_chars(1) == "{char}")
     owner.map(letter => Text(letter.small.first_chars(1))) else unicode.lower_simple("{char}")
   })
@@ -209,5 +210,12 @@ test "they do so whatever a clerk has done to the tables, the dividers and the c
 test "cabinets of every size are labeled, whether or not the last is full" {
   var archive = archive_of(List.filled_by(each(1, 12, 25), n => "Іс_{n / 2} 100"))
   archive.filling.drawers_per_cabinet = DrawerCount(each(1..13))
+  expect_true_labels(archive)
+}
+
+test "a stress mark that makes another letter of the new alphabet is filed as that letter" {
+  titles = ["Аб", "А\u{301}г", "Ад", "Әб", "Әд", "«А»\u{301}ж"]
+  var archive = archive_of(titles.map(title => "{title} 100"))
+  archive.use_preset(each(Preset.all))
   expect_true_labels(archive)
 }

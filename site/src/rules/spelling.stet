@@ -36,7 +36,9 @@ pub fn Speller.respell(self, title: Str) -> Text {
     at += found.size
   }
 
-  if respelled.is_blank() { title } else { respelled }
+  // An accent that stood apart from an old letter may make one character with the new letter, as
+  // a stressed а makes á. It has to be filed as it will read.
+  if respelled.is_blank() { title } else { unicode.nfc(respelled) }
 }
 
 type Case = small | initial | capitals

@@ -46,10 +46,12 @@ fn plainly_respelled(title: Str, table_rows: [Spelling]) -> Text {
     rest = rest[longest.before.size..]
   }
 
-  if respelled.is_blank() { title } else { respelled }
+  if respelled.is_blank() { title } else { unicode.nfc(respelled) }
 }
 
 fn in_small_letters(text: Str) -> Text { unicode.lower(text).replace("’", "'") }
+
+fn in_capitals(text: Str) -> Text { unicode.nfc(unicode.upper(text)) }
 
 test "any edited table respells as a plain model does" (edited: Edited) {
   archive = edited.archive()
@@ -63,7 +65,7 @@ test "any edited table respells as a plain model does" (edited: Edited) {
     expect speller.respell(title) == plainly_respelled(title, rows)
 
     // A title's capitals change nothing but the case.
-    expect unicode.upper(speller.respell(file.title))
-      == unicode.upper(speller.respell(unicode.lower(file.title)))
+    expect in_capitals(speller.respell(file.title))
+      == in_capitals(speller.respell(unicode.lower(file.title)))
   }
 }
