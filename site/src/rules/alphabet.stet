@@ -39,9 +39,19 @@ pub fn Letter.usual(text: Str) -> Letter {
 fn Letter.read(word: Str) -> Letter {
   (first, some(second)) = word.cut('/') else return Letter.usual(word)
   if first.is_empty() or first.char_count() != second.char_count() { fail Mistake.unreadable(word) }
-  if not first.char_list().any(unicode.is_upper) { return Letter { small: first, capital: second } }
-  if second.char_list().any(unicode.is_upper) { fail Mistake.unreadable(word) }
-  Letter { small: second, capital: first }
+  if is_capital_of(second, first) { return Letter { small: first, capital: second } }
+  if is_capital_of(first, second) { return Letter { small: second, capital: first } }
+  fail Mistake.unreadable(word)
+}
+
+// If a character were one letter's capital and another's small form, case would change the filing.
+fn is_capital_of(capital: Str, small: Str) -> Bool {
+  smalls = small.char_list()
+  for at, char in capital.char_list() {
+    if char != smalls[at] and not unicode.is_upper(char) { return false }
+  }
+
+  not smalls.any(unicode.is_upper)
 }
 
 // Reads letters that are separated by spaces or commas.

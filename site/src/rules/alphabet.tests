@@ -18,6 +18,11 @@ expect Alphabet.read("/") fails Mistake.unreadable("/")
 // Two capitals would change places each time that the order was retyped.
 expect Alphabet.read("I/İ") fails Mistake.unreadable("I/İ")
 
+// With h as a capital, Ha and ha would be filed apart.
+expect Alphabet.read("a h 2/h") fails Mistake.unreadable("2/h")
+expect Alphabet.read("i/ı") fails Mistake.unreadable("i/ı")
+expect letters("sh/SH I'/i'") == ["SH sh", "I' i'"]
+
 test "a mark that labels use can't be a letter, or in one" {
   mark = each('–', '“', '…', '·')
   expect Alphabet.read(each("a {mark}", "l{mark}l", "a/{mark}")) fails Mistake.reserved(_)
