@@ -58,30 +58,32 @@ fn in_small_letters(title: Str, alphabet: Alphabet) -> Text {
   smalls.join("")
 }
 
-// Writes each letter, number and gap of a title as nine digits, so that text order is filing order.
+// Writes each letter, number and gap of a title as ten digits, so that text order is filing order.
+// She takes a long number nine digits at a time, as the label sheet says to.
 fn in_digits(title: Str, alphabet: Alphabet) -> Text {
   small = in_small_letters(title, alphabet)
   var rest = small[..], words: List<Text> = [""]
   while not rest.is_empty() {
-    (next, number) = (rest.first_chars(1), rest[..rest.bytes.skip(0, ascii_set("0123456789"))])
+    digits = rest.bytes.skip(0, ascii_set("0123456789"))
+    (next, number) = (rest.first_chars(1), rest[..min(digits, 9)])
     letter = alphabet.letters.filter(it => rest.starts_with(it.small)).max_by(it => it.small.size)
     (rank, size) = if letter is some(found) {
-      (100_000 + (alphabet.letters.find(found) else 0), found.small.size)
+      (2_000_000_000 + (alphabet.letters.find(found) else 0), found.small.size)
     } else if number.to_int() is some(value) {
       (2 + value, number.size)
     } else if next.char_list().any(unicode.is_letter) {
-      (200_000 + Int(next.char_list()[0]), next.size)
+      (3_000_000_000 + Int(next.char_list()[0]), next.size)
     } else {
       if has_any(next, " /-–—") { words.push("") }
       rest = rest[next.size..]
       continue
     }
 
-    words[words.size - 1].add(rank.zero_pad(9))
+    words[words.size - 1].add(rank.zero_pad(10))
     rest = rest[size..]
   }
 
-  words.filter(word => not word.is_empty()).join("000000001")
+  words.filter(word => not word.is_empty()).join("0000000001")
 }
 
 // She would take a dash for the middle of a label, and a quotation mark for an exact title. She
@@ -218,4 +220,9 @@ test "a stress mark that makes another letter of the new alphabet is filed as th
   var archive = archive_of(titles.map(title => "{title} 100"))
   archive.use_preset(each(Preset.all))
   expect_true_labels(archive)
+}
+
+test "a number of any length is found, with or without zeros in front" {
+  numbers = "0 7 007 70000000 999999999 1000000000 050140000123 060140000456 060140000457 А"
+  expect_true_labels(archive_of(numbers.words().list().map(number => "БСН_{number} 100")))
 }

@@ -6,6 +6,7 @@ pub view DrawerLabels() {
   <p>
     "A label covers both of its ends, so Aq – Bal holds every title that begins with Bal too. "
     "A number counts whole, so Is 2 doesn't cover Is 25. "
+    "One of more than nine digits is read as several numbers, nine digits at a time. "
     "An end in quotation marks is that title and no longer one. "
     "Titles with no letter or number come first, and are all written “…”. "
     "A new title that falls between two labels goes in the earlier drawer."
