@@ -45,6 +45,12 @@ test "a card comes back when the drawer's divider that hid it moves on" {
   expect after([onto_card, Shift { kind: :drawer, from: 4, to: 5 }]) == "|AB|DE/F|G"
 }
 
+test "a drawer's divider isn't pinned by a pinned card that it hides" {
+  var made = three_drawers()
+  set_pinned(edit made, :card, 3, true)
+  expect is_pinned(made, :card, 3) and not is_pinned(made, :drawer, 3)
+}
+
 test "a shift that can't be made is refused, with the reason" {
   expect after([Shift { kind: :drawer, from: 2, to: 4 }]) fails Objection.overfull(
     Load { drawer: 1, thickness: 115 },

@@ -30,3 +30,7 @@ test "a title is sent to a drawer in which it keeps the whole archive in order" 
   key = shelf.folder_to_come(made, title).key
   expect span.start <= plan.folders.count(folder => folder.key.ranks < key.ranks) <= span.end
 }
+
+test "a search gives the first matches, up to its limit" {
+  expect search(Plan(archive_of(["Абай 1", "Есіл 1", "Елтай 1", "Ертіс 1"])), "е", 2) == [1, 2]
+}

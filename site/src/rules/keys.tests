@@ -40,6 +40,7 @@ test plain {
   // A dot parts what would otherwise become one letter or number.
   "s h", "S«h»"                               => "Sh"
   "s h sh", "S«h» 2«5» s«s»"                  => "S·h 2·5 ss"
+  "s c h sch", "s«ch»"                        => "s·ch"
   "a a'", "«a»'"                              => "a·'"
   // Filing passes over a non-breaking hyphen, so a space would lead elsewhere.
   "a b", "a\u{2011}b a \u{2011} b 2\u{2011}5" => "ab a b 2·5"

@@ -153,6 +153,7 @@ fn expect_true_labels(archive: Archive) {
     last_tab =
       plan.sections.last_where(section => compare_with(plan.tab(section), folder, archive) >= 0)
     expect last_tab == plan.sections[plan.section_of(position)]
+    expect last_tab.map(section => plan.tab(section)) == plan.tab_before(position)
   }
 }
 

@@ -37,6 +37,17 @@ test "a pinned divider stays with its file when the alphabet changes" {
   expect refilled(archive) == ["A – Z: 30", "Sh: 10"]
 }
 
+test "cards are spaced from a pinned card, and not as if it weren't there" {
+  var made = archive_of(["А 20", "Б 20", "Д 20", "Е 20"])
+  made.filling.spacing = 60
+  pin = Divider { kind: :card, before: 2, is_pinned: true }
+  made.dividers = [pin]
+  refill(edit made)
+  expect made.dividers == [pin]
+  unpin_all(edit made)
+  expect made.dividers == [Divider { kind: :card, before: 3 }]
+}
+
 test "only a change that a refill goes by calls for one" {
   before = archive_of(["Абай 10"])
   var after = copy before

@@ -14,6 +14,11 @@ test "capitals follow the new alphabet" {
   expect spelled(:umlauts, "тіл ТІЛ ки КИ") == "tıl TIL ki Kİ"
 }
 
+test "an old title's capitals are read as the old alphabet has them" {
+  rows = [Spelling { before: "ı", after: "y" }, Spelling { before: "i", after: "e" }]
+  expect Speller(rows, Alphabet.read("ı/I i/İ"), Alphabet.read("e y")).respell("Iı İi") == "Yy Ee"
+}
+
 test "a letter that becomes two is in capitals only among capitals" {
   expect spelled(:acutes, "Шу АҚШ ШҚО Ш.") == "Shý AQSH SHQO Sh."
 }

@@ -10,6 +10,14 @@ test "a table can't spell the same letters twice, or spell nothing" {
   expect made.spellings == [Spelling { before: "ш", after: "" }] and preset_of(made) is none
 }
 
+test "the old alphabet says which rows are the same but for case" {
+  var made = Archive()
+  rows = [Spelling { before: "i", after: "e" }, Spelling { before: "I", after: "y" }]
+  expect set_spellings(edit made, rows) fails Fault.repeated("I")
+  made.old_alphabet = Alphabet.read("ı/I i/İ")
+  expect set_spellings(edit made, rows) succeeds
+}
+
 test "a stranger is counted once for each title" {
   expect strangers(Alphabet.read("a"), ["Wawa", "awx", "a 1"])
     == [Stranger { letter: "w", titles: 2 }, Stranger { letter: "x", titles: 1 }]

@@ -75,6 +75,17 @@ test "the order is retyped, and a mistake in it changes nothing" {
   expect new_order(tab) == "Zaisan Jem Hromtau Eltai Eltai Aqtau Aqsu Abai"
 }
 
+test "the printed labels and the index follow the clerk's own spelling and order" {
+  tab = open_screen("Alphabets")
+  add_spelling(tab, "же", "zhe")
+  retype(tab, "zh z h e a t s q b")
+  tab.click("Print")
+  expect tab.texts(css("#cabinet-labels strong")) == ["Zh – E", "A"]
+  expect tab.texts(css("#drawer-labels strong")) == ["Zh – Z", "H – E", "A"]
+  tab.click("Index")
+  expect rows(tab, "#index", 6)[4..6] == ["Жем|Zhem|4|1|1|Zh", "Зайсан|Zaisan|7|1|1|Z"]
+}
+
 test "a dash that's typed for a range of letters is refused, since labels have a use for it" {
   tab = open_screen("Alphabets")
   retype(tab, "a – z")
