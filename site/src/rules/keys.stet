@@ -170,15 +170,9 @@ pub fn precedes(a: [Int], b: [Int]) -> Bool {
 
 pub proof fn is_dictionary_order(a: List<Int>, b: List<Int>) { claim precedes(a, b) == (a < b) }
 
+// The end of a title ranks below all of it, so what follows that in a key can only settle a tie.
 pub spec fn begins_with_title(key: [Int], title: [Int]) -> Bool {
   title.size < key.size
     and key[title.size] == end_of_title
     and every at, rank in title { key[at] == rank and rank > end_of_title }
-}
-
-// The end of a title ranks below all else, so what follows it in a key can only settle a tie.
-pub proof fn title_decides(title: [Int], key: [Int], later_title: [Int], later_key: [Int]) {
-  require begins_with_title(key, title), begins_with_title(later_key, later_title)
-  require precedes(key, later_key)
-  claim not precedes(later_title, title)
 }

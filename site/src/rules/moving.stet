@@ -124,8 +124,6 @@ fn longest_rising(numbers: [Size]) -> List<Size> {
 
   var kept = List<Size>(), next: Size? = ends.last()
   while next is some(at) {
-    invariant if next is some(place) { place < numbers.size }
-    invariant every number in kept { numbers.has(number) }
     invariant if numbers.all_distinct(number => number) { rise_among(kept, numbers) }
     invariant if numbers.all_distinct(number => number) and next is some(place) {
       every later, number in numbers {

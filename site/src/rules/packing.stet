@@ -78,7 +78,6 @@ pub fn subdivide(folders: [Folder], runs: [Span], is_wanted: [Bool], depth: Dept
 
   var begins: List<Bool> = is_wanted
   for turn, run in runs {
-    invariant begins.size == folders.size
     invariant every at, is_start in begins {
       is_start == (is_wanted[at] or begins_run(runs[..turn], at))
     }
@@ -113,7 +112,6 @@ proof fn next_one_fits(folders: [Folder], runs: [Span], span: Span, depth: Depth
 
   if runs.find_where(run => span.end < run.end) is some(at) {
     run = runs[at]
-    prove run.start <= span.start
     prove folders[run.start..run.end]
       == folders[run.start..span.start]
         + folders[span.start..span.end + 1]

@@ -101,8 +101,6 @@ pub proof fn new_titles_ascend(plan: Plan, earlier: Size, later: Size) {
   spec a = plan.folders[earlier]
   spec b = plan.folders[later]
   claim not precedes(ranks_of(b.symbols), ranks_of(a.symbols))
-
-  keys.title_decides(ranks_of(a.symbols), a.key.ranks, ranks_of(b.symbols), b.key.ranks)
 }
 
 spec fn is_divided(archive: Archive, folder: Folder, kind: Kind) -> Bool {

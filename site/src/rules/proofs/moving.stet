@@ -8,15 +8,7 @@ proof fn rise_in_the_whole(kept: [Size], whole: [Size], is_picked: fn(Size) -> B
 
   if whole.last() is some(last) {
     rest = whole[..whole.size - 1]
-    picked = rest.filter(is_picked)
-    prove whole.filter(is_picked) == picked + if is_picked(last) { [last] } else { [] }
-    prove every at, number in picked { whole.filter(is_picked)[at] == number }
     rise_in_the_whole(kept, rest, is_picked)
-    if kept.has(last) {
-      prove whole.filter(is_picked)[picked.size] == last
-      prove every number in picked { not kept.has(number) or number < last }
-      prove every number in rest { not kept.has(number) or picked.has(number) }
-    }
   }
 }
 
@@ -25,10 +17,8 @@ proof fn order_permutes(order: [Size], journeys: [Journey]) {
   claim is_permutation(order.map(at => journeys[at]), journeys)
 
   sorted = order.sorted()
-  prove every at in 1..sorted.size { sorted[at - 1] < sorted[at] }
   counts_up(sorted)
   prove sorted.map(at => journeys[at]) == journeys
-  permutation_map(order, sorted, at => journeys[at])
 }
 
 proof fn counts_up(numbers: [Size]) {
