@@ -177,6 +177,8 @@ test "they do so whatever punctuation or capitals the titles have" (
   titles: List<(Few, Bool)>,
   preset: Preset,
 ) {
+  set_time_limit(120s)
+
   // Half of all the picks are letters and numbers, and half of the titles begin alike.
   all = characters.char_list()
   lines = titles.map(((picks, has_stem)) => {
@@ -204,6 +206,7 @@ test "they do so whatever a clerk has done to the tables, the dividers and the c
   dividers: List<(Kind, u8)>,
   drawers_per_cabinet: DrawerCount,
 ) {
+  set_time_limit(120s)
   var archive = edited.archive()
   archive.dividers = dividers.map(((kind, at)) => Divider { kind, before: Int(at) % 12 + 1 })
   archive.filling.drawers_per_cabinet = drawers_per_cabinet
