@@ -27,43 +27,83 @@ Undo takes back each of the last 100 changes. The Archive menu saves and opens a
 
 ## The rules that it keeps
 
-These are proved for any archive, tables and dividers, in site/src/rules/plan.stet. A file's *key*
-is its new title, old title and number, turned into the letters' places in their alphabets.
+These are proved for any archive, tables and dividers. The files named are in site/src/rules.
 
-- **Every file has exactly one place.** None is lost or repeated, each is in just one drawer, and
-  they stand in the order of their keys, with no ties.
-- **Titles that come to be spelled alike stay separate files,** since their keys still differ.
-- **Drawer labels never overlap.** No key is covered by two, even that of a title not yet on file.
-- **A drawer's label covers the keys of all its files, and of no others.**
+**The plan** (plan.stet and shelf.stet)
+
+- **Every file has exactly one place.** None is lost or repeated, and each is in just one drawer.
+- **A file's new title is its own old title, respelled by the archive's table.** Its *key* is that
+  new title as the new alphabet ranks it, then its old title as the old one does, then its number.
+- **Files stand in the order of their keys,** so none is behind one whose new title ranks later.
+  No two keys tie, so titles that come to be spelled alike stay separate files.
+- **The labels of two drawers, or of two cabinets, never overlap.** No key is covered by both, even
+  that of a title not yet on file.
+- **A drawer's or a cabinet's label covers the keys of all its files, and of no others.** A file is
+  behind the last divider whose tab doesn't come after its key.
 - **No drawer holds more than its depth.** An archive can't have a file that's thicker than that.
-- **A refill keeps every pinned divider** (refilling.stet), and a file that has a drawer's divider
-  in front of it is first in its drawer.
-- **Every guess at today's drawer is right** (today.stet), however full the drawers are, if the files
-  stand in the old order, no drawer's number is skipped, and the drawers of each drawer's first file
-  and of the very last file are entered. Sorting the files into the old order is only tested.
+- **A drawer begins at each drawer's divider,** and otherwise only where the next file won't fit.
+- **A section begins at each drawer and each divider inside one,** pinned or not, and nowhere else.
+  So it lies in one drawer, and a file's divider is in the file's own drawer.
+
+**The move** (moving.stet and today.stet)
+
+- **Each file has one journey, which ends in its drawer in the plan.** It begins in the drawer that
+  was entered, or else in one that's marked as a guess.
+- **The files left untouched are in the right drawers, and already in the new order,** if each of
+  today's drawers is in the old order.
+- **Every other file is taken out once and put in once.** They go in from front to back, each at
+  the front of its drawer or behind its neighbor, as the plan has it.
+- **Every guess at today's drawer is right,** however full the drawers are, if the files stand in
+  the old order, no drawer's number is skipped, and the drawers of each drawer's first file and of
+  the very last file are entered.
+
+**Changes** (archive.stet, arranging.stet, refilling.stet and tables.stet)
+
+- **Refilling, moving a divider, pinning and unpinning change nothing but dividers.** The files,
+  their numbers, the depth, the tables and the settings stay as they were.
+- **A refill keeps every pin and makes none.** "Unpin all" leaves none.
+- **Moving, pinning or unpinning a divider changes no other saved divider.** One that's moved is
+  pinned in its new place, and a move that's refused changes nothing.
+- **Starting over** clears the files and dividers, numbers from 1 again, and keeps all else. The
+  page does it only after a yes to a question (site/src/app.stet).
+- **Adding, correcting or removing files, or setting the depth, the spellings or a ready-made
+  alphabet, changes nothing else,** except that a removed file's dividers go with it. A file is
+  refused only if it's too thick, it has been removed, or the archive is out of room or numbers.
+
+**Where the proofs stop.** They're about calls that return, and don't rule out a panic. They show
+that the right title and the right tables go to the code that respells and ranks, and not that this
+code is right. They end at a label's keys, before its words, and say nothing of what a view draws.
 
 These are only tested:
 
-- Respelling a title, and turning it into a key. So it's a test, and not a proof, that the keys'
-  order is the entered alphabet's.
-- The words on a label, and the labels of cabinets and dividers. A separate reader, which has only
-  those words and the alphabets, has to find each file of generated archives, whatever punctuation
-  or capitals their titles have.
-- That a refill leaves the room for growth and chooses the best breaks, which is compared with
-  trying every choice on small archives.
+- Respelling a title and ranking its letters, which are compared with plain models under ready-made
+  and edited tables. So it's a test, and not a proof, that the ranks' order is the alphabet's.
+- The words on a label or a tab. A separate reader, which has only those words and the alphabets,
+  has to find each file of generated archives. She's given punctuation and capitals, edited
+  spellings and orders, long numbers, and cabinets of 1 to 12 drawers.
+- Which changes call for a refill, and that it leaves the room for growth and chooses the best
+  breaks, which is compared with trying every choice on small archives.
+- Which moves of a divider are allowed, and that the plan then has no other new break, which are
+  compared with a plain model.
 - The guesses when less is entered or a number is skipped, which are compared with a plain model.
-- That following the moving list gives the plan, with no drawer overflowing as files are put in.
-- Reading lists, saving, and all that the page draws and does.
+- Acting out the moving list: that it gives the plan, lifts the fewest files, and overflows no
+  drawer as files are put in.
+- Reading lists, saving, Undo, which change each button makes, and all that the page draws.
+
+These are checked at run time: the ranges of what's typed, and, each time that a saved archive is
+read, that its files have different numbers, fit the depth and are at most 5,000.
 
 ## What it decides for you
 
 The brief leaves these open.
 
 - **Order.** Filing is word by word, and ignores case and punctuation. A hyphen or a slash parts
-  words. Numbers come before letters, by value up to nine digits. A letter that the alphabet lacks
-  is filed last, and pointed out. Titles that are spelled alike go by old title, and then by number.
+  words. Numbers come before letters, by value, and one of over nine digits is read as several,
+  nine digits at a time. A letter that the alphabet lacks is filed last, and pointed out. Titles
+  that are spelled alike go by old title, and then by number.
 - **A title is filed as its new spelling reads.** If "sh" is a letter, then с followed by х is filed
   under it too. In the 2018 alphabet I is the capital of both i and ı, and is filed as i.
+  An а with a stress mark becomes á, and is filed as that letter.
 - **The ready-made tables are a starting point.** They weren't checked against the decrees, and
   their spellings of ё, ц, ч, щ, э, ю and я are common choices where an alphabet has no such letter.
 - **Labels.** "Aq – Bal" covers all that begins with Bal too, but a number counts whole, so "Is 2"
@@ -76,7 +116,9 @@ The brief leaves these open.
   - A dot parts what would otherwise join into one letter or number: 2«5» is written 2·5.
   - Rarer dashes, such as a non-breaking hyphen or a minus sign, don't part words in filing. They're
     left off, and not made a space.
-  - A mark that the alphabet has as part of a letter stays.
+  - A mark that the alphabet has as part of a letter stays. But an order can't be typed with one of
+    the labels' own marks (– “ … ·) in a letter. A saved archive that has one is still read, and its
+    labels may mislead until that order is retyped.
   - Titles with no letter or number are filed first, as if spelled alike, and are written “…”.
 - **Long labels** are set smaller, so that no word is broken unless it's longer than a line. One that
   still won't fit on a drawer's front is drawn across the top of that drawer. The chart, the outline
