@@ -23,7 +23,8 @@ It opens on a made-up archive. "Start your own" empties that.
    around it. Pick a file to put a divider in front of it.
 4. **Print** the drawer labels, the folder labels, the moving list and the index.
 
-Undo takes back each of the last 100 changes. The Archive menu saves and opens a copy.
+Each change is saved at once, where it outlasts a killed browser. Undo takes back each of the last
+100. The Archive menu saves and opens a copy.
 
 ## The rules that it keeps
 

@@ -1,5 +1,5 @@
 import test_tabs { css, open_tab }
-import ./helpers { add }
+import ./helpers { add, open_screen, open_small }
 
 with test_tabs
 
@@ -11,4 +11,34 @@ test "a file that was just added outlasts a killed browser" {
   tab.store(:local, "archive", none, is_heard: false)
   tab.reload()
   expect tab.count(css(".spine")) == 138
+}
+
+test "an archive that an earlier version saved is opened, and carried on from" {
+  tab = open_screen("Files")
+  add(tab, "Шу", "5")
+  tab.click("Undo")
+  expect tab.is_visible("8 files on record")
+  tab.click("Redo")
+  tab.reload()
+  expect tab.count(css(".spine")) == 9
+}
+
+test "an earlier version's archive doesn't stand in for a later one that can't be read" {
+  tab = open_small()
+  tab.store(:unsent, "archive", "\{")
+  tab.reload()
+  expect tab.is_visible("What this browser had saved can't be read, so this is the sample.")
+  expect tab.count(css(".spine")) == 137
+}
+
+test "changes that can't be saved are kept in the page, and saved when there's room" {
+  tab = open_screen("Files")
+  tab.set_storage_full(true)
+  add(tab, "Шу", "5")
+  add(tab, "Әуе", "5")
+  expect tab.is_visible("Your changes couldn't be saved on this device.")
+  tab.set_storage_full(false)
+  add(tab, "Іле", "5")
+  tab.reload()
+  expect tab.count(css(".spine")) == 11
 }

@@ -23,6 +23,7 @@ pub fn small_archive() -> Archive {
   made
 }
 
+// The archive is put where earlier versions saved it, which a test can reach before the page loads.
 pub fn open_with(archive: Archive) -> BrowserTab {
   tab = open_blank_tab()
   tab.store(:local, "archive", json.encode(archive))
