@@ -38,3 +38,15 @@ test "a mistake is reported with its row" {
 test "any text is read or refused, without a panic" (text: Text) {
   _ = read(text) catch _ { return }
 }
+
+test "a first file with a comma in its title isn't dropped as headings" {
+  expect read("Абай, Семей, 12\nШу, 7") fails BadRow { row: 1, .. }
+}
+
+test "a stray quotation mark doesn't run several files into one" {
+  expect read("\"Абай\t7\nШу\t5\nҚұбыр 12\"\t4") fails BadRow { row: 1, .. }
+}
+
+test "a decimal comma isn't read as the start of a drawer's number" {
+  expect read("Шу, 2,5\nЖем, 3,5") fails BadRow { row: 1, .. }
+}
