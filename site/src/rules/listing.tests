@@ -50,3 +50,38 @@ test "a stray quotation mark doesn't run several files into one" {
 test "a decimal comma isn't read as the start of a drawer's number" {
   expect read("Шу, 2,5\nЖем, 3,5") fails BadRow { row: 1, .. }
 }
+
+table Bit | text: Str {
+  word    | "Шу"
+  space   | " "
+  comma   | ", "
+  quote   | "\""
+}
+
+type Bits = List<Bit> where 1 <= it.size <= 3
+data Typed { title: Bits, millimeters: u8, has_half: Bool, drawer: u8? }
+
+// Titles have no digits here, since nothing could tell "Том, 2, 15" from a file in drawer 15.
+test "a list gives each line's own thickness and drawer, or else is refused" (lines: List<Typed>) {
+  (separator, line_end) = (each("\t", ";", ", "), each("\n", "\r\n", "\r"))
+  var text = "", wanted = List<(Int, Int)>()
+  for line in lines {
+    (whole, drawer) = (Int(line.millimeters) + 1, line.drawer.map(number => Int(number) + 1))
+    text.add(line.title.map(bit => bit.text).join(""))
+    text.add("{separator}{whole}{if line.has_half { ",5" } else { "" }}")
+    if drawer is some(number) { text.add("{separator}{number}") }
+    text.add(line_end)
+    wanted.push((if line.has_half { whole + 1 } else { whole }, drawer else 0))
+  }
+
+  listing = read(text) catch _ {
+    expect lines.any(line => {
+      line.title.any(bit => bit != :word) or (line.has_half and separator == ", ")
+    })
+
+    return
+  }
+
+  expect listing.entries.map(entry => (Int(entry.thickness), Int(entry.drawer_today else 0)))
+    == wanted
+}
