@@ -141,6 +141,9 @@ The brief leaves these open.
 - **The moving list** takes each drawer to be in the old order, and lifts as few files as it can.
 - **Files' numbers** begin again at 1 after "Start your own" or "Start with no files…", which keep
   the tables and the settings. Removing ticked files never frees a number.
+- **Lists** may have tabs, semicolons or commas. The first row is headings if it has no figures. A
+  row that looks like a slip stops the list, as "Шу, 2,5" does. But "Том, 2, 15" is taken as 2 mm in
+  drawer 15, so quote a title that has a comma.
 - **Size.** An archive has at most 5,000 files. At that size a change took up to a second here.
 
 ## The code

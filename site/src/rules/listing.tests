@@ -11,6 +11,10 @@ expect shown("Шу \"Су\" АҚ\t7") == ["Шу \"Су\" АҚ|7|0"]
 expect shown("\"Су\" АҚ\t7\nШу\t2") == ["\"Су\" АҚ|7|0", "Шу|2|0"]
 expect shown("\u{feff}Абай,1") == ["Абай|1|0"]
 expect shown(" \n") == []
+expect shown("Шу;1,5\nЖем;1,5;1") == ["Шу|2|0", "Жем|2|1"]
+expect shown("Шу; Жем, 7, 1\nІс; 2, 5") == ["Шу; Жем|7|1", "Іс; 2|5|0"]
+expect shown("Шу,2,5\nЖем, 2, 5\nАрал, 2.5") == ["Шу|2|5", "Жем|2|5", "Арал|3|0"]
+expect shown("\"Абай, Семей\nжолы, 2\",12") == ["Абай, Семей жолы, 2|12|0"]
 
 test "only the first row can be headings, and only if it has no number for a thickness" {
   expect read("Title,Thickness\nШу,7")
