@@ -104,3 +104,13 @@ test "the old order is that of the index, and decides between namesakes" {
   tab.click("Moving list")
   expect rows(tab, "#put-in", 5)[0] == "☐|2|Eltai|3|At the front"
 }
+
+test "a spelling that's being changed doesn't replace the row that has moved into its place" {
+  (tab, other) = (open_screen("Alphabets"), test_tabs.open_tab("/"))
+  other.click("Alphabets")
+  tab.double_click(css("#spellings td", text: "ё"))
+  tab.type(css("#spellings td input"), "йо")
+  other.click("Remove the spelling of ә")
+  tab.press("enter")
+  expect tab.texts(css("#spellings td:first-child"))[6..9] == ["йо", "ж", "з"]
+}

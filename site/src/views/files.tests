@@ -84,3 +84,13 @@ test "guesses stop short of the next drawer that's entered, and go on after the 
   expect drawers_today(tab) == ["1", "≈ 2", "≈ 2", "3", "≈ 4"]
   expect tab.has_text(css(".intro"), "first file of each drawer, and for the very last file too.")
 }
+
+test "a title that's being corrected doesn't put back a thickness that has changed meanwhile" {
+  (tab, other) = (open_screen("Files"), test_tabs.open_tab("/"))
+  other.click("Files")
+  tab.double_click(css("td", text: "Зайсан"))
+  tab.type(css("td input:not([type=checkbox])"), "Шу")
+  retype(other, "45", "77")
+  tab.press("enter")
+  expect rows(tab, "main", 6)[1] == "7|Шу|77|2|Şu|4"
+}
