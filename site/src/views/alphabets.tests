@@ -114,3 +114,27 @@ test "a spelling that's being changed doesn't replace the row that has moved int
   tab.press("enter")
   expect tab.texts(css("#spellings td:first-child"))[6..9] == ["йо", "ж", "з"]
 }
+
+type Meanwhile = earlier_removed | added | other_cell_changed | itself_removed
+
+test "a change to a spelling's cell leaves all the others as they are by then" {
+  (tab, other) = (open_screen("Alphabets"), test_tabs.open_tab("/"))
+  other.click("Alphabets")
+  tab.double_click(css("#spellings td", text: "ё"))
+  tab.type(css("#spellings td input"), "йо")
+  match each(Meanwhile.all) {
+    :earlier_removed => other.click("Remove the spelling of ә")
+    :added => add_spelling(other, "ль", "lh")
+    :itself_removed => other.click("Remove the spelling of ё")
+    :other_cell_changed => {
+      other.double_click(css("#spellings td", text: "io"))
+      other.type(css("#spellings td input"), "yo")
+      other.press("enter")
+    }
+  }
+
+  cells = css("#spellings td:nth-child(-n + 2)")
+  wanted = other.texts(cells).map(cell => if cell == "ё" { "йо" } else { copy cell })
+  tab.press("enter")
+  expect tab.texts(cells) == wanted
+}

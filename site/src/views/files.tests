@@ -94,3 +94,18 @@ test "a title that's being corrected doesn't put back a thickness that has chang
   tab.press("enter")
   expect rows(tab, "main", 6)[1] == "7|Шу|77|2|Şu|4"
 }
+
+test "a correction changes its own cell, and leaves the others as they are by then" {
+  cells: List<(Text, Text)> = [("Зайсан", "Шу"), ("45", "77"), ("12", "13")]
+  (ours, theirs) = (each(0..3), each(0..3))
+  if ours == theirs { return }
+  (tab, other) = (open_files(["Зайсан 45 12"]), test_tabs.open_tab("/"))
+  tab.click("Files")
+  other.click("Files")
+  tab.double_click(css("td", text: cells[ours].0))
+  tab.type(css("td input:not([type=checkbox])"), cells[ours].1)
+  retype(other, cells[theirs].0, cells[theirs].1)
+  tab.press("enter")
+  expect tab.texts(css("tbody td"))[2..5]
+    == List.filled_by(3, at => if at == ours or at == theirs { cells[at].1 } else { cells[at].0 })
+}
