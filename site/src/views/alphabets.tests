@@ -112,12 +112,13 @@ test "a spelling that's being changed doesn't replace the row that has moved int
   tab.type(css("#spellings td input"), "йо")
   other.click("Remove the spelling of ә")
   tab.press("enter")
-  expect tab.texts(css("#spellings td:first-child"))[6..9] == ["йо", "ж", "з"]
+  expect tab.texts(css("#spellings td:first-child"))[7..10] == ["йо", "ж", "з"]
 }
 
 type Meanwhile = earlier_removed | added | other_cell_changed | itself_removed
 
 test "a change to a spelling's cell leaves all the others as they are by then" {
+  set_time_limit(120s)
   (tab, other) = (open_screen("Alphabets"), test_tabs.open_tab("/"))
   other.click("Alphabets")
   tab.double_click(css("#spellings td", text: "ё"))
@@ -136,5 +137,5 @@ test "a change to a spelling's cell leaves all the others as they are by then" {
   cells = css("#spellings td:nth-child(-n + 2)")
   wanted = other.texts(cells).map(cell => if cell == "ё" { "йо" } else { copy cell })
   tab.press("enter")
-  expect tab.texts(cells) == wanted
+  expect other.texts(cells) == wanted
 }

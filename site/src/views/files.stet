@@ -5,7 +5,7 @@ import extra/data_table { column }
 import extra/data_table/grid
 import widgets/toasts
 import ../desk
-import ../rules/archive { DrawerNumber, Entry, FileId, Thickness, Title, tidy }
+import ../rules/archive { DrawerNumber, Entry, FileId, Refusal, Thickness, Title, tidy }
 import ./file_form { FileForm }
 import ./list_dialog { ListDialog }
 import ./steady { Steady }
@@ -69,7 +69,7 @@ pub view FileList() {
   live cursor = grid.cursor(
     @table,
     can_edit: (_, field) => field is "title" | "thickness" | "drawer_today",
-    on.edit: correct(value.map(change => change.after)),
+    on.edit: correct(value),
   )
 
   fn remove_ticked() {
@@ -119,15 +119,19 @@ pub view FileList() {
   if @is_adding_list { <ListDialog on.close={@is_adding_list = false}/> }
 }
 
-// A paste may change many rows. If any one of them is refused, none is changed.
-fn correct(changed: [Row]) {
+// Undo or another tab may have changed a file since its cell was opened, so only the edited cells
+// are taken. A paste may change many rows. If any one of them is refused, none is changed.
+fn correct(changes: [grid.Edit<Row>]) {
   var entries = List<(FileId, Entry)>()
-  for row in changed {
-    title =
-      Title.of(tidy(row.title)) else return toasts.show("A file needs a title.", kind: :warning)
-    entries.push(
-      (row.id, Entry { title, thickness: row.thickness, drawer_today: row.drawer_today })
-    )
+  for change in changes {
+    (row, edited) = (change.after, change.fields)
+    file = desk.archive.files.first_where(file => file.id == row.id)
+      else return toasts.show(Refusal.gone.message(), kind: :warning)
+    title = Title.of(tidy(if edited.has("title") { row.title } else { file.title }))
+      else return toasts.show("A file needs a title.", kind: :warning)
+    thickness = if edited.has("thickness") { row.thickness } else { file.thickness }
+    drawer_today = if edited.has("drawer_today") { row.drawer_today } else { file.drawer_today }
+    entries.push((file.id, Entry { title, thickness, drawer_today }))
   }
 
   desk.revise(it => for (id, entry) in entries { it.correct(id, entry) }) catch refusal {

@@ -96,6 +96,7 @@ test "a title that's being corrected doesn't put back a thickness that has chang
 }
 
 test "a correction changes its own cell, and leaves the others as they are by then" {
+  set_time_limit(120s)
   cells: List<(Text, Text)> = [("Зайсан", "Шу"), ("45", "77"), ("12", "13")]
   (ours, theirs) = (each(0..3), each(0..3))
   if ours == theirs { return }

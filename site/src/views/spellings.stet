@@ -10,7 +10,7 @@ import ../rules/spelling { Spelling }
 import ../rules/tables
 import ./steady { Steady }
 
-data Row { at: Size, before: Text, after: Text, example: Text }
+data Row { before: Text, after: Text, example: Text }
 Row is fields.Fields
 
 const columns = [
@@ -23,8 +23,8 @@ const columns = [
 fn spelling_rows() -> List<Row> {
   casing = Casing(desk.archive.old_alphabet)
   titles = desk.plan.folders.map(folder => Text.from_chars(casing.fold(folder.file.title)))
-  List.filled_by(desk.archive.spellings.size, at => {
-    Spelling { before, after } = desk.archive.spellings[at]
+  desk.archive.spellings.map(spelling => {
+    Spelling { before, after } = spelling
     letters = Text.from_chars(casing.fold(before))
     leading = titles.find_where(title => title.starts_with(letters))
     found = if leading is none {
@@ -35,7 +35,7 @@ fn spelling_rows() -> List<Row> {
 
     folder = found.map(position => desk.plan.folders[position])
     example = folder.map(it => "{it.file.title} → {it.new_title}") else ""
-    Row { at, before, after, example }
+    Row { before, after, example }
   })
 }
 
@@ -51,10 +51,14 @@ fn change_spellings(change: fn(edit List<Spelling>)) -> ignorable Bool {
   true
 }
 
-fn correct(changed: [Row]) {
+// The table may have changed since a cell was opened, so a row is known by the old letters that it
+// had then, and only its edited cells are taken.
+fn correct(changes: [grid.Edit<Row>]) {
   change_spellings(spellings => {
-    for row in changed {
-      spellings[row.at] = Spelling { before: row.before, after: row.after }
+    for edit spelling in spellings {
+      change = changes.first_where(it => it.before.before == spelling.before) else continue
+      if change.fields.has("before") { spelling.before = change.after.before }
+      if change.fields.has("after") { spelling.after = change.after.after }
     }
   })
 }
@@ -68,7 +72,7 @@ pub view Spellings() {
   live cursor = grid.cursor(
     @table,
     can_edit: (_, field) => field is "before" | "after",
-    on.edit: correct(value.map(change => change.after)),
+    on.edit: correct(value),
   )
 
   <section class="panel stack" id="spellings">
