@@ -42,3 +42,24 @@ test "a CSV file is read into the box, if it's UTF-8" {
   tab.click("Add 1 file")
   expect tab.is_visible("9 files on record")
 }
+
+test "a list is still there after Escape" {
+  tab = open_dialog()
+  tab.type(css("textarea"), "Шу, 7\nЯссы, 101")
+  tab.press("escape")
+  tab.click("Add a list…")
+  expect tab.value(css("textarea")) == "Шу, 7\nЯссы, 101"
+}
+
+test "a CSV file replaces a typed list only after a yes" {
+  tab = open_dialog()
+  tab.type(css("textarea"), "Яссы, 2")
+  tab.add_file("new.csv", "text/csv", "Шу;7".bytes)
+  tab.type(css("input[type=file]"), "new.csv")
+  expect tab.value(css("textarea")) == "Яссы, 2"
+  tab.click("Keep it")
+  expect tab.value(css("textarea")) == "Яссы, 2"
+  tab.type(css("input[type=file]"), "new.csv")
+  tab.click("Replace")
+  expect tab.value(css("textarea")) == "Шу;7"
+}
