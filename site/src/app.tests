@@ -1,4 +1,4 @@
-import test_tabs { css }
+import test_tabs { BrowserTab, css }
 import ./helpers { open_small, open_with }
 import ./rules/archive { Archive, Entry }
 import ./rules/sample
@@ -11,6 +11,32 @@ test "nothing that's clicked or typed at random makes the page fail" {
   tab = open_small()
   tab.click(screen.title)
   tab.run_random_steps(60)
+}
+
+// The screens are at the top of the page, and a dialog has to be left to reach them.
+fn visit(tab: BrowserTab, screen: Screen) {
+  if tab.count(css("dialog")) > 0 { tab.press("escape") }
+  tab.click(css("[role=tab]", text: screen.title))
+}
+
+test "what's typed and not yet added is kept through a visit to the cabinets" {
+  (screen, opener, field): (Screen, Text?, Text) = each(
+    (:files, none, "Title in the old spelling"),
+    (:files, none, "Thickness in mm"),
+    (:files, none, "Its drawer today"),
+    (:files, "Add a list…", "One file to a line"),
+    (:alphabets, none, "Old letters"),
+    (:alphabets, none, "New letters"),
+  )
+
+  tab = open_small()
+  visit(tab, screen)
+  if opener is some(button) { tab.click(button) }
+  tab.type(field, "12")
+  visit(tab, :cabinets)
+  visit(tab, screen)
+  if opener is some(button) { tab.click(button) }
+  expect tab.value(field) == "12"
 }
 
 test "every screen fits a phone" {
