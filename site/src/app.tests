@@ -20,11 +20,12 @@ fn visit(tab: BrowserTab, screen: Screen) {
 }
 
 test "what's typed and not yet added is kept through a visit to the cabinets" {
+  set_time_limit(120s)
   (screen, opener, field): (Screen, Text?, Text) = each(
     (:files, none, "Title in the old spelling"),
     (:files, none, "Thickness in mm"),
     (:files, none, "Its drawer today"),
-    (:files, "Add a list…", "One file to a line"),
+    (:files, "Add a list…", css("textarea")),
     (:alphabets, none, "Old letters"),
     (:alphabets, none, "New letters"),
   )

@@ -3,10 +3,12 @@ import ../desk
 import ../rules/archive { Entry, Title, max_title_length, tidy }
 import ../rules/listing
 
+// These are outside the view, so that they outlast a look at another screen.
+var title = ""
+var thickness = ""
+var drawer = ""
+
 pub view FileForm() {
-  var title = ""
-  var thickness = ""
-  var drawer = ""
   var problem: Text? = none
   var news = ""
 

@@ -7,11 +7,13 @@ import ../rules/listing { Listing }
 
 type Reading = read(Listing) | refused(Text)
 
+// This is outside the view, so that closing the dialog doesn't throw away a long list.
+var typed = ""
+
 pub view ListDialog(on.close) {
-  var text = ""
   var problem: Text? = none
 
-  live reading = read(@text)
+  live reading = read(@typed)
   live count = if @reading is :read(found) { found.entries.size } else { 0 }
 
   action load(file: File) {
@@ -22,7 +24,16 @@ pub view ListDialog(on.close) {
       return
     }
 
-    (@text, @problem) = (contents, none)
+    question = "Replace the list that's in the box?"
+    if @typed.is_blank()
+        or await dialog.confirm(
+          question,
+          accept: "Replace",
+          decline: "Keep it",
+          is_destructive: true,
+        ) {
+      (@typed, @problem) = (contents, none)
+    }
   }
 
   fn add() {
@@ -33,10 +44,10 @@ pub view ListDialog(on.close) {
     }
 
     toasts.show("Added {found.entries.size.with_noun("file", "files")}.", kind: :success)
+    @typed = ""
     on.close()
   }
 
-  // A stray click outside mustn't throw away a long list.
   <dialog.AlertDialog aria-label="Add a list of files" on.close={on.close()}>
     <form on.submit={add()}>
       <h2>"Add a list of files"</h2>
@@ -45,7 +56,7 @@ pub view ListDialog(on.close) {
         <textarea
           autofocus
           placeholder="Арал теңізі, 24, 1"
-          value={edit @text}
+          value={edit @typed}
           on.input={@problem = none}
         ></textarea>
         <small>
@@ -68,7 +79,7 @@ pub view ListDialog(on.close) {
         >
           "Read a CSV file…"
         </uploads.FileButton>
-        <button type="button" on.click={on.close()}>"Cancel"</button>
+        <button type="button" on.click={on.close()}>"Close"</button>
         <button class="primary" disabled={@count == 0}>
           "Add {@count.with_noun("file", "files")}"
         </button>

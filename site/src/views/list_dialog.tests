@@ -18,6 +18,8 @@ test "a list is added as one step" {
   expect rows(tab, "main", 6)[..2] == ["10|Яссы|2|≈ 3|İassy|3", "9|Шу|7|3|Şu|3"]
   tab.click("Undo")
   expect tab.is_visible("8 files on record")
+  tab.click("Add a list…")
+  expect tab.value(css("textarea")) == ""
 }
 
 test "nothing is added while any row is wrong, or too thick" {
@@ -28,7 +30,7 @@ test "nothing is added while any row is wrong, or too thick" {
   tab.type(css("textarea"), "Шу, 7\nЯссы, 101")
   tab.click("Add 2 files")
   expect tab.is_visible("“Яссы” is 101 mm thick, which won't fit in a drawer of 100 mm.")
-  tab.click("Cancel")
+  tab.click("Close")
   expect tab.is_visible("8 files on record")
 }
 

@@ -106,19 +106,22 @@ pub view Spellings() {
   </section>
 }
 
+// These are outside the view, so that they outlast a look at another screen.
+var typed_before = ""
+var typed_after = ""
+
 // A new spelling goes at the top, where the clerk will see it.
 view SpellingForm() {
-  var before = ""
-  var after = ""
-
   fn add() {
-    spelling = Spelling { before: @before, after: @after }
-    if change_spellings(spellings => spellings.insert(0, spelling)) { (@before, @after) = ("", "") }
+    spelling = Spelling { before: @typed_before, after: @typed_after }
+    if change_spellings(spellings => spellings.insert(0, spelling)) {
+      (@typed_before, @typed_after) = ("", "")
+    }
   }
 
   <form class="line-of-fields" on.submit={add()}>
-    <label>"Old letters" <input autocomplete="off" value={edit @before}/></label>
-    <label>"New letters" <input autocomplete="off" value={edit @after}/></label>
+    <label>"Old letters" <input autocomplete="off" value={edit @typed_before}/></label>
+    <label>"New letters" <input autocomplete="off" value={edit @typed_after}/></label>
     <button>"Add spelling"</button>
   </form>
 }
