@@ -1,3 +1,4 @@
+import ./edits { Edited }
 import ./examples { Sketch, archive_of, sketched }
 import ./presets { Preset }
 import ./refilling
@@ -33,4 +34,24 @@ test "a title is sent to a drawer in which it keeps the whole archive in order" 
 
 test "a search gives the first matches, up to its limit" {
   expect search(Plan(archive_of(["Абай 1", "Есіл 1", "Елтай 1", "Ертіс 1"])), "е", 2) == [1, 2]
+}
+
+test "each file is found by either title, as it's written or as a label would have it" (
+  edited: Edited,
+) {
+  plan = Plan(edited.archive())
+  for at, folder in plan.folders {
+    (old_title, new_title) = (Text(folder.file.title), copy folder.new_title)
+    (old_words, new_words) = (plan.old_order.plain(old_title), plan.new_order.plain(new_title))
+    for text in [old_title, new_title, old_words, new_words] {
+      // Only the files that are filed under this very title may come before it.
+      equals = plan.folders.count(other => {
+        plan.old_order.ranks(other.file.title) == plan.old_order.ranks(text)
+          or plan.new_order.ranks(other.new_title) == plan.new_order.ranks(text)
+      })
+
+      found = search(plan, text, Size(equals))
+      expect found.has(at) and Set.of(found).size == found.size
+    }
+  }
 }
