@@ -35,16 +35,25 @@ pub fn place_for(archive: Archive, plan: Plan, title: Title) -> Place? {
   Place { new_title: folder.new_title, drawer: try drawer_for(plan, folder.key) }
 }
 
-// The positions of the folders that have this text in their old or their new titles.
+// The positions of the folders whose old or new title is filed just as this text would be, whatever
+// its punctuation. After them come those that have the text somewhere in a title.
 pub fn search(plan: Plan, text: Str, limit: Size) -> List<Size> {
-  var found = List<Size>()
+  as_new = plan.new_order.ranks(text) + [keys.end_of_title]
+  as_old = plan.old_order.ranks(text) + [keys.end_of_titles]
+  var found = List<Size>(), in_part = List<Size>()
   for at, folder in plan.folders {
-    if found.size == limit { break }
-    if text_search.contains(folder.new_title, text)
-        or text_search.contains(folder.file.title, text) {
+    if folder.key.ranks.starts_with(as_new) or folder.old_key().starts_with(as_old) {
       found.push(at)
+    } else if in_part.size < limit and mentions(folder, text) {
+      in_part.push(at)
     }
   }
 
+  found.append(in_part)
+  found.truncate(limit)
   found
+}
+
+fn mentions(folder: shelf.Folder, text: Str) -> Bool {
+  text_search.contains(folder.new_title, text) or text_search.contains(folder.file.title, text)
 }
