@@ -88,3 +88,9 @@ test "nothing is picked after a visit to another screen" {
   tab.click("Cabinets")
   expect picked(tab) == []
 }
+
+test "a file that's only guessed to stay says so" {
+  tab = helpers.open_files(["Абай 100"])
+  tab.click(css(".spine"))
+  expect picked(tab)[2] == "Stays (a guess) in cabinet 1, drawer 1, behind A."
+}

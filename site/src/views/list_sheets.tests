@@ -55,3 +55,10 @@ test "a printed index has the rows that aren't on the screen too" {
   tab.set_printing(true)
   expect rows(tab, "#index", 6).size == 137
 }
+
+test "the list doesn't state as a fact that nothing moves, if that's a guess" {
+  tab = open_paper(archive_of(["А 5", "Б 5"]), "Moving list")
+  expect tab.texts(css("#left-on-a-guess")) == [
+    "2 files are left off this list on a guess from the old order. To be sure, enter the drawers that are marked ≈ on the Files screen.",
+  ]
+}
