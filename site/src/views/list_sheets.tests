@@ -62,3 +62,16 @@ test "the list doesn't state as a fact that nothing moves, if that's a guess" {
     "2 files are left off this list on a guess from the old order. To be sure, enter the drawers that are marked ≈ on the Files screen.",
   ]
 }
+
+// Д and Е stay, В goes behind them, and Ж goes to a drawer of its own.
+test "each guess is marked or counted on the list, and nothing else is" {
+  set_time_limit(120s)
+  titles = each("В 5, Д 5, Е 5, Ж 100", "Д 5, Е 5").split_text(", ").list()
+  by_turns = [each(false, true), each(false, true)]
+  entered = List.filled_by(titles.size, at => by_turns[at % 2])
+  lines = List.filled_by(titles.size, at => "{titles[at]}{if entered[at] { " 1" } else { "" }}")
+  tab = open_paper(archive_of(lines), "Moving list")
+  marked = tab.texts(css("#take-out td")).count(cell => cell.starts_with("≈"))
+  counted = tab.texts(css("#left-on-a-guess")).sum(note => note.cut(' ').0.to_int() else -1)
+  expect marked + counted == entered.count(is_entered => not is_entered)
+}
