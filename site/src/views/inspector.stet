@@ -25,17 +25,16 @@ view FileDetails(at: Size) {
   tab = desk.plan.tab_before(at)
   address = desk.plan.address(journey.to - 1)
   divider = desk.plan.divider_at(at)
+  doubt = if journey.is_guess { " (a guess)" } else { "" }
 
   <div class="words" role="status">
     <strong>{folder.new_title}</strong>
     <p>"Was {folder.file.title} · № {folder.file.id} · {folder.file.thickness} mm"</p>
     <p>
       if journey.fate == :changes_drawer {
-        "Moves from drawer {journey.from}"
-        if journey.is_guess { " (a guess)" }
-        " to {address}, behind {tab}."
+        "Moves from drawer {journey.from}{doubt} to {address}, behind {tab}."
       } else {
-        "Stays in {address}, behind {tab}."
+        "Stays{doubt} in {address}, behind {tab}."
       }
     </p>
   </div>

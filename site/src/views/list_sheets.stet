@@ -34,6 +34,7 @@ pub view MovingList() {
 
   if @lifted.is_empty() {
     <p>"Every file is already where it belongs, so only the labels change."</p>
+    <LeftOnAGuess/>
     return
   }
 
@@ -44,6 +45,7 @@ pub view MovingList() {
       " A drawer marked ≈ is a guess from the old order."
     }
   </p>
+  <LeftOnAGuess/>
   <h3>"First take out"</h3>
   <Steps
     id="take-out"
@@ -58,6 +60,17 @@ pub view MovingList() {
     steps={desk.moving.to_put_in().map(putting_in)}
     headings={("Into", "New title", "Where")}
   />
+}
+
+// If such a guess is wrong, the file is never moved, and no line of the list shows it.
+view LeftOnAGuess() {
+  count = desk.moving.journeys.count(journey => journey.is_guess and journey.fate == :stays)
+
+  if count == 0 { return }
+  <p id="left-on-a-guess">
+    "{count.with_noun("file is", "files are")} left off this list on a guess from the old order. "
+    "To be sure, enter the drawers that are marked ≈ on the Files screen."
+  </p>
 }
 
 view Steps(id: HtmlName, label: Str, steps: List<Step>, headings: (Str, Str, Str)) {
