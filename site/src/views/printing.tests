@@ -50,3 +50,22 @@ test "an empty archive has nothing to print" {
   expect tab.is_visible("There's nothing to print until there are files.")
     and tab.is_disabled("Print this")
 }
+
+test "the sheet says that a label's S doesn't take in Sh, where that's a letter of its own" {
+  tab = helpers.open_files(["Рудный 100", "Семей 100", "Тараз 300", "Шымкент 300"], :acutes)
+  tab.click("Print")
+  expect tab.texts(css("#drawer-labels strong")) == ["R – S", "T", "Sh"]
+  expect tab.has_text(css(".paper"), "Each counts whole, so S doesn't cover Sh.")
+}
+
+test "the index tells apart two letters that share a capital" {
+  tab = helpers.open_files(["Кір 300", "Кит 300"], :acutes)
+  tab.click("Print")
+  expect tab.texts(css("#drawer-labels strong")) == ["K – Ki", "Kı"]
+  tab.click("Index")
+  expect tab.has_text(css("#new-order"), "H h, I i, I ı, J j")
+}
+
+test "the sheet says how to read the note after a title that several files share" {
+  expect open_screen("Print").has_text(css(".paper"), "go by old title, and then by №.")
+}
