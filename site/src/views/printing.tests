@@ -1,6 +1,8 @@
 import test_tabs { BrowserTab, css }
 import ../helpers { open_screen, open_with }
+import ../rules/alphabet { Letter }
 import ../rules/examples { archive_of }
+import ../rules/presets { Preset }
 
 with test_tabs
 
@@ -68,4 +70,26 @@ test "the index tells apart two letters that share a capital" {
 
 test "the sheet says how to read the note after a title that several files share" {
   expect open_screen("Print").has_text(css(".paper"), "go by old title, and then by №.")
+}
+
+// The label reader in plan.tests is given the alphabet, so a clerk has to be given all of it too.
+test "the alphabet can be read back from each paper that leads to a drawer" {
+  set_time_limit(120s)
+  var made = archive_of(["Абай 10"])
+  made.use_preset(each(Preset.all))
+  tab = open_with(made)
+  tab.click("Print")
+  for paper in ["Drawer labels", "Index"] {
+    tab.click(paper)
+    letters = tab.texts(css("#new-order b")).flat_map(order => {
+      order.split_text(", ").list().map(pair => {
+        (capital, small) = pair.cut(' ')
+        Letter { small: small else "", capital }
+      })
+    })
+
+    expect letters == made.new_alphabet.letters
+    expect tab.has_text(css("#new-order"), "Each counts whole")
+      == letters.any(letter => letter.small.char_count() > 1)
+  }
 }
