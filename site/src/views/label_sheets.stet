@@ -1,6 +1,7 @@
 // The replacement labels, laid out to be printed and cut apart.
 import ../desk
 import ./label_text { LabelText, widest_word }
+import ./order_note { OrderNote }
 
 pub view DrawerLabels() {
   <p>
@@ -8,9 +9,11 @@ pub view DrawerLabels() {
     "A number counts whole, so Is 2 doesn't cover Is 25. "
     "One of more than nine digits is read as several numbers, nine digits at a time. "
     "An end in quotation marks is that title and no longer one. "
+    "If an old title and a № follow it, the files of that title go by old title, and then by №. "
     "Titles with no letter or number come first, and are all written “…”. "
     "A new title that falls between two labels goes in the earlier drawer."
   </p>
+  <OrderNote/>
   <h3>"For the cabinets"</h3>
   <ul class="cut-outs large" id="cabinet-labels">
     for cabinet in 0..desk.plan.cabinet_count() {

@@ -3,6 +3,7 @@ import fields
 import extra/data_table { Column }
 import ../desk
 import ../rules/moving { Journey }
+import ./order_note { OrderNote }
 
 // Each list has one right order, so no column sorts.
 fn column(field: Str, label: Str, width: data_table.Width? = none) -> Column {
@@ -124,8 +125,6 @@ pub view Index() {
   live table = data_table.table(@entries, entry => "{entry.number}", index_columns, is_paged: false)
 
   <p>"Look a file up by its old title, in the order of the old alphabet."</p>
-  <p id="new-order">
-    "The drawers are in this order: {desk.archive.new_alphabet.letters.map(letter => letter.capital).join(" ")}"
-  </p>
+  <OrderNote/>
   <div id="index" class="sheet"><data_table.Table table={@table} label="Index" cards={false}/></div>
 }

@@ -41,7 +41,10 @@ test "the list says so if nothing moves" {
 
 test "the index has every file, in the old order" {
   tab = open_paper(small_archive(), "Index")
-  expect tab.has_text(css("#new-order"), "this order: A Ä B D E F G Ğ H I İ J")
+  expect tab.has_text(
+    css("#new-order"),
+    "this order: A a, Ä ä, B b, D d, E e, F f, G g, Ğ ğ, H h, I ı, İ i, J j",
+  )
   expect rows(tab, "#index", 6) == [
     "Абай|Abai|2|1|1|A", "Ақсу|Aqsu|8|1|1|Aq", "Ақтау|Aqtau|5|1|1|Aq", "Елтай|Eltai|6|1|2|E",
     "Жем|Jem|4|2|3|J", "Зайсан|Zaisan|7|2|3|Z", "Хромтау|Hromtau|1|1|2|H", "Эльтай|Eltai|3|1|2|E",
