@@ -78,3 +78,15 @@ test "each guess is marked or counted on the list, and nothing else is" {
   counted = tab.texts(css("#left-on-a-guess")).sum(note => note.cut(' ').0.to_int() else -1)
   expect marked + counted == entered.count(is_entered => not is_entered)
 }
+
+test "a divider's long words aren't broken in the printed index" {
+  var made = archive_of(List.filled_by(2, n => "Алқа_отырыстарының_хаттамалары,_{n} 100"))
+  tab = open_paper(made, "Index")
+  tab.resize(690, 900)
+  tab.set_printing(true)
+  expect rows(tab, "#index", 6)[1].ends_with("|Alqa otyrystarynyñ hattamalary, 1")
+
+  // The first row's divider is just A, and the second's has only the words of its own title.
+  cells = tab.bounding_boxes(css("#index td:nth-child(6)"))
+  expect cells[1].height < cells[0].height + 2.0
+}
