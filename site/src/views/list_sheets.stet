@@ -105,7 +105,7 @@ const index_columns = [
   column("number", "№", width: 56),
   column("cabinet", "Cabinet", width: 72),
   column("drawer", "Drawer", width: 72),
-  column("divider", "Divider", width: 80),
+  column("divider", "Divider"),
 ]
 
 fn index_entry(at: Size) -> Entry {
