@@ -1,5 +1,8 @@
+import json
 import test_tabs { BrowserTab, css, in_row, open_blank_tab, role }
 import ../helpers { add, open_small, plates, rows }
+import ../rules/alphabet { Alphabet, Letter }
+import ../rules/examples
 
 with test_tabs
 
@@ -102,4 +105,23 @@ test "a fresh start keeps the settings, and nothing of the files that were there
   tab.click("Files")
   add(tab, "Жем", "20")
   expect numbered(tab) == ["2 Жем", "1 Шу"]
+}
+
+test "a copy whose alphabet makes the labels mislead is opened with a warning, until it's retyped" {
+  var made = examples.archive_of(["А_–_А 100", "А_–_Б 100", "Б 100"])
+  made.new_alphabet = Alphabet { letters: made.new_alphabet.letters + [Letter.usual("–")] }
+  tab = open_small()
+  tab.add_file("copy.json", "application/json", json.encode(made).bytes)
+  choose(tab, "Open a copy…")
+  tab.type(css("input[type=file]"), "copy.json")
+  expect plates(tab) == ["A – A – A", "A – B", "B"]
+  expect tab.texts(css(".alert")) == [
+    "The labels may mislead until the new order is retyped. The mark – has its own meaning on labels, so it can't be in a letter.",
+  ]
+
+  tab.click("Alphabets")
+  tab.click("Retype the new order")
+  tab.type(css("textarea"), "a b")
+  tab.click("Use this order")
+  expect tab.texts(css(".alert")) == []
 }
