@@ -1,6 +1,6 @@
 import test_tabs { BrowserTab, css }
 import ../helpers { open_screen, open_with }
-import ../rules/alphabet { Letter }
+import ../rules/alphabet { Alphabet, Letter }
 import ../rules/examples { archive_of }
 import ../rules/presets { Preset }
 
@@ -92,4 +92,17 @@ test "the alphabet can be read back from each paper that leads to a drawer" {
     expect tab.has_text(css("#new-order"), "Each counts whole")
       == letters.any(letter => letter.small.char_count() > 1)
   }
+}
+
+test "any saved order that couldn't be typed is warned of on the printed labels" {
+  set_time_limit(120s)
+  letter = each(Letter.usual("…"), Letter.usual("l·l"), Letter { small: "w", capital: "ı" })
+  age = each("new", "old")
+  var made = archive_of(["Абай 10"])
+  edit order = if age == "new" { made.new_alphabet } else { made.old_alphabet }
+  order = Alphabet { letters: order.letters + [letter] }
+  tab = open_with(made)
+  tab.click("Print")
+  tab.set_printing(true)
+  expect tab.has_text(css("main"), "The labels may mislead until the {age} order is retyped.")
 }
