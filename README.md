@@ -118,8 +118,8 @@ The brief leaves these open.
   - Rarer dashes, such as a non-breaking hyphen or a minus sign, don't part words in filing. They're
     left off, and not made a space.
   - A mark that the alphabet has as part of a letter stays. But an order can't be typed with one of
-    the labels' own marks (– “ … ·) in a letter. A saved archive that has one is still read, and its
-    labels may mislead until that order is retyped.
+    the labels' own marks (– “ … ·) in a letter. A saved archive that has one is still read, and the
+    page and its papers warn that the labels may mislead until that order is retyped.
   - Titles with no letter or number are filed first, as if spelled alike, and are written “…”.
 - **Long labels** are set smaller, so that no word is broken unless it's longer than a line. One that
   still won't fit on a drawer's front is drawn across the top of that drawer. The chart, the outline

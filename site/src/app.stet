@@ -6,6 +6,7 @@ import widgets/tabs
 import widgets/toasts
 import widgets/tooltips
 import ./desk
+import ./rules/alphabet { Alphabet }
 import ./rules/archive { Archive }
 import ./screens { Screen }
 import ./views/alphabets { Alphabets }
@@ -54,6 +55,8 @@ view Page() {
           "What this browser had saved can't be read, so this is the sample."
         </p>
       }
+      <OrderWarning age="new" alphabet={desk.archive.new_alphabet}/>
+      <OrderWarning age="old" alphabet={desk.archive.old_alphabet}/>
       <tabs.Panel id="screens">
         match screens.current {
           :cabinets => <PlanScreen/>
@@ -67,6 +70,15 @@ view Page() {
     <toasts.ToastList/>
     <tooltips.Tooltips/>
   </div>
+}
+
+// Such an archive is still opened, so that no work is lost.
+view OrderWarning(age: Str, alphabet: Alphabet) {
+  mistake = alphabet.mistake() else return
+
+  <p class="alert warning" role="alert">
+    "The labels may mislead until the {age} order is retyped. {mistake.message()}"
+  </p>
 }
 
 view Tools() {

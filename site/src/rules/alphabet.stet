@@ -79,6 +79,12 @@ pub fn Alphabet.write(self) -> Text {
   words.join(" ")
 }
 
+// An alphabet that was saved or opened hasn't been through `read`, and might not get through it.
+pub fn Alphabet.mistake(self) -> Mistake? {
+  _ = Alphabet.read(@write()) catch mistake { return mistake }
+  none
+}
+
 // Changes the case of characters as an alphabet says, and otherwise as Unicode does.
 pub type Casing { smalls: Map<Char, Char>, capitals: Map<Char, Char> }
 
