@@ -94,3 +94,21 @@ test "a file that's only guessed to stay says so" {
   tab.click(css(".spine"))
   expect picked(tab)[2] == "Stays (a guess) in cabinet 1, drawer 1, behind A."
 }
+
+test "a pinned divider whose file has come to be first can be unpinned by itself" {
+  tab = open_small()
+  for divider in ["Divider E", "Divider J"] {
+    tab.click(divider)
+    tab.click("Pin")
+  }
+
+  tab.click("Alphabets")
+  tab.click("Retype the new order")
+  tab.type(css("textarea"), "e a h j z")
+  tab.click("Use this order")
+  tab.click("Cabinets")
+  tab.click("Divider E, pinned")
+  expect tab.texts(css(".inspector .buttons button")) == ["Unpin"]
+  tab.click("Unpin")
+  expect tab.texts(css(".divider.pinned")) == ["J"]
+}
