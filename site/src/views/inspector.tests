@@ -1,5 +1,6 @@
 import test_tabs { css, open_tab }
 import ../helpers { loads, open_small, picked, plates, spines, tabs_of }
+import ../rules/archive { Divider }
 
 with test_tabs
 
@@ -111,4 +112,24 @@ test "a pinned divider whose file has come to be first can be unpinned by itself
   expect tab.texts(css(".inspector .buttons button")) == ["Unpin"]
   tab.click("Unpin")
   expect tab.texts(css(".divider.pinned")) == ["J"]
+}
+
+test "every pin that's shown can be taken out" {
+  var made = helpers.small_archive()
+  made.dividers = made.files.map(file => {
+    Divider {
+      kind: if file.id % 2 == 0 { :drawer } else { :card },
+      before: file.id,
+      is_pinned: true,
+    }
+  })
+
+  tab = helpers.open_with(made)
+  for at in 0..8 {
+    expect tab.count(css(".divider.pinned")) == 8 - at
+    tab.click(css("#tab-{at}"))
+    tab.click("Unpin")
+  }
+
+  expect tab.is_disabled("Unpin all")
 }
