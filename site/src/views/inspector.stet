@@ -68,19 +68,23 @@ view DividerDetails(kind: Kind, at: Size) {
       }
     </p>
   </div>
-  if at > 0 {
+  if at > 0 or is_pinned {
     <div class="buttons">
-      <button class="icon" aria-label="Move one file earlier" on.click={picking.nudge(false)}>
-        <Icon name={icons.arrow_left}/>
-      </button>
-      <button class="icon" aria-label="Move one file later" on.click={picking.nudge(true)}>
-        <Icon name={icons.arrow_right}/>
-      </button>
+      if at > 0 {
+        <button class="icon" aria-label="Move one file earlier" on.click={picking.nudge(false)}>
+          <Icon name={icons.arrow_left}/>
+        </button>
+        <button class="icon" aria-label="Move one file later" on.click={picking.nudge(true)}>
+          <Icon name={icons.arrow_right}/>
+        </button>
+      }
       <button on.click={desk.set_pinned(kind, folder.file.id, not is_pinned)}>
         <Icon name={if is_pinned { icons.pin_off } else { icons.pin }}/>
         if is_pinned { "Unpin" } else { "Pin" }
       </button>
-      <button on.click={picking.shift(Shift { kind, from: at })}>"Take out"</button>
+      if at > 0 {
+        <button on.click={picking.shift(Shift { kind, from: at })}>"Take out"</button>
+      }
     </div>
   }
 }
