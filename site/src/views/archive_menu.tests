@@ -46,6 +46,13 @@ test "starting empty asks first, and can be undone" {
   expect tab.is_visible("8 files on record")
 }
 
+test "a no to the sample leaves the clerk's archive as it is" {
+  tab = open_small()
+  choose(tab, "Return to the sample…")
+  tab.click("Cancel")
+  expect tab.count(css(".spine")) == 8 and tab.is_disabled("Undo")
+}
+
 test "the clerk is told if what was saved can't be read" {
   tab = open_blank_tab()
   tab.store(:local, "archive", "\{")
