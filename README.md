@@ -56,7 +56,7 @@ These are proved for any archive, tables and dividers. The files named are in si
   the front of its drawer or behind its neighbor, as the plan has it.
 - **Every guess at today's drawer is right,** however full the drawers are, if the files stand in
   the old order, no drawer's number is skipped, and the drawers of each drawer's first file and of
-  the very last file are entered.
+  the very last file are entered. Files with one old title have to stand in their numbers' order.
 
 **Changes** (archive.stet, arranging.stet, refilling.stet and tables.stet)
 
@@ -70,6 +70,7 @@ These are proved for any archive, tables and dividers. The files named are in si
 - **Adding, correcting or removing files, or setting the depth, the spellings or a ready-made
   alphabet, changes nothing else,** except that a removed file's dividers go with it. A file is
   refused only if it's too thick, it has been removed, or the archive is out of room or numbers.
+  But the page follows most such changes with a refill, which may move any unpinned divider.
 
 **Where the proofs stop.** They're about calls that return, and don't rule out a panic. They show
 that the right title and the right tables go to the code that respells and ranks, and not that this
@@ -89,7 +90,8 @@ These are only tested:
 - The guesses when less is entered or a number is skipped, which are compared with a plain model.
 - Acting out the moving list: that it gives the plan, lifts the fewest files, and overflows no
   drawer as files are put in.
-- Reading lists, saving, Undo, which change each button makes, and all that the page draws.
+- Reading lists, finding a title, saving, Undo, which change each button makes, and all that the
+  page draws. Killing the browser was tried by hand, since a test can only imitate that.
 
 These are checked at run time: the ranges of what's typed, and, each time that a saved archive is
 read, that its files have different numbers, fit the depth and are at most 5,000.
@@ -138,13 +140,30 @@ The brief leaves these open.
   of one drawer they stay in it. After the last entered file nothing stops them, which is why to
   enter the very last. An empty drawer or a skipped number looks like one with no file entered, so
   enter the last file before it too.
-- **The moving list** takes each drawer to be in the old order, and lifts as few files as it can.
+- **The moving list** takes each drawer to be in the old order, and lifts as few files as it can. It
+  says how many it leaves off on a guess.
 - **Files' numbers** begin again at 1 after "Start your own" or "Start with no files…", which keep
   the tables and the settings. Removing ticked files never frees a number.
 - **Lists** may have tabs, semicolons or commas. The first row is headings if it has no figures. A
   row that looks like a slip stops the list, as "Шу, 2,5" does. But "Том, 2, 15" is taken as 2 mm in
   drawer 15, so quote a title that has a comma.
-- **Size.** An archive has at most 5,000 files. At that size a change took up to a second here.
+- **What's typed and not yet added** stays in its form or list until the page is reloaded. An order
+  that's being retyped goes at Cancel or Escape.
+- **Size.** An archive has at most 5,000 files. At that size a change took up to a second here, and
+  up to three with titles of 200 characters or a drawer for each file.
+
+## Open questions for the owner
+
+- **Should numbers of over nine digits be filed by whole value?** Now 1000000000 comes before
+  999999999. Numbers of one length, such as БСНs, are in order. A change would move files in plans.
+- **Should the 2018 alphabet's capital I be filed by where it came from?** Now Иман is filed under i
+  and иман under ı, so case can part them. Otherwise a label's I wouldn't say which letter it is.
+- **Should a plan be frozen once it's printed?** Now mending one title refills the cabinets, and
+  nothing says that labels already printed may be out of date.
+- **Should files with one old title be ordered by their drawers today?** Now it's by number, so if
+  they were entered out of order, the guesses after them can be a drawer short.
+- **Should a pinned card show while a drawer begins at the same file?** Now it's hidden, and only
+  "Unpin all" reaches it.
 
 ## The code
 
