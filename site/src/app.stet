@@ -52,7 +52,8 @@ view Page() {
     <main>
       if desk.is_unreadable {
         <p class="alert warning" role="alert">
-          "What this browser had saved can't be read, so this is the sample."
+          "What this browser had saved can't be read, so this is "
+          if desk.is_sample { "the sample." } else { "an older archive." }
         </p>
       }
       <OrderWarning age="new" alphabet={desk.archive.new_alphabet}/>

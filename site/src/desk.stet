@@ -14,25 +14,22 @@ live example = sample.ministry()
 
 var history = undo.History<Archive>.new(max_steps: 100)
 
-// This area outlasts a killed browser. After another tab has saved, Undo would erase its work.
-live store = storage.slot("archive", @example, area: :unsent, on.outside_change: @history.clear())
-
-// Earlier versions of the page saved here. It's never written, and counts only until the next save.
+// Earlier versions of the page saved here. It's never written, and stands in until the next save.
 live earlier_store = storage.slot("archive", @example)
-live has_saved = @store.found is not none or @store.is_unreadable
 
-pub live archive = if @has_saved { @store.value } else { @earlier_store.value }
+// This area outlasts a killed browser. After another tab has saved, Undo would erase its work.
+live store =
+  storage.slot("archive", @earlier_store.value, area: :unsent, on.outside_change: @history.clear())
+
+pub live archive = @store.value
 pub live plan = Plan(@archive)
 pub live moving = Moving(@plan)
 
 pub live can_undo = @history.can_undo()
 pub live can_redo = @history.can_redo()
 
-pub live is_unreadable = if @has_saved {
-  @store.is_unreadable
-} else {
-  @earlier_store.is_unreadable
-}
+pub live is_unreadable =
+  @store.is_unreadable or (@store.found is none and @earlier_store.is_unreadable)
 
 pub live is_sample = @archive.files == @example.files
 pub live pin_count = @archive.dividers.count(divider => divider.is_pinned)

@@ -23,12 +23,12 @@ test "an archive that an earlier version saved is opened, and carried on from" {
   expect tab.count(css(".spine")) == 9
 }
 
-test "an earlier version's archive doesn't stand in for a later one that can't be read" {
+test "the clerk is told if an earlier version's archive stands in for one that can't be read" {
   tab = open_small()
   tab.store(:unsent, "archive", "\{")
   tab.reload()
-  expect tab.is_visible("What this browser had saved can't be read, so this is the sample.")
-  expect tab.count(css(".spine")) == 137
+  expect tab.is_visible("What this browser had saved can't be read, so this is an older archive.")
+  expect tab.count(css(".spine")) == 8
 }
 
 test "changes that can't be saved are kept in the page, and saved when there's room" {
