@@ -105,8 +105,9 @@ The brief leaves these open.
   nine digits at a time. A letter that the alphabet lacks is filed last, and pointed out. Titles
   that are spelled alike go by old title, and then by number.
 - **A title is filed as its new spelling reads.** If "sh" is a letter, then с followed by х is filed
-  under it too. In the 2018 alphabet I is the capital of both i and ı, and is filed as i.
-  An а with a stress mark becomes á, and is filed as that letter.
+  under it too. In the 2018 alphabet I is the capital of both i and ı, and is filed as i, since a
+  label's reader has only the letters to go by. So Иман is under i, and иман under ı. An а with a
+  stress mark becomes á, and is filed as that letter.
 - **The ready-made tables are a starting point.** They weren't checked against the decrees, and
   their spellings of ё, ц, ч, щ, э, ю and я are common choices where an alphabet has no such letter.
 - **Labels.** "Aq – Bal" covers all that begins with Bal too, but a number counts whole, so "Is 2"
@@ -140,6 +141,10 @@ The brief leaves these open.
   of one drawer they stay in it. After the last entered file nothing stops them, which is why to
   enter the very last. An empty drawer or a skipped number looks like one with no file entered, so
   enter the last file before it too.
+- **Files with one old title** stand in the order of their numbers, whatever their drawers today.
+  So if they were entered out of order, the guesses after them can be a drawer short.
+- **Printing doesn't freeze the plan.** A later change can move dividers and put printed papers out
+  of date. The Print screen says so, in a sentence that isn't printed.
 - **The moving list** takes each drawer to be in the old order, and lifts as few files as it can. It
   says how many it leaves off on a guess.
 - **Files' numbers** begin again at 1 after "Start your own" or "Start with no files…", which keep
@@ -151,19 +156,6 @@ The brief leaves these open.
   that's being retyped goes at Cancel or Escape.
 - **Size.** An archive has at most 5,000 files. At that size a change took up to a second here, and
   up to three with titles of 200 characters or a drawer for each file.
-
-## Open questions for the owner
-
-- **Should numbers of over nine digits be filed by whole value?** Now 1000000000 comes before
-  999999999. Numbers of one length, such as БСНs, are in order. A change would move files in plans.
-- **Should the 2018 alphabet's capital I be filed by where it came from?** Now Иман is filed under i
-  and иман under ı, so case can part them. Otherwise a label's I wouldn't say which letter it is.
-- **Should a plan be frozen once it's printed?** Now mending one title refills the cabinets, and
-  nothing says that labels already printed may be out of date.
-- **Should files with one old title be ordered by their drawers today?** Now it's by number, so if
-  they were entered out of order, the guesses after them can be a drawer short.
-- **Should a pinned card show while a drawer begins at the same file?** Now it's hidden, and only
-  "Unpin all" reaches it.
 
 ## The code
 

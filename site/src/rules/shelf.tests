@@ -18,6 +18,16 @@ test "titles that become the same stay separate, in their old order and then by 
   expect namesakes(folders) == [[0, 1, 2]]
 }
 
+test "files with one old title go by their numbers, and not by their drawers today" {
+  expect listed(shelve(archive_of(["Абай 1 2", "Абай 1 1"]))) == ["Abai 1", "Abai 2"]
+}
+
+test "in the 2018 alphabet a capital I is filed as i, whichever letter it came from" {
+  var made = archive_of(["иман 1", "іс 1", "Иман 1"])
+  made.use_preset(:acutes)
+  expect listed(shelve(made)) == ["Iman 3", "is 2", "ıman 1"]
+}
+
 test "titles that were always the same aren't reported as newly alike" {
   folders = shelve(archive_of(["Абай 1", "Абай 1", "Шахар 1", "Шаһар 1"]))
   expect namesakes(folders) == [[2, 3]]

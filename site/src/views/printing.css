@@ -1,4 +1,5 @@
 .chooser { display: grid; gap: 0.5rem }
+.chooser p { margin: 0; color: var(--muted-foreground); font-size: 0.85rem }
 
 .choice {
   display: grid;

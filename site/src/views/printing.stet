@@ -30,6 +30,7 @@ pub view Printing() {
       <button class="primary" disabled={desk.archive.files.is_empty()} on.click={Window.print()}>
         <Icon name={icons.printer}/>"Print this"
       </button>
+      <p>"A later change can move dividers and put printed papers out of date."</p>
     </div>
     <article class="paper light">
       <h2>{@paper.title}</h2>

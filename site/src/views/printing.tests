@@ -46,6 +46,14 @@ test "only the paper is printed" {
   expect not tab.is_visible("Print this") and not tab.is_visible("Undo")
 }
 
+test "the screen says that papers can go out of date, and the papers don't" {
+  caution = "A later change can move dividers and put printed papers out of date."
+  tab = open_screen("Print")
+  expect tab.is_visible(caution)
+  tab.set_printing(true)
+  expect not tab.is_visible(caution)
+}
+
 test "an empty archive has nothing to print" {
   tab = open_with(archive_of([]))
   tab.click("Print")
