@@ -1,7 +1,7 @@
 // What the page tests share.
 import json
 import test_tabs { BrowserTab, css, open_blank_tab }
-import ./rules/archive { Archive }
+import ./rules/archive { Archive, Depth }
 import ./rules/examples { archive_of }
 import ./rules/presets { Preset }
 import ./rules/refilling
@@ -33,9 +33,9 @@ pub fn open_with(archive: Archive) -> BrowserTab {
 
 pub fn open_small() -> BrowserTab { open_with(small_archive()) }
 
-// Opens files such as "Абай 300", in drawers of 400 mm with 20% for growth.
-pub fn open_files(lines: [Text], preset: Preset = :umlauts) -> BrowserTab {
-  var made = archive_of(lines, depth: 400, growth: 20)
+// Opens files such as "Абай 300", in drawers with 20% for growth.
+pub fn open_files(lines: [Text], preset: Preset = :umlauts, depth: Depth = 400) -> BrowserTab {
+  var made = archive_of(lines, depth: depth, growth: 20)
   made.use_preset(preset)
   refilling.refill(edit made)
   open_with(made)

@@ -47,6 +47,33 @@ test "apostrophes stay on labels" {
   expect plates(tab) == ["A' – A'l F", "A'l H", "E"]
 }
 
+test "a number of ten digits is filed after one of nine" {
+  tab = open_files(["БСН_1000000000 60", "БСН_999999999 60"], depth: 100)
+  expect plates(tab) == ["B – BSN 999999999", "BSN 1000000000"]
+  tab.click("Print")
+  tab.click("Index")
+  expect rows(tab, "#index", 6)
+    == ["БСН 999999999|BSN 999999999|2|1|1|B", "БСН 1000000000|BSN 1000000000|1|1|2|BSN 1000000000"]
+}
+
+test "a label or a tab has the whole of a business number" {
+  tab = open_files(
+    ["БСН_990140000123 60", "БСН_990140000124 60", "БСН_990140001000 60"],
+    depth: 100,
+  )
+  expect plates(tab) == ["B – BSN 990140000123", "BSN 990140000124", "BSN 990140001000"]
+  expect tabs_of(tab) == ["B", "BSN 990140000124", "BSN 990140001000"]
+}
+
+test "numbers of forty digits go by value, and zeros in front don't count" {
+  (nines, power) = ("9".repeat(40), "1" + "0".repeat(40))
+  numbers: List<Text> = ["0000000007", "5", "10", power, nines]
+  tab = open_files(numbers.map(number => "Шарт_{number} 60"), depth: 100)
+  expect tab.texts(css(".spine"))
+    == ["Şart 5", "Şart 0000000007", "Şart 10", "Şart {nines}", "Şart {power}"]
+  expect plates(tab) == ["Ş – Şart 5", "Şart 0000000007", "Şart 10", "Şart {nines}", "Şart {power}"]
+}
+
 // No front is taller than one with a short label, nothing spills out, and the trays keep one scale.
 fn expect_neat_fronts(tab: BrowserTab) {
   usual = test_tabs.open_tab("/", browser: "other").bounding_box(css("#drawer-0 .front")).height
