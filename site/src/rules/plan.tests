@@ -4,6 +4,7 @@ import ./archive { Divider }
 import ./edits { Edited }
 import ./examples { Sketch, archive_of, sketched }
 import ./presets { Preset }
+import ./today
 
 fn drawers_of(plan: Plan) -> List<Text> {
   plan.drawers.map(drawer => "{plan.label(drawer)}: {plan.load(drawer)}")
@@ -58,28 +59,27 @@ fn in_small_letters(title: Str, alphabet: Alphabet) -> Text {
   smalls.join("")
 }
 
-// Writes each letter, number and gap of a title as ten digits, so that text order is filing order.
-// She takes a long number nine digits at a time, as the label sheet says to.
+// Writes each letter and gap of a title as ten digits, and each number at the width of the longest
+// that a title can hold, so that text order is filing order.
 fn in_digits(title: Str, alphabet: Alphabet) -> Text {
   small = in_small_letters(title, alphabet)
   var rest = small[..], words: List<Text> = [""]
   while not rest.is_empty() {
-    digits = rest.bytes.skip(0, ascii_set("0123456789"))
-    (next, number) = (rest.first_chars(1), rest[..min(digits, 9)])
+    (next, number) = (rest.first_chars(1), rest[..rest.bytes.skip(0, ascii_set("0123456789"))])
     letter = alphabet.letters.filter(it => rest.starts_with(it.small)).max_by(it => it.small.size)
-    (rank, size) = if letter is some(found) {
-      (2_000_000_000 + (alphabet.letters.find(found) else 0), found.small.size)
-    } else if number.to_int() is some(value) {
-      (2 + value, number.size)
+    (written, size) = if letter is some(found) {
+      ("{2_000_000_000 + (alphabet.letters.find(found) else 0)}", found.small.size)
+    } else if not number.is_empty() {
+      ("1{number.pad_start(200, fill: '0')}", number.size)
     } else if next.char_list().any(unicode.is_letter) {
-      (3_000_000_000 + Int(next.char_list()[0]), next.size)
+      ("{3_000_000_000 + Int(next.char_list()[0])}", next.size)
     } else {
       if has_any(next, " /-–—") { words.push("") }
       rest = rest[next.size..]
       continue
     }
 
-    words[words.size - 1].add(rank.zero_pad(10))
+    words[words.size - 1].add(written)
     rest = rest[size..]
   }
 
@@ -139,6 +139,8 @@ fn expect_true_labels(archive: Archive) {
   })
 
   expect filed == filed.sorted()
+  indexed = today.old_order(plan.folders).map(at => (filed[at].1, filed[at].2))
+  expect indexed == indexed.sorted()
   for position, folder in plan.folders {
     drawer = plan.drawer_of(position)
     for at, other in plan.drawers {
@@ -229,4 +231,47 @@ test "a stress mark that makes another letter of the new alphabet is filed as th
 test "a number of any length is found, with or without zeros in front" {
   numbers = "0 7 007 70000000 999999999 1000000000 050140000123 060140000456 060140000457 А"
   expect_true_labels(archive_of(numbers.words().list().map(number => "БСН_{number} 100")))
+}
+
+test "numbers that fill a title are found" {
+  (zeros, nines) = ("0".repeat(199), "9".repeat(199))
+  numbers = ["9{nines}", "{nines}8", "1{zeros}", "0{nines}", "{zeros}1", "{zeros}0", "2"]
+  expect_true_labels(archive_of(numbers.map(number => "{number} 100")))
+}
+
+// A title is a few stretches, each of one digit. Some end a number, and begin a word or another.
+type Stretches = List<(u8, u8)> where 1 <= it.size <= 3
+
+fn digits_of(stretches: Stretches) -> Text {
+  stretches
+    .map(((pick, length)) => {
+      ["0", "1", "9"][pick % 3].repeat(Int(length) % 20 + 1)
+        + ["", "", "", "-", "«", "а"][pick / 3 % 6]
+    })
+    .join("")
+}
+
+test "numbers of any length go by value, and the labels' words cover what their keys do" (
+  stem: Stretches,
+  drawn: List<(Stretches, Bool, Bool)>,
+) {
+  set_time_limit(120s)
+  var lines = List<Text>(), titles = List<Text>()
+  for (stretches, has_stem, is_on_file) in drawn[..min(drawn.size, 12)] {
+    title = "{if has_stem { digits_of(stem) } else { "" }}{digits_of(stretches)}"
+    if is_on_file { lines.push("{title} 40") }
+    titles.push(title)
+  }
+
+  archive = archive_of(lines)
+  expect_true_labels(archive)
+
+  // The finder goes by the keys, so they have to agree with the words for a title not on file too.
+  plan = Plan(archive)
+  for title in titles {
+    folder = shelf.folder_to_come(archive, title)
+    for drawer in plan.drawers {
+      expect drawer.label.covers(folder.key.ranks) == leads_to(plan.label(drawer), folder, archive)
+    }
+  }
 }

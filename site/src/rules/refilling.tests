@@ -121,3 +121,15 @@ fn expect_limit(plan: Plan, runs: [plan.Run], limit: Int) {
     expect plan.load(run) <= limit or shelf.are_spelled_alike(first, last)
   }
 }
+
+test "long numbers get the breaks that short ones would" (files: List<(u8, u8)>, length: u8) {
+  breaks = ["", "7".repeat(9 + Int(length) % 80)].map(padding => {
+    lines =
+      files.map(((year, number)) => "{padding}{year % 4}_{padding}{number} {15 + number % 20}")
+    var made = archive_of(lines)
+    refill(edit made)
+    made.dividers
+  })
+
+  expect breaks[0] == breaks[1]
+}
