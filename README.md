@@ -101,8 +101,8 @@ read, that its files have different numbers, fit the depth and are at most 5,000
 The brief leaves these open.
 
 - **Order.** Filing is word by word, and ignores case and punctuation. A hyphen or a slash parts
-  words. Numbers come before letters, by value, and one of over nine digits is read as several,
-  nine digits at a time. A letter that the alphabet lacks is filed last, and pointed out. Titles
+  words. Numbers come before letters, by their whole value at any length, and zeros in front don't
+  count. A letter that the alphabet lacks is filed last, and pointed out. Titles
   that are spelled alike go by old title, and then by number.
 - **A title is filed as its new spelling reads.** If "sh" is a letter, then с followed by х is filed
   under it too. In the 2018 alphabet I is the capital of both i and ı, and is filed as i, since a
@@ -111,9 +111,9 @@ The brief leaves these open.
 - **The ready-made tables are a starting point.** They weren't checked against the decrees, and
   their spellings of ё, ц, ч, щ, э, ю and я are common choices where an alphabet has no such letter.
 - **Labels.** "Aq – Bal" covers all that begins with Bal too, but a number counts whole, so "Is 2"
-  doesn't cover Is 25. An end in quotation marks is that title and no longer one. If a break parts
-  files that are spelled alike, the labels give their old titles and numbers. A new title that falls
-  between two labels goes in the earlier drawer.
+  doesn't cover Is 25, and no label or tab stops inside a number. An end in quotation marks is that
+  title and no longer one. If a break parts files that are spelled alike, the labels give their old
+  titles and numbers. A new title that falls between two labels goes in the earlier drawer.
 - **Punctuation on labels.** On the labels of cabinets, drawers and dividers, a title's hyphen or
   dash (- – —) is one space, and its quotation marks (« » “ ” „ ") are left off. Apostrophes stay.
   Everywhere else a title keeps its punctuation. An end is always filed as its title is, so:
@@ -128,8 +128,9 @@ The brief leaves these open.
   still won't fit on a drawer's front is drawn across the top of that drawer. The chart, the outline
   and a narrow tab show only the start of one.
 - **Breaks.** A refill weighs few drawers, short labels and even loads, and may use a drawer more
-  to get shorter labels. It uses the room for growth only for one thick file, or to keep files that
-  are spelled alike together. By hand you may use all of that room, but no more.
+  to get shorter labels, in which a number counts as one letter. It uses the room for growth only
+  for one thick file, or to keep files that are spelled alike together. By hand you may use all of
+  that room, but no more.
 - **Refills** follow any change to titles, thicknesses, tables, depth, growth or spacing. Moving a
   divider by hand moves no other. A pin stays with the file behind it, and goes if that's removed.
 - **Drawers** are all the same depth, are numbered straight through the cabinets, and are as many

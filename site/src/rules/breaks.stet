@@ -1,5 +1,6 @@
 // Chooses where to break a row of folders. It weighs three things: few runs, short labels and even
 // loads. These are only proposals, and packing.stet has the last word on what fits.
+import ./keys
 import ./labels { needed_length }
 import ./packing { Span }
 import ./shelf { Folder, are_spelled_alike }
@@ -16,7 +17,11 @@ pub data Limits { wanted: Int, most: Int } where 1 <= wanted <= most
 
 fn cost_of_break(folders: [Folder], at: Size) -> Int {
   if are_spelled_alike(folders[at - 1], folders[at]) { return namesake_cost }
-  letter_cost * (min(needed_length(folders, at), most_letters_counted) - 1)
+
+  // A number counts as one letter, however long it is.
+  letters =
+    folders[at].key.ranks[..needed_length(folders, at)].count(rank => not keys.is_digit(rank))
+  letter_cost * (min(letters, most_letters_counted) - 1)
 }
 
 // The slack is squared, so two runs that are half empty cost less than one full and one empty.

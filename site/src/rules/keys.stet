@@ -5,16 +5,21 @@ import ./alphabet { Alphabet, Casing }
 import ./matcher { Matcher }
 
 // The ranks, in filing order: the end of a title, a gap between words, numbers by their value, the
-// alphabet's letters, and last any letters that it lacks.
+// alphabet's letters, and last any letters that it lacks. A number may be too large for one rank,
+// so it has one for its length, which is far below a billion, and then one for each of its digits.
 pub const end_of_title = 0
 pub const word_gap = 1
-const first_number = 2
-const max_digits = 9
-const first_letter = first_number + 1_000_000_000
+const first_digit = 2
+const first_length = first_digit + 10
+const first_letter = first_length + 1_000_000_000
 
 pub type Rank = Int where it >= word_gap
 
-// One letter, number or gap of a title. `end` counts the title's characters up to the end of it.
+// Whether a rank only goes on with a number that began before it.
+pub fn is_digit(rank: Int) -> Bool { first_digit <= rank < first_length }
+
+// One rank of a title. `end` counts the title's characters up to the end of its letter, its gap or
+// its whole number.
 pub data Symbol { rank: Rank, end: Size }
 
 // An alphabet that's been made ready to read titles.
@@ -38,25 +43,34 @@ pub fn Order.symbols(self, title: Str) -> List<Symbol> {
 
     if is_after_gap and not symbols.is_empty() { symbols.push(Symbol { rank: word_gap, end: at }) }
     is_after_gap = false
-    at += size
-    symbols.push(Symbol { rank, end: at })
+    end = at + size
+    symbols.push(Symbol { rank, end })
+    if rank < first_letter {
+      for digit in without_leading_zeros(chars[at..end]) {
+        symbols.push(Symbol { rank: first_digit + Int(digit) - Int('0'), end })
+      }
+    }
+
+    at = end
   }
 
   symbols
 }
 
-// The rank of the letter or number that the text begins with, if it does, and how long that is.
+// The first rank of the letter or number that the text begins with, if it does, and its size there.
 fn Order.next_symbol(self, text: [Char]) -> (Rank?, Size) {
   if @letters.longest(text) is some(letter) { return (first_letter + letter.index, letter.size) }
-  var value = 0, digits: Size = 0
-  while digits < max_digits and text.get(digits)?.to_digit(10) is some(digit) {
-    value = value * 10 + digit
-    digits += 1
+  digits = text.find_where(char => char is not '0'..='9') else text.size
+  if digits > 0 {
+    return (first_length + without_leading_zeros(text[..digits]).size, digits)
   }
 
-  if digits > 0 { return (first_number + value, digits) }
   if unicode.is_letter(text[0]) { return (@first_stranger + Int(text[0]), 1) }
   (none, 0)
+}
+
+fn without_leading_zeros(digits: [Char]) -> [Char] {
+  digits[(digits.find_where(digit => digit != '0') else digits.size)..]
 }
 
 fn is_gap(char: Char) -> Bool { char is '-' | '–' | '—' | '/' or char.is_space() }

@@ -30,7 +30,7 @@ test "letters that the alphabet lacks come last, and are reported" {
 
 test "each symbol knows where it ends in its title" {
   symbols = Order(Alphabet.read("a sh")).symbols("«Sha» 12")
-  expect symbols.map(symbol => Int(symbol.end)) == [3, 4, 6, 8]
+  expect symbols.map(symbol => Int(symbol.end)) == [3, 4, 6, 8, 8, 8]
 }
 
 fn plain(letters: Str, title: Str) -> Text { Order(Alphabet.read(letters)).plain(title) }
@@ -40,6 +40,7 @@ test plain {
   // A dot parts what would otherwise become one letter or number.
   "s h", "S«h»"                               => "Sh"
   "s h sh", "S«h» 2«5» s«s»"                  => "S·h 2·5 ss"
+  "a", "123456789«0»"                         => "123456789·0"
   "s c h sch", "s«ch»"                        => "s·ch"
   "a a'", "«a»'"                              => "a·'"
   // Filing passes over a non-breaking hyphen, so a space would lead elsewhere.

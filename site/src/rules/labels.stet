@@ -29,6 +29,12 @@ pub spec fn is_label_of(label: Label, folders: [Folder], start: Size, end: Size)
     and folders[end - 1].key.ranks.starts_with(label.to)
     and label.from.size >= needed_length(folders, start)
     and label.to.size >= needed_length(folders, end)
+    and not stops_in_a_number(folders[start].key.ranks, label.from.size)
+    and not stops_in_a_number(folders[end - 1].key.ranks, label.to.size)
+}
+
+spec fn stops_in_a_number(key: [Int], length: Size) -> Bool {
+  length < key.size and keys.is_digit(key[length])
 }
 
 pub fn label_for(folders: [Folder], start: Size, end: Size) -> Label {
@@ -44,13 +50,17 @@ pub fn label_for(folders: [Folder], start: Size, end: Size) -> Label {
 }
 
 // Cuts a key to at least this length, at a place where what's left can be written down. That's
-// not straight after a gap. If it's past the new title, the label has to name the very file.
+// not straight after a gap, or inside a number. If it's past the new title, the label has to name
+// the very file.
 fn cut(key: [Int], length: Size) -> [Int] {
   proved require 1 <= length <= key.size
   claim key.starts_with(result) and result.size >= length
+  claim not stops_in_a_number(key, result.size)
 
   if key[..length - 1].has(keys.end_of_title) { return key }
-  if key[length - 1] == keys.word_gap { key[..min(length + 1, key.size)] } else { key[..length] }
+  var end = length
+  while end < key.size and (key[end - 1] == keys.word_gap or keys.is_digit(key[end])) { end += 1 }
+  key[..end]
 }
 
 // Writes the first `length` ranks of a folder's key. Quotation marks mean that title and no longer

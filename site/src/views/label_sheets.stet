@@ -7,7 +7,7 @@ pub view DrawerLabels() {
   <p>
     "A label covers both of its ends, so Aq – Bal holds every title that begins with Bal too. "
     "A number counts whole, so Is 2 doesn't cover Is 25. "
-    "One of more than nine digits is read as several numbers, nine digits at a time. "
+    "Numbers of any length go by value, and zeros in front don't count. "
     "An end in quotation marks is that title and no longer one. "
     "If an old title and a № follow it, the files of that title go by old title, and then by №. "
     "Titles with no letter or number come first, and are all written “…”. "

@@ -25,7 +25,7 @@ test "there's a label for each cabinet, drawer and divider" {
 test "the sheet says how to read a number, and a title that has no letter" {
   tab = open_screen("Print")
   expect tab.has_text(css(".paper"), "A number counts whole, so Is 2 doesn't cover Is 25.")
-  expect tab.has_text(css(".paper"), "is read as several numbers, nine digits at a time.")
+  expect tab.has_text(css(".paper"), "any length go by value, and zeros in front don't count.")
   expect tab.has_text(css(".paper"), "no letter or number come first, and are all written “…”.")
 }
 
