@@ -27,6 +27,27 @@ test "a hyphen or a dash between numbers is a space on labels" {
   expect plates(tab) == ["B – Bağdarlama 2020 2024", "Bağdarlama 2020 2025", "E"]
 }
 
+test "a non-breaking hyphen is filed as an ordinary one is, and stays in its title" {
+  tab = open_files(["Әл\u{2011}Фараби 60", "Әлем 60", "Әл-Фараби 10"], depth: 100)
+  expect spines(tab, 1) == ["Äl\u{2011}Farabi", "Äl-Farabi"]
+  expect plates(tab) == ["Ä – Äl F", "Äle"]
+}
+
+test "a minus sign or a rare hyphen between numbers is a space on labels" {
+  tab = open_files(
+    ["Есеп_2019\u{2212}2020 60", "Есеп_2019\u{2010}2021 60", "Есеп_2019-2022 60"],
+    depth: 100,
+  )
+  expect tab.texts(css(".spine"))
+    == ["Esep 2019\u{2212}2020", "Esep 2019\u{2010}2021", "Esep 2019-2022"]
+  expect plates(tab) == ["E – Esep 2019 2020", "Esep 2019 2021", "Esep 2019 2022"]
+}
+
+test "a soft hyphen is passed over" {
+  tab = open_files(["Ақ\u{ad}су 60", "Ақбұлақ 60", "Ақ_жол 60"], depth: 100)
+  expect plates(tab) == ["A – Aq j", "Aqb", "Aqs"]
+}
+
 test "a title's quotation marks are left off labels, and stay on its folder's label" {
   tab = open_files(["“Қазақтелеком”_АҚ 300", "«Қазпошта»_АҚ 300", `"Самұрық"_қоры 300`])
   expect plates(tab) == ["Q – Qaza", "Qazp", "S"]
