@@ -7,8 +7,8 @@ import ./spelling { Spelling }
 import ./tables
 
 // There are few of each, so that edits meet one another and the titles. The first six are common.
-const old_characters = "асхиСь" + "АХИі2 -–/.'’«“”()\u{301}"
-const new_characters = "ashiı'" + `SIá2 -–/."“”…·(` + "\u{301}"
+const old_characters = "асхиСь" + "АХИі2 -–\u{2011}\u{ad}/.'’«“”()\u{301}"
+const new_characters = "ashiı'" + `SIá2 -–−/."“”…·(` + "\u{301}"
 
 pub type Few = List<u8> where 1 <= it.size <= 3
 

@@ -61,3 +61,14 @@ test "any order of any letters agrees with a plain model" (seed: u8, a: List<Pic
 }
 
 type Pick = Int where 0 <= it < 4
+
+test "a title is filed and labeled alike, whichever dash it has" {
+  order = Order(Alphabet.read("a b"))
+  ranges = unicode.category_ranges("Pd") else panic("that's no category")
+  for range in (ranges + [0x2212, 0x2212]).chunks(2) {
+    for code in range[0]..=range[1] {
+      title = "*a*b * a**2*5*".replace("*", "{Char(u32(code))}")
+      expect order.ranks(title) == order.ranks("a b a 2 5") and order.plain(title) == "a b a 2 5"
+    }
+  }
+}

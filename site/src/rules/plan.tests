@@ -44,10 +44,16 @@ test "an empty archive needs no cabinet" {
 // What follows is a clerk who has only the printed labels and the two alphabets. She shares no code
 // with the keys or the labels, so this tests the wording, which the proofs stop short of.
 
-const dashes = "-‐‑‒–—―−"
-const quotation_marks = `«»“”„"`
+const common_dashes = "-‐‑‒–—―−"
 
-fn has_any(text: Str, marks: Str) -> Bool { marks.char_list().any(mark => text.contains("{mark}")) }
+// With these, it's all of Unicode 17's dash punctuation, and the minus sign.
+const dashes = common_dashes
+  + "\u{58a}\u{5be}\u{1400}\u{1806}\u{2e17}\u{2e1a}\u{2e3a}\u{2e3b}\u{2e40}\u{2e5d}\u{301c}"
+  + "\u{3030}\u{30a0}\u{fe31}\u{fe32}\u{fe58}\u{fe63}\u{ff0d}\u{10d6e}\u{10ead}"
+
+const soft_hyphen = "\u{ad}"
+const quotation_marks = `«»“”„"`
+const unwritten = dashes + soft_hyphen + quotation_marks
 
 // On paper, an accent that was typed after its letter looks like one that's part of it.
 fn in_small_letters(title: Str, alphabet: Alphabet) -> Text {
@@ -74,7 +80,7 @@ fn in_digits(title: Str, alphabet: Alphabet) -> Text {
     } else if next.char_list().any(unicode.is_letter) {
       ("{3_000_000_000 + Int(next.char_list()[0])}", next.size)
     } else {
-      if has_any(next, " /-–—") { words.push("") }
+      if next is " " | "/" or dashes.contains(next) { words.push("") }
       rest = rest[next.size..]
       continue
     }
@@ -89,11 +95,12 @@ fn in_digits(title: Str, alphabet: Alphabet) -> Text {
 // She would take a dash for the middle of a label, and a quotation mark for an exact title. She
 // knows those that are in her alphabet's letters, but the label's own two always mislead her.
 fn read_words(words: Str, alphabet: Alphabet) -> Text {
-  strays = (dashes + quotation_marks).char_list().filter(mark => {
+  marks = words.char_list().filter(char => unwritten.contains("{char}"))
+  has_stray = marks.any(mark => {
     mark is '–' | '“' or not alphabet.letters.any(letter => letter.small.contains("{mark}"))
   })
 
-  if has_any(words, Text.from_chars(strays)) { panic("a stray mark: {words}") }
+  if has_stray { panic("a stray mark: {words}") }
   if words.is_blank() or words != archive.tidy(words) { panic("a stray space: {words}") }
   in_digits(words, alphabet)
 }
@@ -170,7 +177,7 @@ test "the printed labels lead to each file's drawer, and to no other" (
 }
 
 // Some pairs of these make one letter or number, such as С and х in 2018, or а and ’ in 2017.
-const characters = "аСхИі2" + "_/.,()'’" + dashes + quotation_marks
+const characters = "аСхИі2" + "_/.,()'’" + common_dashes + soft_hyphen + quotation_marks
 
 type Few = List<u8> where 1 <= it.size <= 4
 
@@ -200,6 +207,20 @@ test "any mark may stand before, between or after letters and numbers, or alone"
   titles = "* ** *Сх С*х Сх* Сх С_*_х а*'х а'х 2*5 25 3 Е*л Э*л".replace("*", "{mark}")
   var archive = archive_of(titles.words().list().map(title => "{title} 100"))
   archive.use_preset(preset)
+  expect_true_labels(archive)
+}
+
+test "every dash parts words in both orders, unless the alphabets have it in a letter" {
+  (dash, is_in_letter) = (each(dashes.char_list()), each(false, true))
+  titles = "Ел*т Эл*т Ел-т Ел_*_т Елб Ел*ш Ел_ә *Ел* 2*5 25 2_4 *".replace("*", "{dash}")
+  var archive = archive_of(titles.words().list().map(title => "{title} 100"))
+
+  // The labels' own dash can't be typed in a letter.
+  if is_in_letter and dash != '–' {
+    archive.old_alphabet = Alphabet.read("{archive.old_alphabet.write()} л{dash}")
+    archive.new_alphabet = Alphabet.read("{archive.new_alphabet.write()} l{dash}")
+  }
+
   expect_true_labels(archive)
 }
 
