@@ -100,10 +100,11 @@ read, that its files have different numbers, fit the depth and are at most 5,000
 
 The brief leaves these open.
 
-- **Order.** Filing is word by word, and ignores case and punctuation. A hyphen or a slash parts
-  words. Numbers come before letters, by their whole value at any length, and zeros in front don't
-  count. A letter that the alphabet lacks is filed last, and pointed out. Titles
-  that are spelled alike go by old title, and then by number.
+- **Order.** Filing is word by word, and ignores case and punctuation. A slash or a dash parts
+  words. A dash is any character of Unicode's dash punctuation, such as a non-breaking hyphen, or
+  the minus sign. Numbers come before letters, by their whole value at any length, and zeros in
+  front don't count. A letter that the alphabet lacks is filed last, and pointed out. Titles that
+  are spelled alike go by old title, and then by number.
 - **A title is filed as its new spelling reads.** If "sh" is a letter, then с followed by х is filed
   under it too. In the 2018 alphabet I is the capital of both i and ı, and is filed as i, since a
   label's reader has only the letters to go by. So Иман is under i, and иман under ı. An а with a
@@ -114,12 +115,11 @@ The brief leaves these open.
   doesn't cover Is 25, and no label or tab stops inside a number. An end in quotation marks is that
   title and no longer one. If a break parts files that are spelled alike, the labels give their old
   titles and numbers. A new title that falls between two labels goes in the earlier drawer.
-- **Punctuation on labels.** On the labels of cabinets, drawers and dividers, a title's hyphen or
-  dash (- – —) is one space, and its quotation marks (« » “ ” „ ") are left off. Apostrophes stay.
+- **Punctuation on labels.** On the labels of cabinets, drawers and dividers, a title's dash of any
+  kind is one space, and its quotation marks (« » “ ” „ ") are left off. Apostrophes stay.
   Everywhere else a title keeps its punctuation. An end is always filed as its title is, so:
   - A dot parts what would otherwise join into one letter or number: 2«5» is written 2·5.
-  - Rarer dashes, such as a non-breaking hyphen or a minus sign, don't part words in filing. They're
-    left off, and not made a space.
+  - A soft hyphen doesn't part words in filing. It's left off, and not made a space.
   - A mark that the alphabet has as part of a letter stays. But an order can't be typed with one of
     the labels' own marks (– “ … ·) in a letter. A saved archive that has one is still read, and the
     page and its papers warn that the labels may mislead until that order is retyped.

@@ -73,7 +73,10 @@ fn without_leading_zeros(digits: [Char]) -> [Char] {
   digits[(digits.find_where(digit => digit != '0') else digits.size)..]
 }
 
-fn is_gap(char: Char) -> Bool { char is '-' | '–' | '—' | '/' or char.is_space() }
+// Unicode counts the minus sign as a symbol, but a clerk can't tell it from a dash.
+fn is_gap(char: Char) -> Bool {
+  char.is_space() or char is '/' | '−' or unicode.category(char) == :dash_punctuation
+}
 
 pub fn ranks_of(symbols: [Symbol]) -> List<Int> { symbols.map(symbol => Int(symbol.rank)) }
 
@@ -104,8 +107,8 @@ fn is_joining_accent(chars: [Char], at: Size) -> Bool {
   chars.get(at) is some(char) and unicode.compose_chars(chars[at - 1], char) is not none
 }
 
-// The letters, numbers, spaces and other marks that a label keeps of a title. A dash that filing
-// passes over can't be a space, so it's left off, and a mark that's part of a letter stays.
+// The letters, numbers, spaces and other marks that a label keeps of a title. Filing passes over a
+// soft hyphen, so that's left off and not made a space. A mark that's part of a letter stays.
 fn Order.plain_pieces(self, title: Str) -> List<Text> {
   (chars, folded) = (title.char_list(), @casing.fold(title))
   var pieces = List<Text>(), at: Size = 0
@@ -115,7 +118,7 @@ fn Order.plain_pieces(self, title: Str) -> List<Text> {
       pieces.push(Text.from_chars(chars[at..at + size]))
     } else if is_gap(char) and char != '/' {
       if not pieces.is_empty() and pieces.last() != " " { pieces.push(" ") }
-    } else if not is_dash(char) and not is_quotation_mark(char) {
+    } else if char != soft_hyphen and not is_quotation_mark(char) {
       pieces.push("{char}")
     }
 
@@ -126,10 +129,7 @@ fn Order.plain_pieces(self, title: Str) -> List<Text> {
   pieces
 }
 
-// A minus sign and a soft hyphen look like dashes too.
-fn is_dash(char: Char) -> Bool {
-  unicode.category(char) == :dash_punctuation or char is '−' | '\u{ad}'
-}
+const soft_hyphen = '\u{ad}'
 
 fn is_quotation_mark(char: Char) -> Bool { char is '«' | '»' | '“' | '”' | '„' | '"' }
 

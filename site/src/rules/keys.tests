@@ -43,8 +43,9 @@ test plain {
   "a", "123456789«0»"                         => "123456789·0"
   "s c h sch", "s«ch»"                        => "s·ch"
   "a a'", "«a»'"                              => "a·'"
-  // Filing passes over a non-breaking hyphen, so a space would lead elsewhere.
-  "a b", "a\u{2011}b a \u{2011} b 2\u{2011}5" => "ab a b 2·5"
+  "a b", "a\u{2011}b a \u{2011} b 2\u{2011}5" => "a b a b 2 5"
+  // Filing passes over a soft hyphen, so a space would lead elsewhere.
+  "a b", "a\u{ad}b a \u{ad} b 2\u{ad}5"       => "ab a b 2·5"
   // A mark that's part of a letter isn't the title's punctuation.
   `a a" b-`, `"a" b-a-a`                      => `a" b-a a`
 }
