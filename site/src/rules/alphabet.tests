@@ -15,6 +15,10 @@ expect Alphabet.read("a b A") fails Mistake.repeated("a")
 expect Alphabet.read("a sh/S") fails Mistake.unreadable("sh/S")
 expect Alphabet.read("/") fails Mistake.unreadable("/")
 
+// A letter with a slash in it couldn't be written back.
+expect Alphabet.read("I//") fails Mistake.unreadable("I//")
+expect Alphabet.read("AB/a/") fails Mistake.unreadable("AB/a/")
+
 // Two capitals would change places each time that the order was retyped.
 expect Alphabet.read("I/İ") fails Mistake.unreadable("I/İ")
 
