@@ -38,7 +38,10 @@ pub fn Letter.usual(text: Str) -> Letter {
 // Reads "sh", or a letter with its own capital, which may come first or second, as in "i/İ".
 fn Letter.read(word: Str) -> Letter {
   (first, some(second)) = word.cut('/') else return Letter.usual(word)
-  if first.is_empty() or first.char_count() != second.char_count() { fail Mistake.unreadable(word) }
+  if first.is_empty() or second.has('/') or first.char_count() != second.char_count() {
+    fail Mistake.unreadable(word)
+  }
+
   if is_capital_of(second, first) { return Letter { small: first, capital: second } }
   if is_capital_of(first, second) { return Letter { small: second, capital: first } }
   fail Mistake.unreadable(word)
