@@ -1,6 +1,7 @@
-import test_tabs { css, open_tab }
+import test_tabs { BrowserTab, css, open_tab }
 import ../helpers { loads, open_small, picked, plates, spines, tabs_of }
 import ../rules/archive { Divider }
+import ../rules/examples { archive_of }
 
 with test_tabs
 
@@ -132,4 +133,43 @@ test "every pin that's shown can be taken out" {
   }
 
   expect tab.is_disabled("Unpin all")
+}
+
+// Pins cards in front of Бюджет and Вагон, and then thickens Абай until a drawer begins at Бюджет.
+fn open_with_a_hidden_pin() -> BrowserTab {
+  tab = helpers.open_with(archive_of(["Абай 40", "Бюджет 40", "Вагон 10"]))
+  for title in ["Biudjet", "Vagon"] {
+    tab.click(css(".spine", text: title))
+    tab.click("Put a divider in front")
+  }
+
+  tab.click("Files")
+  tab.double_click(test_tabs.in_row("Абай", css("td", text: "40")))
+  tab.type(css("td input:not([type=checkbox])"), "70")
+  tab.press("enter")
+  tab.click("Cabinets")
+  tab
+}
+
+test "a pinned card shows on the drawer that comes to begin at its file, and is unpinned alone" {
+  tab = open_with_a_hidden_pin()
+  expect plates(tab) == ["A", "B – V"] and tab.count(css("#tab-1 svg")) == 1
+  tab.click("Divider B, with a pinned card")
+  expect picked(tab)[1..] == [
+    "Begins drawer 2, in front of Biudjet.",
+    "A refill may move the drawer's break.",
+    "A card is pinned here too, and comes back when the break moves on.",
+  ]
+
+  tab.click("Unpin the card")
+  expect plates(tab) == ["A", "B – V"] and tab.texts(css(".divider.pinned")) == ["V"]
+  expect picked(tab)[2..] == ["Not pinned, so a refill may move it."]
+  tab.click(css(".settings button", text: "Refill"))
+  expect plates(tab) == ["A", "B – V"] and tab.is_visible("Refilled around 1 pin.")
+}
+
+test "a pinned card that's left alone comes back when the drawer's break moves on" {
+  tab = open_with_a_hidden_pin()
+  helpers.enter(tab, "Drawer depth", "120")
+  expect plates(tab) == ["A – V"] and tab.is_visible("Divider B, pinned")
 }
