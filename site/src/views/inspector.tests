@@ -1,6 +1,6 @@
 import test_tabs { BrowserTab, css, open_tab }
 import ../helpers { loads, open_small, picked, plates, spines, tabs_of }
-import ../rules/archive { Divider }
+import ../rules/archive { Divider, Kind }
 import ../rules/examples { archive_of }
 
 with test_tabs
@@ -172,4 +172,31 @@ test "a pinned card that's left alone comes back when the drawer's break moves o
   tab = open_with_a_hidden_pin()
   helpers.enter(tab, "Drawer depth", "120")
   expect plates(tab) == ["A – V"] and tab.is_visible("Divider B, pinned")
+}
+
+// Each file in turn has each mix of pins. Some are first in the archive, and some come where the
+// drawer before is full, so a drawer begins there with no divider saved.
+test "every pin that's saved shows on a tab, and is taken out by itself" {
+  set_time_limit(120s)
+  (turn, is_card_first) = (each(0..4), each(false, true))
+  mixes: List<List<Kind>> = [[], [:card], [:drawer], [:card, :drawer]]
+  var made = archive_of(["А 40", "Б 70", "Д 10", "Е 10", "Ф 95"])
+  made.dividers = made.files.flat_map(file => {
+    mixes[(file.id + turn) % 4].map(kind => Divider { kind, before: file.id, is_pinned: true })
+  })
+
+  tab = helpers.open_with(made)
+  var pins = copy made.dividers
+  for pin in if is_card_first { copy made.dividers } else { made.dividers.reversed() } {
+    for file in made.files {
+      expect tab.count(css("#tab-{file.id - 1} svg")) == pins.count(it => it.before == file.id)
+    }
+
+    tab.click(css("#tab-{pin.before - 1}"))
+    is_hidden = pin.kind == :card and picked(tab)[1].starts_with("Begins drawer")
+    tab.click(if is_hidden { "Unpin the card" } else { "Unpin" })
+    pins.retain(other => other != pin)
+  }
+
+  expect tab.count(css(".tab svg")) == 0 and tab.is_disabled("Unpin all")
 }
