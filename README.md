@@ -133,6 +133,9 @@ The brief leaves these open.
   that room, but no more.
 - **Refills** follow any change to titles, thicknesses, tables, depth, growth or spacing. Moving a
   divider by hand moves no other. A pin stays with the file behind it, and goes if that's removed.
+- **Every pin shows on a tab, and can be taken out by itself.** If a drawer comes to begin at the
+  file behind a pinned card, the drawer's tab shows that pin too, and picking it offers "Unpin the
+  card". Left alone, the card comes back when the drawer's break moves on.
 - **Drawers** are all the same depth, are numbered straight through the cabinets, and are as many
   as it takes. Dividers count as having no thickness, and a folder's is in whole millimeters.
 - **Today's drawer** is optional. Where it's blank, the file is taken to follow the one before it in

@@ -33,6 +33,11 @@ pub fn is_pinned(place: Spot) -> Bool {
     and arranging.is_pinned(desk.archive, kind, desk.plan.folders[place.at].file.id)
 }
 
+// A drawer's divider stands in for any card that's in front of the same file.
+pub fn has_pinned_card(place: Spot) -> Bool {
+  place.divider == :drawer and is_pinned(Spot { ..place, divider: :card })
+}
+
 // Makes a shift, and picks the divider in its new place.
 pub fn shift(change: Shift) {
   if desk.shift_divider(change) and change.to is some(at) {

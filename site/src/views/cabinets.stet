@@ -100,31 +100,34 @@ view Divider(drawer: Run, section: Run) {
     offset(drawer, section.span.end)
   }
 
+  (is_pinned, has_pinned_card) = (picking.is_pinned(spot), picking.has_pinned_card(spot))
+
   <div
     class="divider"
     class.begins-drawer={start == 0}
-    class.pinned={picking.is_pinned(spot)}
+    class.pinned={is_pinned or has_pinned_card}
     class.lifted={carrying.held == spot}
     style.left="{share(start)}%"
     style.width="{share(end - start)}%"
   >
-    <Tab spot={spot} words={desk.plan.tab(section)}/>
+    <Tab spot={spot} words={desk.plan.tab(section)} is_pinned={is_pinned} has_pinned_card={has_pinned_card}/>
   </div>
 }
 
-view Tab(spot: Spot, words: Str) {
+view Tab(spot: Spot, words: Str, is_pinned: Bool, has_pinned_card: Bool) {
   fn nudge(is_forward: Bool) {
     picking.pick(spot)
     picking.nudge(is_forward)
     if picking.spot is some(moved) { Window.focus("tab-{moved.at}") }
   }
 
-  is_pinned = picking.is_pinned(spot)
+  own_pin = if is_pinned { ", pinned" } else { "" }
+  card_pin = if has_pinned_card { ", with a pinned card" } else { "" }
 
   <button
     class="tab"
     id="tab-{spot.at}"
-    aria-label="Divider {words}{if is_pinned { ", pinned" } else { "" }}"
+    aria-label="Divider {words}{own_pin}{card_pin}"
     aria-pressed={picking.spot == spot}
     title={words}
     on.click={picking.pick(spot)}
@@ -133,6 +136,7 @@ view Tab(spot: Spot, words: Str) {
     on.keydown.right.prevent={nudge(true)}
   >
     if is_pinned { <Icon name={icons.pin}/> }
+    if has_pinned_card { <Icon name={icons.pin}/> }
     <span>{words}</span>
   </button>
 }

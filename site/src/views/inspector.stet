@@ -51,6 +51,7 @@ view FileDetails(at: Size) {
 view DividerDetails(kind: Kind, at: Size) {
   folder = desk.plan.folders[at]
   is_pinned = picking.is_pinned(Spot { at, divider: kind })
+  has_pinned_card = picking.has_pinned_card(Spot { at, divider: kind })
   drawer = desk.plan.drawer_of(at) + 1
 
   <div class="words" role="status">
@@ -63,12 +64,17 @@ view DividerDetails(kind: Kind, at: Size) {
         "The archive begins here, so this one can't be moved."
       } else if is_pinned {
         "Pinned, so it stays with this file through every refill."
+      } else if has_pinned_card {
+        "A refill may move the drawer's break."
       } else {
         "Not pinned, so a refill may move it."
       }
     </p>
+    if has_pinned_card {
+      <p>"A card is pinned here too, and comes back when the break moves on."</p>
+    }
   </div>
-  if at > 0 or is_pinned {
+  if at > 0 or is_pinned or has_pinned_card {
     <div class="buttons">
       if at > 0 {
         <button class="icon" aria-label="Move one file earlier" on.click={picking.nudge(false)}>
@@ -78,10 +84,17 @@ view DividerDetails(kind: Kind, at: Size) {
           <Icon name={icons.arrow_right}/>
         </button>
       }
-      <button on.click={desk.set_pinned(kind, folder.file.id, not is_pinned)}>
-        <Icon name={if is_pinned { icons.pin_off } else { icons.pin }}/>
-        if is_pinned { "Unpin" } else { "Pin" }
-      </button>
+      if at > 0 or is_pinned {
+        <button on.click={desk.set_pinned(kind, folder.file.id, not is_pinned)}>
+          <Icon name={if is_pinned { icons.pin_off } else { icons.pin }}/>
+          if is_pinned { "Unpin" } else { "Pin" }
+        </button>
+      }
+      if has_pinned_card {
+        <button on.click={desk.set_pinned(:card, folder.file.id, false)}>
+          <Icon name={icons.pin_off}/>"Unpin the card"
+        </button>
+      }
       if at > 0 {
         <button on.click={picking.shift(Shift { kind, from: at })}>"Take out"</button>
       }
