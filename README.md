@@ -23,6 +23,14 @@ It opens on a made-up archive. "Start your own" empties that.
    around it. Pick a file to put a divider in front of it.
 4. **Print** the drawer labels, the folder labels, the moving list and the index.
 
+**By keyboard,** Enter or Space picks a divider's tab or a row of the outline, and Enter a title in
+the finder. Then:
+
+- **Tab** goes straight to the first of its buttons that can be pressed, and **Shift+Tab** goes back.
+- **Escape** from those buttons closes them, and goes back to the tab, row, finder or link that you
+  came from. So does pressing Close or Take out. From there Tab goes on as usual.
+- **Left and Right,** on a divider's tab, move it by one file at each press.
+
 Each change is saved at once, where it outlasts a killed browser. Undo takes back each of the last
 100. The Archive menu saves and opens a copy.
 

@@ -84,6 +84,7 @@ test "the way back is still there after any of the buttons" {
     (:enter_on_tab, "tab tab tab enter escape", "Aq"),   // Pin
     (:enter_on_tab, "tab tab tab tab enter", "A"),       // Take out
     (:enter_on_tab, "tab tab tab tab tab enter", "Aq"),  // Close
+    (:enter_on_tab, "tab tab enter ctrl+z escape", "Aq"),
     (:divider_row, "tab tab enter escape", "Aqt 1 file"),
     (:divider_row, "tab tab tab tab enter", "A 3 files"),
     (:file_row, "tab enter escape", "Aqtau Ақтау"),      // Put a divider in front
@@ -119,4 +120,11 @@ test "Tab goes on as usual from anywhere but where the thing was picked" {
   tab.press_in("Divider Aq", "tab")
   press_all(tab, "escape tab")
   expect tab.is_focused("Divider E")
+}
+
+test "Escape goes to a file's folder if the link that it was picked from has gone" {
+  tab = open_files(["Абай 10 1", "Шу 10 1", "Тараз 300 2", "Ясы 10 2"])
+  tab.press_in(css("#parting button", text: "Ясы"), "enter")
+  press_all(tab, "tab tab enter escape")
+  expect tab.texts(css("#parting button")) == ["Абай", "Шу"] and whereabouts(tab) == ["İasy"]
 }

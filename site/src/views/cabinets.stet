@@ -78,11 +78,12 @@ view Spine(position: Size) {
 
   <button
     class="spine tinted"
+    id="spine-{position}"
     tabindex="-1"
     aria-label={folder.new_title}
     class.picked={picking.spot == Spot { at: position }}
     title="{folder.new_title} ({folder.file.title})"
-    on.click={picking.pick(Spot { at: position })}
+    on.click={picking.pick(Spot { at: position }, from: "spine-{position}")}
     style.width="{share(folder.file.thickness)}%"
     style.--hue={desk.hue_of(desk.moving.journeys[position].from)}
   >
@@ -110,7 +111,12 @@ view Divider(drawer: Run, section: Run) {
     style.left="{share(start)}%"
     style.width="{share(end - start)}%"
   >
-    <Tab spot={spot} words={desk.plan.tab(section)} is_pinned={is_pinned} has_pinned_card={has_pinned_card}/>
+    <Tab
+      spot={spot}
+      words={desk.plan.tab(section)}
+      is_pinned={is_pinned}
+      has_pinned_card={has_pinned_card}
+    />
   </div>
 }
 

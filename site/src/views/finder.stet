@@ -28,10 +28,11 @@ pub view Finder() {
 
   fn choose(suggestion: Suggestion) {
     @typed = ""
-    picking.go_to(Spot { at: suggestion.at })
+    picking.go_to(Spot { at: suggestion.at }, "finder")
   }
 
   <Combobox
+    id="finder"
     aria-label="Find a title"
     placeholder="Find a title, old or new"
     text={@typed}

@@ -5,16 +5,51 @@ import ../picking { Spot }
 import ../rules/archive { Kind }
 import ../rules/arranging { Shift }
 
+const buttons = ".inspector button:not([disabled])"
+
+// Whether the first element that matches has the focus.
+fn has_focus(selector: Str) -> Bool { Window.find(selector, "id").first()?.1 == true }
+
+// The bar comes after every divider's tab. So Tab skips to it from wherever the thing was picked,
+// and Shift+Tab skips back. This is for the element round them all, which is left with the focus if
+// Undo takes the bar away.
+pub fn hear_key(event: KeyEvent) {
+  if event.key == "Escape" and event.target_is_self { close(is_by_key: true) }
+  if event.key != "Tab" or picking.spot is none { return }
+  if event.shift and has_focus(buttons) {
+    event.prevent_default()
+    picking.go_back()
+  } else if not event.shift and picking.way_back is some((id, _)) and has_focus("#{id}") {
+    event.prevent_default()
+    Window.focus_match(buttons, 0)
+  }
+}
+
+// Going back scrolls the page, which someone with a pointer wouldn't expect.
+fn close(is_by_key: Bool) {
+  if is_by_key { picking.go_back() }
+  picking.clear()
+}
+
 pub view Inspector() {
   spot = picking.spot else return
 
-  <aside class="inspector" aria-label="Picked" tabindex="-1" on.keydown.escape={picking.clear()}>
+  <aside
+    class="inspector"
+    aria-label="Picked"
+    tabindex="-1"
+    on.keydown.escape={close(is_by_key: true)}
+  >
     if spot.divider is some(kind) {
       <DividerDetails kind={kind} at={spot.at}/>
     } else {
       <FileDetails at={spot.at}/>
     }
-    <button class="ghost icon" aria-label="Close" on.click={picking.clear()}>
+    <button
+      class="ghost icon"
+      aria-label="Close"
+      on.click={close(is_by_key: event.click_count == 0)}
+    >
       <Icon name={icons.x}/>
     </button>
   </aside>
@@ -96,7 +131,14 @@ view DividerDetails(kind: Kind, at: Size) {
         </button>
       }
       if at > 0 {
-        <button on.click={picking.shift(Shift { kind, from: at })}>"Take out"</button>
+        <button
+          on.click={
+            picking.shift(Shift { kind, from: at })
+            if picking.spot is none and event.click_count == 0 { picking.go_back() }
+          }
+        >
+          "Take out"
+        </button>
       }
     </div>
   }

@@ -1,5 +1,6 @@
 // The plan as a tree of cabinets, drawers, dividers and files.
-import extra/tree_view { Item, Tree }
+import extra/tree_view { Item }
+import extra/viewers/trees
 import ../desk
 import ../picking { Spot }
 import ../rules/packing { Span }
@@ -43,12 +44,12 @@ fn file_item(at: Size) -> Item {
   Item { id: "file {at}", label: folder.new_title, detail: folder.file.title }
 }
 
-fn choose(id: Str) {
+fn choose(id: Str, tree_id: Str) {
   (level, some(digits)) = id.cut(' ') else panic("an id has two words")
   at = Size(digits.to_int() else panic("an id ends with a number"))
   match level {
-    "file" => picking.go_to(Spot { at })
-    "divider" => picking.go_to(Spot { at, divider: desk.plan.divider_at(at) })
+    "file" => picking.go_to(Spot { at }, tree_id)
+    "divider" => picking.go_to(Spot { at, divider: desk.plan.divider_at(at) }, tree_id)
     else => {
       picking.clear()
       Window.scroll_into_view("{level}-{at}")
@@ -69,6 +70,21 @@ pub view Outline() {
 
   live items = List.filled_by(desk.plan.cabinet_count(), cabinet => cabinet_item(cabinet))
   live selected = if @is_beside { picking.spot.map(id_of) } else { none }
+  live content = trees.from_items(@items)
+  live tree = tree_view.tree(
+    @content,
+    selected: @selected,
+    selects_branches: true,
+    on.select: choose(value, @tree.id),
+  )
+
+  // The bar's buttons may have moved the row that the clerk came from, or selected another.
+  task return_to_the_row {
+    restart on picking.returned_to
+
+    (id, spot) = picking.returned_to else return
+    if id == @tree.id and trees.find(@tree.shown, id_of(spot)) is some(row) { @tree.go_to(row) }
+  }
 
   task follow_the_window {
     loop {
@@ -77,12 +93,5 @@ pub view Outline() {
     }
   }
 
-  <Tree
-    class="outline"
-    items={@items}
-    label="Cabinets, drawers and dividers"
-    selected={@selected}
-    selects_branches={true}
-    on.select={choose(value)}
-  />
+  <tree_view.Rows class="outline" tree={@tree} label="Cabinets, drawers and dividers"/>
 }

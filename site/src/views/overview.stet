@@ -31,8 +31,13 @@ pub view Overview() {
   </section>
 }
 
-view FileLink(at: Size, words: Str) {
-  <button class="link" on.click={picking.go_to(Spot { at })}>{words}</button>
+// A file may have a link in more than one list.
+view FileLink(list: Literal, at: Size, words: Str) {
+  id = desk.plan.folders[at].file.id
+
+  <button class="link" id="{list}-{id}" on.click={picking.go_to(Spot { at }, "{list}-{id}")}>
+    {words}
+  </button>
 }
 
 view Parting() {
@@ -45,9 +50,9 @@ view Parting() {
   }
 
   <p id="parting">
-    <FileLink at={a.position} words={desk.plan.folders[a.position].file.title}/>
+    <FileLink list="parting" at={a.position} words={desk.plan.folders[a.position].file.title}/>
     " and "
-    <FileLink at={b.position} words={desk.plan.folders[b.position].file.title}/>
+    <FileLink list="parting" at={b.position} words={desk.plan.folders[b.position].file.title}/>
     " are neighbors today, and will be {distance} apart."
   </p>
 }
@@ -67,7 +72,7 @@ view Namesakes() {
           <strong>"{desk.plan.folders[group[0]].new_title}: "</strong>
           for turn, at in group key at {
             if turn > 0 { ", " }
-            <FileLink at={at} words={desk.plan.folders[at].file.title}/>
+            <FileLink list="namesake" at={at} words={desk.plan.folders[at].file.title}/>
           }
         </li>
       }

@@ -19,18 +19,20 @@ pub view PlanScreen() {
     return
   }
 
-  <Overview/>
-  <div class="workroom">
-    <nav class="panel" aria-label="Outline"><Finder/><Outline/></nav>
-    <div>
-      <Settings/>
-      <p class="hint">
-        "Drag a divider's tab to move it and pin it. "
-        "A folder has the color of the drawer that it's in today, "
-        "and the hatching is room for growth."
-      </p>
-      <Cabinets/>
-      <Inspector/>
+  <div role="presentation" on.keydown={inspector.hear_key(event)}>
+    <Overview/>
+    <div class="workroom">
+      <nav class="panel" aria-label="Outline"><Finder/><Outline/></nav>
+      <div>
+        <Settings/>
+        <p class="hint">
+          "Drag a divider's tab to move it and pin it. "
+          "A folder has the color of the drawer that it's in today, "
+          "and the hatching is room for growth."
+        </p>
+        <Cabinets/>
+        <Inspector/>
+      </div>
     </div>
   </div>
 }
