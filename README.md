@@ -141,6 +141,8 @@ The brief leaves these open.
   that room, but no more.
 - **Refills** follow any change to titles, thicknesses, tables, depth, growth or spacing. Moving a
   divider by hand moves no other. A pin stays with the file behind it, and goes if that's removed.
+  Opening an archive isn't a change. If an earlier version filed it in another order, its dividers
+  stay with their files until the next refill.
 - **Every pin shows on a tab, and can be taken out by itself.** If a drawer comes to begin at the
   file behind a pinned card, the drawer's tab shows that pin too, and picking it offers "Unpin the
   card". Left alone, the card comes back when the drawer's break moves on.

@@ -1,5 +1,7 @@
 import test_tabs { css, open_tab }
-import ./helpers { add, open_screen, open_small }
+import ./helpers { add, open_screen, open_small, open_with, plates }
+import ./rules/archive { Divider }
+import ./rules/examples { archive_of }
 
 with test_tabs
 
@@ -21,6 +23,26 @@ test "an archive that an earlier version saved is opened, and carried on from" {
   tab.click("Redo")
   tab.reload()
   expect tab.count(css(".spine")) == 9
+}
+
+// An earlier version filed these as 4, 3, 1, 2, 5, and saved these dividers for them.
+test "an archive that was saved in a wrong order opens in the right one, with its pins" {
+  var made = archive_of(
+    ["БСН_1000000000 45", "БСН_999999999 45", "Әл\u{2011}Фараби 45", "Әлем 45", "Шу 10"],
+    growth: 20,
+  )
+  made.dividers = [
+    Divider { kind: :card, before: 3, is_pinned: true },
+    Divider { kind: :drawer, before: 2, is_pinned: true },
+    Divider { kind: :drawer, before: 3 },
+    Divider { kind: :drawer, before: 1 },
+  ]
+
+  tab = open_with(made)
+  expect tab.texts(css(".spine"))
+    == ["Äl\u{2011}Farabi", "Älem", "BSN 999999999", "BSN 1000000000", "Şu"]
+  expect plates(tab) == ["Ä", "B – BSN 999999999", "BSN 1000000000 – Ş"]
+  expect tab.is_visible("Divider Ä, with a pinned card") and tab.is_visible("Divider B, pinned")
 }
 
 test "the clerk is told if an earlier version's archive stands in for one that can't be read" {
