@@ -128,3 +128,13 @@ test "Escape goes to a file's folder if the link that it was picked from has gon
   press_all(tab, "tab tab enter escape")
   expect tab.texts(css("#parting button")) == ["Абай", "Шу"] and whereabouts(tab) == ["İasy"]
 }
+
+test "a row that's selected already becomes the way back when it's picked again" {
+  tab = open_small()
+  tab.press_in("Divider Aq", "enter")
+  tab.press_in(css("[role=tree]"), "enter")
+  tab.press("tab")
+  expect tab.is_focused("Move one file earlier")
+  tab.press("escape")
+  expect whereabouts(tab) == ["Aq 2 files"]
+}
