@@ -26,9 +26,9 @@ It opens on a made-up archive. "Start your own" empties that.
 **By keyboard,** Enter or Space picks a divider's tab or a row of the outline, and Enter a title in
 the finder. Then:
 
-- **Tab** goes straight to the first of its buttons that can be pressed, and **Shift+Tab** goes back.
+- **Tab** goes straight to its first button that can be pressed, and **Shift+Tab** goes back.
 - **Escape** from those buttons closes them, and goes back to the tab, row, finder or link that you
-  came from. So does pressing Close or Take out. From there Tab goes on as usual.
+  came from. So do Close and Take out, if a key presses them. From there Tab goes on as usual.
 - **Left and Right,** on a divider's tab, move it by one file at each press.
 
 Each change is saved at once, where it outlasts a killed browser. Undo takes back each of the last
@@ -49,6 +49,8 @@ These are proved for any archive, tables and dividers. The files named are in si
   that of a title not yet on file.
 - **A drawer's or a cabinet's label covers the keys of all its files, and of no others.** A file is
   behind the last divider whose tab doesn't come after its key.
+- **No label or tab stops inside a number of a key.** Reading a title's numbers into its key, and
+  writing them out on the label, are only tested.
 - **No drawer holds more than its depth.** An archive can't have a file that's thicker than that.
 - **A drawer begins at each drawer's divider,** and otherwise only where the next file won't fit.
 - **A section begins at each drawer and each divider inside one,** pinned or not, and nowhere else.
@@ -86,11 +88,12 @@ code is right. They end at a label's keys, before its words, and say nothing of 
 
 These are only tested:
 
-- Respelling a title and ranking its letters, which are compared with plain models under ready-made
-  and edited tables. So it's a test, and not a proof, that the ranks' order is the alphabet's.
+- Respelling a title and ranking its letters, numbers and dashes, which are compared with plain
+  models under ready-made and edited tables. So it's a test, and not a proof, that the ranks' order
+  is the alphabet's, and that numbers go by value.
 - The words on a label or a tab. A separate reader, which has only those words and the alphabets,
   has to find each file of generated archives. She's given punctuation and capitals, edited
-  spellings and orders, long numbers, and cabinets of 1 to 12 drawers.
+  spellings and orders, numbers of up to 200 digits, every dash, and cabinets of 1 to 12 drawers.
 - Which changes call for a refill, and that it leaves the room for growth and chooses the best
   breaks, which is compared with trying every choice on small archives.
 - Which moves of a divider are allowed, and that the plan then has no other new break, which are
@@ -98,6 +101,7 @@ These are only tested:
 - The guesses when less is entered or a number is skipped, which are compared with a plain model.
 - Acting out the moving list: that it gives the plan, lifts the fewest files, and overflows no
   drawer as files are put in.
+- That each saved pin shows and can be taken out alone, and where the keys take the focus.
 - Reading lists, finding a title, saving, Undo, which change each button makes, and all that the
   page draws. Killing the browser was tried by hand, since a test can only imitate that.
 
