@@ -21,7 +21,8 @@ It opens on a made-up archive. "Start your own" empties that.
 3. **Cabinets.** See where each drawer's files go, and set the drawers' depth and the room for
    growth. Drag a divider's tab, or move it with the arrow keys. That pins it, and a refill works
    around it. Pick a file to put a divider in front of it.
-4. **Print** the drawer labels, the folder labels, the moving list and the index.
+4. **Print** the drawer labels, the folder labels, the moving list and the index. Enter how much
+   the trolley holds, and the move is planned in trips.
 
 **By keyboard,** Enter or Space picks a divider's tab or a row of the outline, and Enter a title in
 the finder. Then:
@@ -107,6 +108,25 @@ These are only tested:
 
 These are checked at run time: the ranges of what's typed, and, each time that a saved archive is
 read, that its files have different numbers, fit the depth and are at most 5,000.
+
+## Trolley trips
+
+The trolley holds from 50 to 5,000 whole millimeters, typed as plain digits. It's saved with the
+archive, can be undone, outlasts starting over, and moves no divider. While it's blank, the list
+says to take every file out before putting any back. Otherwise it lifts the same files in trips.
+
+- **A trip** takes files out in the order that they stand, and then puts them all in, drawer by
+  drawer from front to back. The table comes after the drawers, both times.
+- **Its files fit on the trolley.** One that's thicker is carried by hand, alone. If all that's left
+  fits, it's one trip.
+- **A file goes only into its own drawer, and only if there's room,** counting files that have yet
+  to leave. It goes at the front, or behind a file that's there to stay.
+- **The table is a last resort,** for a trip at whose start no file could go straight to its drawer
+  and no two could change places. No file is set aside twice.
+- **A drawer is finished** by the last trip that touches it, and called empty if the plan doesn't
+  use it. If any file's drawer is a guess, the list warns that the room rests on guesses.
+- **The index** gives each file's trip, or both if it's set aside. **Folder labels** come in the
+  order that files are first taken out, with that trip's number, and then those of files that stay.
 
 ## What it decides for you
 
