@@ -28,6 +28,9 @@ pub type DrawerCount = Int where 1 <= it <= 12, "must be 1 to 12"
 pub type GrowthPercent = Int where 0 <= it <= 60, "must be 0 to 60"
 pub type Spacing = Int where 20 <= it <= 2000, "must be 20 to 2000 mm"
 
+// How much paper the clerk's trolley holds.
+pub type Trolley = Int where 50 <= it <= 5000, "must be 50 to 5000 mm"
+
 // How the clerk would like the cabinets filled. `spacing` is the most that goes behind one divider.
 pub data Filling is Json {
   drawers_per_cabinet: DrawerCount = 4,
@@ -63,6 +66,7 @@ pub type Archive {
   pub new_alphabet: Alphabet,
   pub spellings: List<Spelling>,
   pub dividers: List<Divider> = [],
+  pub trolley: Trolley? = none,
 }
   // No two files share a number, so even two with the same title can be told apart.
   claim every at in 1..@files.size { @files[at - 1].id < @files[at].id }

@@ -42,4 +42,13 @@ test "saved text that breaks a rule isn't read" {
   expect json.try_decode<Archive>(saved.replace(`"id":2`, `"id":1`)) is none
 }
 
+test "an archive that was saved before there was a trolley has none, and a wrong size isn't read" {
+  var archive = Archive()
+  archive.trolley = 60
+  saved = json.encode(archive)
+  expect json.try_decode<Archive>(saved) == archive
+  expect json.try_decode<Archive>(saved.replace(`,"trolley":60`, "")) == Archive()
+  expect json.try_decode<Archive>(saved.replace(`"trolley":60`, `"trolley":49`)) is none
+}
+
 expect tidy("  и\u{306}  a\u{a0}b\n") == "й a b"

@@ -132,3 +132,18 @@ test "a copy whose alphabet makes the labels mislead is opened with a warning, u
   tab.click("Use this order")
   expect tab.texts(css(".alert")) == []
 }
+
+test "the trolley outlasts starting over, and comes back with a saved copy" {
+  tab = helpers.open_screen("Print")
+  helpers.enter(tab, "The trolley holds", "60")
+  choose(tab, "Save a copy")
+  tab.add_file("copy.json", "application/json", tab.downloads()[0].body)
+  choose(tab, "Start with no files…")
+  tab.click("Remove all")
+  tab.click("Print")
+  expect tab.value("The trolley holds") == "60"
+  helpers.enter(tab, "The trolley holds", "70")
+  choose(tab, "Open a copy…")
+  tab.type(css("input[type=file]"), "copy.json")
+  expect tab.value("The trolley holds") == "60"
+}

@@ -1,5 +1,6 @@
 .chooser { display: grid; gap: 0.5rem }
 .chooser p { margin: 0; color: var(--muted-foreground); font-size: 0.85rem }
+.chooser label { gap: 0.15rem; margin-block: 0.25rem }
 
 .choice {
   display: grid;

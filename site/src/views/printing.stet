@@ -1,6 +1,8 @@
 // The screen with the papers to print, one at a time.
 import icons { Icon }
+import widgets/toasts
 import ../desk
+import ../rules/archive { Trolley }
 import ./label_sheets { DrawerLabels, FolderLabels }
 import ./list_sheets { Index, MovingList }
 
@@ -27,6 +29,7 @@ pub view Printing() {
           <small>{choice.purpose}</small>
         </button>
       }
+      <TrolleyField/>
       <button class="primary" disabled={desk.archive.files.is_empty()} on.click={Window.print()}>
         <Icon name={icons.printer}/>"Print this"
       </button>
@@ -46,4 +49,34 @@ pub view Printing() {
       }
     </article>
   </div>
+}
+
+fn read_trolley(typed: Str) -> Trolley? { Trolley.of(try typed.trim().parse_digits(10)) }
+
+// The field takes text. One for numbers would read a slip as a blank, and so clear the trolley.
+view TrolleyField() {
+  fn enter(typed: Str) {
+    trolley = read_trolley(typed)
+    if trolley is none and not typed.is_blank() {
+      toasts.show("The trolley has to hold from 50 to 5000 whole millimeters.", kind: :warning)
+    } else {
+      desk.revise(it => it.trolley = trolley)
+    }
+  }
+
+  <label>
+    "The trolley holds"
+    <span class="input">
+      <input
+        aria-label="The trolley holds"
+        inputmode="numeric"
+        autocomplete="off"
+        placeholder="optional"
+        value={desk.archive.trolley.map(size => "{size}") else ""}
+        on.change={enter(value)}
+      />
+      <span>"mm"</span>
+    </span>
+    <small>"Enter this to plan the move in trips."</small>
+  </label>
 }

@@ -1,6 +1,7 @@
 import test_tabs { BrowserTab, css }
-import ../helpers { open_screen, open_with }
+import ../helpers { enter, open_screen, open_with }
 import ../rules/alphabet { Alphabet, Letter }
+import ../rules/archive { Divider }
 import ../rules/examples { archive_of }
 import ../rules/presets { Preset }
 
@@ -113,4 +114,46 @@ test "any saved order that couldn't be typed is warned of on the printed labels"
   tab.click("Print")
   tab.set_printing(true)
   expect tab.has_text(css("main"), "The labels may mislead until the {age} order is retyped.")
+}
+
+const trolley = "The trolley holds"
+
+test "the trolley takes whole millimeters from 50 to 5000, and nothing else" {
+  set_time_limit(120s)
+  tab = open_screen("Print")
+  expect tab.value(trolley) == ""
+  for size in ["50", "5000", "60"] {
+    enter(tab, trolley, " {size} ")
+    expect tab.value(trolley) == size
+  }
+
+  refusal = "The trolley has to hold from 50 to 5000 whole millimeters."
+  expect not tab.is_visible(refusal)
+  for slip in ["49", "5001", "60.5", "70,5", "0", "-70", "7e1", "70 mm", "abc", "9".repeat(30)] {
+    enter(tab, trolley, slip)
+    expect tab.value(trolley) == "60" and tab.is_visible(refusal)
+  }
+
+  tab.click("Undo")
+  expect tab.value(trolley) == "5000"
+}
+
+test "the trolley can be cleared, and outlasts a reload" {
+  tab = open_screen("Print")
+  enter(tab, trolley, "60")
+  enter(tab, trolley, "")
+  expect tab.value(trolley) == ""
+  tab.click("Undo")
+  tab.reload()
+  tab.click("Print")
+  expect tab.value(trolley) == "60"
+}
+
+test "changing the trolley moves no divider, not even one that a refill would" {
+  var made = archive_of(["Абай 10", "Бюджет 10"])
+  made.dividers = [Divider { kind: :drawer, before: 2 }]
+  tab = open_with(made)
+  tab.click("Print")
+  enter(tab, trolley, "60")
+  expect tab.value(trolley) == "60" and tab.texts(css("#drawer-labels strong")) == ["A", "B"]
 }
