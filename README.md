@@ -128,6 +128,19 @@ says to take every file out before putting any back. Otherwise it lifts the same
 - **The index** gives each file's trip, or both if it's set aside. **Folder labels** come in the
   order that files are first taken out, with that trip's number, and then those of files that stay.
 
+**How trips are chosen.** Each is loaded until nothing more can go, with no thought for the next, so
+they needn't be the fewest. The same archive and trolley always give the same trips. At each turn
+the trip takes the first of these that it can:
+
+1. A file whose drawer has room, counting the room that this trip has made. Files that go between
+   drawers that it has already opened come first, and then those that move the most paper for each
+   drawer opened. Of those between the same two drawers, it's the thickest that fits.
+2. Two files that can change places.
+3. If no drawer has room for any file, one that's leaving the drawer that's nearest to having some.
+   It's the thinnest that makes enough room, or else the thickest. It's put in if its own drawer
+   gains room during the trip. If not, it's set aside where the trip had no other way to begin, and
+   otherwise the trip ends before it.
+
 ## What it decides for you
 
 The brief leaves these open.
