@@ -9,6 +9,7 @@ import ./rules/moving { Moving }
 import ./rules/plan { Plan }
 import ./rules/refilling
 import ./rules/sample
+import ./rules/trips { Trips }
 
 live example = sample.ministry()
 
@@ -24,6 +25,9 @@ live store =
 pub live archive = @store.value
 pub live plan = Plan(@archive)
 pub live moving = Moving(@plan)
+
+// Only the papers read this, so no other screen waits for it.
+pub live trips = @archive.trolley.map(trolley => Trips(@plan, @moving, trolley))
 
 pub live can_undo = @history.can_undo()
 pub live can_redo = @history.can_redo()

@@ -1,7 +1,7 @@
 // What the page tests share.
 import json
 import test_tabs { BrowserTab, css, open_blank_tab }
-import ./rules/archive { Archive, Depth }
+import ./rules/archive { Archive, Depth, Trolley }
 import ./rules/examples { archive_of }
 import ./rules/presets { Preset }
 import ./rules/refilling
@@ -40,6 +40,23 @@ pub fn open_files(lines: [Text], preset: Preset = :umlauts, depth: Depth = 400) 
   refilling.refill(edit made)
   open_with(made)
 }
+
+// Opens a paper for files such as "Абай 50 1", in drawers of 100 mm with 20% for growth.
+pub fn open_in_trips(lines: [Text], trolley: Trolley, paper: Str = "Moving list") -> BrowserTab {
+  var made = archive_of(lines, growth: 20)
+  made.trolley = trolley
+  refilling.refill(edit made)
+  tab = open_with(made)
+  tab.click("Print")
+  tab.click(paper)
+  tab
+}
+
+// Each file has to wait for the next to leave, and Абай stays.
+pub const in_a_chain: List<Text> = ["Абай 50 1", "Бюджет 50 1", "Дала 60 2", "Есеп 60 3"]
+
+// Each of the last three is in the drawer that another needs.
+pub const in_a_ring: List<Text> = ["Абай 60 1", "Вагон 60 2", "Дала 60 3", "Есеп 60 4"]
 
 pub fn plates(tab: BrowserTab) -> List<Text> { tab.texts(css(".drawer .plate")) }
 

@@ -3,6 +3,7 @@ import fields
 import extra/data_table { Column }
 import ../desk
 import ../rules/moving { Journey }
+import ../rules/trips { Passage, Trip, Trips }
 import ./order_note { OrderNote }
 
 // Each list has one right order, so no column sorts.
@@ -23,18 +24,24 @@ fn taking_out(journey: Journey) -> Step {
   Step { drawer: drawer_today(journey), title: file.title, number: file.id, then }
 }
 
-fn putting_in(journey: Journey) -> Step {
+fn putting_in(journey: Journey, behind: Size?) -> Step {
   folder = desk.plan.folders[journey.position]
-  neighbor = desk.moving.goes_behind(journey).map(at => desk.plan.folders[at])
+  neighbor = behind.map(at => desk.plan.folders[at])
   then = neighbor.map(it => "Behind {it.new_title} (№ {it.file.id})") else "At the front"
   Step { drawer: "{journey.to}", title: folder.new_title, number: folder.file.id, then }
 }
 
 pub view MovingList() {
+  if desk.trips is some(trips) { <InTrips trips={trips}/> } else { <AllAtOnce/> }
+}
+
+const nothing_moves = "Every file is already where it belongs, so only the labels change."
+
+view AllAtOnce() {
   live lifted = desk.moving.to_take_out()
 
   if @lifted.is_empty() {
-    <p>"Every file is already where it belongs, so only the labels change."</p>
+    <p>{nothing_moves}</p>
     <LeftOnAGuess/>
     return
   }
@@ -58,9 +65,95 @@ pub view MovingList() {
   <Steps
     id="put-in"
     label="Put in"
-    steps={desk.moving.to_put_in().map(putting_in)}
+    steps={desk.moving.to_put_in().map(it => putting_in(it, desk.moving.goes_behind(it)))}
     headings={("Into", "New title", "Where")}
   />
+}
+
+view InTrips(trips: Trips) {
+  most_on_table = trips.most_on_table()
+
+  <p id="trips-summary">
+    "Trolley: {trips.trolley} mm. Trips: {trips.all.size}. "
+    if most_on_table == 0 {
+      "No table is needed."
+    } else {
+      "Most on the table: {most_on_table} mm."
+    }
+  </p>
+  if trips.all.is_empty() {
+    <p>{nothing_moves}</p>
+  } else {
+    <p>"Make the trips in order. In each, take all of its files out before you put any in."</p>
+  }
+  if desk.moving.journeys.any(journey => journey.is_guess) {
+    <p id="room-on-a-guess">
+      "The room in the drawers rests on guesses, so a drawer may be fuller than this list expects. "
+      "A drawer marked ≈ is a guess from the old order."
+    </p>
+  }
+  <LeftOnAGuess/>
+  for trip in trips.all row_height 900 {
+    <OneTrip trips={trips} trip={trip}/>
+  }
+}
+
+view OneTrip(trips: Trips, trip: Trip) {
+  <section class="trip" id="trip-{trip.number}">
+    <h3>"Trip {trip.number}: {trip.load} mm"</h3>
+    if trip.load > trips.trolley {
+      <p class="by-hand">"This file is thicker than the trolley, so carry it by hand."</p>
+    }
+    <h4>"Take out"</h4>
+    <Steps
+      id="take-out-{trip.number}"
+      label="Trip {trip.number}, take out"
+      steps={trip.take_out.map(passage => taking_out_during(trip, passage))}
+      headings={("From", "Old title", "Goes to")}
+    />
+    <h4>"Put in"</h4>
+    <Steps
+      id="put-in-{trip.number}"
+      label="Trip {trip.number}, put in"
+      steps={trip.put_in.map(passage => putting_in_during(trips, trip, passage))}
+      headings={("Into", "New title", "Where")}
+    />
+    <p class="finishes">{finishing(trip)}</p>
+  </section>
+}
+
+fn taking_out_during(trip: Trip, passage: Passage) -> Step {
+  step = taking_out(passage.journey)
+  if not passage.is_set_aside() { return step }
+  if passage.lifted == trip.number {
+    Step { ..step, then: "The table" }
+  } else {
+    Step { ..step, drawer: "The table" }
+  }
+}
+
+fn putting_in_during(trips: Trips, trip: Trip, passage: Passage) -> Step {
+  step = putting_in(passage.journey, trips.goes_behind(passage))
+  if passage.placed == trip.number { return step }
+  Step { ..step, drawer: "The table", then: "Set aside until trip {passage.placed}" }
+}
+
+fn finishing(trip: Trip) -> Text {
+  used = trip.finishes.filter(drawer => drawer <= desk.plan.drawers.size)
+  unused = trip.finishes.filter(drawer => drawer > desk.plan.drawers.size)
+  var sentences = List<Text>()
+  if not used.is_empty() { sentences.push("This trip finishes drawer{numbered(used)}.") }
+  if not unused.is_empty() {
+    sentences.push("Drawer{numbered(unused)} {if unused.size == 1 { "is" } else { "are" }} empty.")
+  }
+
+  if sentences.is_empty() { "This trip finishes no drawer." } else { sentences.join(" ") }
+}
+
+// What follows the word "drawer", as in "drawers 2, 3 and 4".
+fn numbered(drawers: [Int]) -> Text {
+  (others, last) = (drawers[..drawers.size - 1], drawers[drawers.size - 1])
+  if others.is_empty() { " {last}" } else { "s {others.map(it => "{it}").join(", ")} and {last}" }
 }
 
 // If such a guess is wrong, the file is never moved, and no line of the list shows it.

@@ -1,5 +1,5 @@
 import test_tabs { BrowserTab, css, open_tab }
-import ../helpers { open_with, rows, small_archive }
+import ../helpers { enter, in_a_chain, in_a_ring, open_in_trips, open_with, rows, small_archive }
 import ../rules/archive { Archive }
 import ../rules/examples { archive_of }
 
@@ -89,4 +89,148 @@ test "a divider's long words aren't broken in the printed index" {
   // The first row's divider is just A, and the second's has only the words of its own title.
   cells = tab.bounding_boxes(css("#index td:nth-child(6)"))
   expect cells[1].height < cells[0].height + 2.0
+}
+
+fn summary(tab: BrowserTab) -> Text { tab.texts(css("#trips-summary")).join("") }
+
+// All that's printed of each trip, with a bar between the cells of a line, and no boxes to tick.
+fn printed_trips(tab: BrowserTab) -> List<List<Text>> {
+  tab.set_printing(true)
+  printed = List.filled_by(tab.count(css(".trip")), at => {
+    trip = "#trip-{at + 1}"
+    tab.texts(css("{trip} h3, {trip} .by-hand"))
+      + rows(tab, trip, 5).map(row => row.replace("☐|", ""))
+      + tab.texts(css("{trip} .finishes"))
+  })
+
+  tab.set_printing(false)
+  printed
+}
+
+const chain_trips: List<List<Text>> = [
+  ["Trip 1: 60 mm", "3|Есеп|4|Drawer 4", "4|Esep|4|At the front", "This trip finishes drawer 4."],
+  ["Trip 2: 60 mm", "2|Дала|3|Drawer 3", "3|Dala|3|At the front", "This trip finishes drawer 3."],
+  [
+    "Trip 3: 50 mm",
+    "1|Бюджет|2|Drawer 2",
+    "2|Biudjet|2|At the front",
+    "This trip finishes drawers 1 and 2.",
+  ],
+]
+
+test "each trip makes room for the next" {
+  tab = open_in_trips(in_a_chain, 60)
+  expect summary(tab) == "Trolley: 60 mm. Trips: 3. No table is needed."
+  expect printed_trips(tab) == chain_trips
+  expect tab.count(css("#room-on-a-guess")) == 0
+  expect tab.texts(css("#trip-1 th")) == [
+    "Done", "From drawer", "Old title", "№", "Goes to", "Done", "Into drawer", "New title", "№",
+    "Where",
+  ]
+}
+
+test "trips from guessed drawers keep their marks, and warn that the room is a guess" {
+  tab = open_in_trips(["Абай 50", "Бюджет 50", "Дала 60", "Есеп 60"], 60)
+  expect printed_trips(tab) == chain_trips.map(trip => trip[..1] + ["≈ {trip[1]}"] + trip[2..])
+  expect tab.has_text(css("#room-on-a-guess"), "The room in the drawers rests on guesses")
+}
+
+test "the room is a guess even if the only guessed file stays" {
+  tab = open_in_trips(["Абай 50"] + in_a_chain[1..], 60)
+  expect printed_trips(tab) == chain_trips
+  expect tab.count(css("#room-on-a-guess")) == 1 and tab.count(css("#left-on-a-guess")) == 1
+}
+
+test "a file goes behind one that's there already, and not behind its neighbor to come" {
+  tab = open_in_trips(["Абай 10 1", "Вагон 70 1", "Хат 30 2", "Іле 20 2"], 70)
+  expect summary(tab) == "Trolley: 70 mm. Trips: 3. No table is needed."
+  expect printed_trips(tab).map(trip => trip[2..].join(" / ")) == [
+    "1|Ile|4|Behind Abai (№ 1) / This trip finishes no drawer.",
+    "2|Vagon|2|At the front / This trip finishes no drawer.",
+    "1|Hat|3|Behind Abai (№ 1) / This trip finishes drawers 1 and 2.",
+  ]
+}
+
+test "a ring of files is one trip if it fits, and otherwise one of them is set aside" {
+  tab = open_in_trips(in_a_ring, 180)
+  expect summary(tab) == "Trolley: 180 mm. Trips: 1. No table is needed."
+  expect printed_trips(tab) == [
+    [
+      "Trip 1: 180 mm", "2|Вагон|2|Drawer 4", "3|Дала|3|Drawer 2", "4|Есеп|4|Drawer 3",
+      "2|Dala|3|At the front", "3|Esep|4|At the front", "4|Vagon|2|At the front",
+      "This trip finishes drawers 2, 3 and 4.",
+    ],
+  ]
+
+  enter(tab, "The trolley holds", "60")
+  expect summary(tab) == "Trolley: 60 mm. Trips: 4. Most on the table: 60 mm."
+  expect printed_trips(tab).map(trip => trip[1..].join(" / ")) == [
+    "4|Есеп|4|The table / The table|Esep|4|Set aside until trip 4 / This trip finishes no drawer.",
+    "2|Вагон|2|Drawer 4 / 4|Vagon|2|At the front / This trip finishes drawer 4.",
+    "3|Дала|3|Drawer 2 / 2|Dala|3|At the front / This trip finishes drawer 2.",
+    "The table|Есеп|4|Drawer 3 / 3|Esep|4|At the front / This trip finishes drawer 3.",
+  ]
+}
+
+test "two files change places in one trip, or are carried by hand by way of the table" {
+  tab = open_in_trips(["Жер 60 1", "Иман 60 2", "Тараз 60 3", "Шу 60 4"], 120)
+  expect summary(tab) == "Trolley: 120 mm. Trips: 2. No table is needed."
+  expect printed_trips(tab).map(trip => trip[..3].join(" / ")) == [
+    "Trip 1: 120 mm / 1|Жер|1|Drawer 2 / 2|Иман|2|Drawer 1",
+    "Trip 2: 120 mm / 3|Тараз|3|Drawer 4 / 4|Шу|4|Drawer 3",
+  ]
+
+  enter(tab, "The trolley holds", "50")
+  expect summary(tab) == "Trolley: 50 mm. Trips: 6. Most on the table: 60 mm."
+  expect printed_trips(tab).map(trip => (trip.size, trip[1]))
+    == List.filled(6, (5, "This file is thicker than the trolley, so carry it by hand."))
+}
+
+test "nothing goes into a drawer while it's overfull" {
+  tab = open_in_trips(["Вагон 75 1", "Гүл 60 1", "Хат 10 2"], 80)
+  expect printed_trips(tab).map(trip => trip[2..].join(" / ")) == [
+    "2|Vagon|1|At the front / This trip finishes no drawer.",
+    "1|Hat|3|Behind Gül (№ 2) / This trip finishes drawers 1 and 2.",
+  ]
+}
+
+test "a finished drawer that the plan doesn't use is called empty" {
+  expect printed_trips(open_in_trips(["Абай 10 1", "Бюджет 10 7"], 50)) == [
+    [
+      "Trip 1: 10 mm",
+      "7|Бюджет|2|Drawer 1",
+      "1|Biudjet|2|Behind Abai (№ 1)",
+      "This trip finishes drawer 1. Drawer 7 is empty.",
+    ],
+  ]
+}
+
+test "a trip names every drawer that it empties, and a file that keeps its drawer" {
+  tab = open_in_trips(["Абай 5 2", "Бюджет 5 3", "Вагон 5 1", "Дала 5 1", "Есеп 5 1"], 50)
+  expect printed_trips(tab) == [
+    [
+      "Trip 1: 15 mm",
+      "1|Вагон|3|The same drawer",
+      "2|Абай|1|Drawer 1",
+      "3|Бюджет|2|Drawer 1",
+      "1|Abai|1|At the front",
+      "1|Biudjet|2|Behind Abai (№ 1)",
+      "1|Vagon|3|Behind Esep (№ 5)",
+      "This trip finishes drawer 1. Drawers 2 and 3 are empty.",
+    ],
+  ]
+}
+
+test "there are no trips if nothing moves" {
+  tab = open_in_trips(["Абай 10 1", "Бюджет 10 1"], 50)
+  expect summary(tab) == "Trolley: 50 mm. Trips: 0. No table is needed."
+  expect tab.is_visible("Every file is already where it belongs, so only the labels change.")
+}
+
+test "clearing the trolley gives the list with no trips, and Undo brings them back" {
+  tab = open_in_trips(in_a_chain, 60)
+  enter(tab, "The trolley holds", "")
+  expect tab.texts(css(".paper h3")) == ["First take out", "Then put in"] and summary(tab) == ""
+  tab.click("Undo")
+  expect printed_trips(tab) == chain_trips
 }
