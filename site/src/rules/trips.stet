@@ -105,6 +105,12 @@ pub fn Trips.goes_behind(self, passage: Passage) -> Size? {
   })
 }
 
+// Every file, in the order that they're first taken out, and then those that stay, as they stand.
+pub fn Trips.as_first_lifted(self, moving: Moving) -> List<Passage> {
+  standing = moving.as_they_stand().map(journey => @passages[journey.position])
+  standing.sorted_by(passage => (passage.journey.fate == :stays, passage.lifted))
+}
+
 // It's 0 if no table is needed.
 pub fn Trips.most_on_table(self) -> Int {
   var on_table = 0, most = 0

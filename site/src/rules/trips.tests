@@ -14,6 +14,7 @@ fn act_out(plan: Plan, moving: Moving, trips: Trips) -> Int {
   }
 
   var touched = Set<Int>(), finished = Set<Int>(), opened = 0, most_on_table = 0
+  var first_lifted = List<Size>()
   for at, trip in trips.all {
     expect trip.number == at + 1
     var on_trolley = List<Size>(), open = Set<Int>(), last_taken = (0, 0), last_put = -1
@@ -26,6 +27,7 @@ fn act_out(plan: Plan, moving: Moving, trips: Trips) -> Int {
         expect last_taken <= (from, slot)
         last_taken = (from, slot)
         open.add(from)
+        first_lifted.push(position)
       } else {
         _ = take_from(edit on_table, position)
         expect passage.placed == trip.number
@@ -73,6 +75,8 @@ fn act_out(plan: Plan, moving: Moving, trips: Trips) -> Int {
   }
 
   expect on_table.is_empty() and finished == touched and trips.most_on_table() == most_on_table
+  staying = moving.as_they_stand().filter(it => it.fate == :stays).map(it => it.position)
+  expect trips.as_first_lifted(moving).map(it => it.journey.position) == first_lifted + staying
   drawers.retain((_, drawer) => not drawer.is_empty())
   expect drawers.size == plan.drawers.size
   for at, drawer in plan.drawers {

@@ -1,5 +1,6 @@
 // The replacement labels, laid out to be printed and cut apart.
 import ../desk
+import ../rules/moving { Journey }
 import ./label_text { LabelText, widest_word }
 import ./order_note { OrderNote }
 
@@ -62,15 +63,31 @@ view Words(text: Str) {
 }
 
 // These are in the order that the files stand in today, so they can be stuck on before the move.
+// With a trolley they're in the order of its trips, so they can be stuck on a load at a time.
 // The old title and the number are what tell namesakes apart afterward.
 pub view FolderLabels() {
   <ul class="cut-outs folders" id="folder-labels">
-    for journey in desk.moving.as_they_stand() key journey.position {
-      folder = desk.plan.folders[journey.position]
-      <li>
-        <strong>{folder.new_title}</strong>
-        <small>"{folder.file.title} · № {folder.file.id} · drawer {journey.to}"</small>
-      </li>
+    if desk.trips is some(trips) {
+      for passage in trips.as_first_lifted(desk.moving) key passage.journey.position {
+        <FolderLabel journey={passage.journey} trip={passage.lifted}/>
+      }
+    } else {
+      for journey in desk.moving.as_they_stand() key journey.position {
+        <FolderLabel journey={journey}/>
+      }
     }
   </ul>
+}
+
+// Trips count from 1, so 0 is for a file that's in none.
+view FolderLabel(journey: Journey, trip: Int = 0) {
+  folder = desk.plan.folders[journey.position]
+
+  <li>
+    <strong>{folder.new_title}</strong>
+    <small>
+      "{folder.file.title} · № {folder.file.id} · drawer {journey.to}"
+      if trip > 0 { " · trip {trip}" }
+    </small>
+  </li>
 }

@@ -188,6 +188,7 @@ data Entry {
   cabinet: Int,
   drawer: Int,
   divider: Text,
+  trip: Text,
 }
 
 Entry is fields.Fields
@@ -199,7 +200,13 @@ const index_columns = [
   column("cabinet", "Cabinet", width: 72),
   column("drawer", "Drawer", width: 72),
   column("divider", "Divider"),
+  column("trip", "Trip", width: 64),
 ]
+
+fn trips_of(passage: Passage) -> Text {
+  if passage.journey.fate == :stays { return "" }
+  if passage.is_set_aside() { "{passage.lifted} and {passage.placed}" } else { "{passage.placed}" }
+}
 
 fn index_entry(at: Size) -> Entry {
   (folder, drawer) = (desk.plan.folders[at], desk.plan.drawer_of(at))
@@ -210,14 +217,21 @@ fn index_entry(at: Size) -> Entry {
     cabinet: desk.plan.cabinet_of(drawer) + 1,
     drawer: drawer + 1,
     divider: desk.plan.tab_before(at),
+    trip: if desk.trips is some(trips) { trips_of(trips.passages[at]) } else { "" },
   }
 }
 
 pub view Index() {
   live entries = desk.moving.old_order.map(index_entry)
-  live table = data_table.table(@entries, entry => "{entry.number}", index_columns, is_paged: false)
+  live columns = index_columns.filter(it => it.field != "trip" or desk.trips is not none)
+  live table = data_table.table(@entries, entry => "{entry.number}", @columns, is_paged: false)
 
-  <p>"Look a file up by its old title, in the order of the old alphabet."</p>
+  <p>
+    "Look a file up by its old title, in the order of the old alphabet."
+    if desk.trips is not none {
+      " A file with no trip stays where it is. One with two is on the table between them."
+    }
+  </p>
   <OrderNote/>
   <div id="index" class="sheet"><data_table.Table table={@table} label="Index" cards={false}/></div>
 }

@@ -234,3 +234,17 @@ test "clearing the trolley gives the list with no trips, and Undo brings them ba
   tab.click("Undo")
   expect printed_trips(tab) == chain_trips
 }
+
+test "the index gives each file's trip, and none if it stays" {
+  tab = open_in_trips(in_a_chain, 60, paper: "Index")
+  expect tab.texts(css("#index td:nth-child(1)")) == ["Абай", "Бюджет", "Дала", "Есеп"]
+  expect tab.texts(css("#index td:nth-child(7)")) == ["", "3", "2", "1"]
+  expect tab.texts(css("#index th"))[5..] == ["Divider", "Trip"]
+  enter(tab, "The trolley holds", "")
+  expect tab.texts(css("#index th"))[5..] == ["Divider"]
+}
+
+test "the index gives both trips of a file that's set aside" {
+  tab = open_in_trips(in_a_ring, 60, paper: "Index")
+  expect tab.texts(css("#index td:nth-child(7)")) == ["", "2", "3", "1 and 4"]
+}

@@ -13,6 +13,14 @@ table Paper     | title: Str      | purpose: Str {
   index         | "Index"         | "From each old spelling to the new one, and its drawer."
 }
 
+fn purpose_of(choice: Paper) -> Text {
+  if choice == :folder_labels and desk.archive.trolley is not none {
+    return "One for each file, in the order that the trips take them out."
+  }
+
+  choice.purpose
+}
+
 var paper = Paper.drawer_labels
 
 pub view Printing() {
@@ -26,7 +34,7 @@ pub view Printing() {
           on.click={@paper = choice}
         >
           <strong>{choice.title}</strong>
-          <small>{choice.purpose}</small>
+          <small>{purpose_of(choice)}</small>
         </button>
       }
       <TrolleyField/>

@@ -1,5 +1,5 @@
 import test_tabs { BrowserTab, css }
-import ../helpers { enter, open_screen, open_with }
+import ../helpers { enter, in_a_chain, in_a_ring, open_in_trips, open_screen, open_with }
 import ../rules/alphabet { Alphabet, Letter }
 import ../rules/archive { Divider }
 import ../rules/examples { archive_of }
@@ -156,4 +156,27 @@ test "changing the trolley moves no divider, not even one that a refill would" {
   tab.click("Print")
   enter(tab, trolley, "60")
   expect tab.value(trolley) == "60" and tab.texts(css("#drawer-labels strong")) == ["A", "B"]
+}
+
+test "with a trolley, folder labels go by trip, and those of files that stay come last" {
+  tab = open_in_trips(in_a_chain, 60, paper: "Folder labels")
+  expect cut_outs(tab, "folder-labels", 2) == [
+    "Esep|Есеп · № 4 · drawer 4 · trip 1",
+    "Dala|Дала · № 3 · drawer 3 · trip 2",
+    "Biudjet|Бюджет · № 2 · drawer 2 · trip 3",
+    "Abai|Абай · № 1 · drawer 1",
+  ]
+
+  expect tab.is_visible("One for each file, in the order that the trips take them out.")
+  enter(tab, trolley, "")
+  expect tab.texts(css("#folder-labels strong")) == ["Abai", "Biudjet", "Dala", "Esep"]
+  expect tab.is_visible("One for each file, in the order that they stand in today.")
+}
+
+test "a file that's set aside has one folder label, with the trip that first takes it out" {
+  tab = open_in_trips(in_a_ring, 60, paper: "Folder labels")
+  expect tab.texts(css("#folder-labels small")) == [
+    "Есеп · № 4 · drawer 3 · trip 1", "Вагон · № 2 · drawer 4 · trip 2",
+    "Дала · № 3 · drawer 2 · trip 3", "Абай · № 1 · drawer 1",
+  ]
 }
