@@ -1,6 +1,8 @@
 import test_tabs { BrowserTab, css }
 import ./helpers { open_small, open_with }
 import ./rules/archive { Archive, Entry }
+import ./rules/moving { Moving }
+import ./rules/plan { Plan }
 import ./rules/sample
 
 with test_tabs
@@ -49,19 +51,38 @@ test "every screen fits a phone" {
   }
 }
 
-test "the largest archive is refilled, drawn and indexed" {
-  set_time_limit(120s)
+fn largest_archive() -> Archive {
   words = sample.ministry().files.map(file => file.title)
   var made = Archive()
   for n in 0..archive.max_files {
     made.add(Entry { title: "{words[n % words.size]} {n / words.size}", thickness: 1 + n % 9 })
   }
 
-  tab = open_with(made)
+  made
+}
+
+test "the largest archive is refilled, drawn and indexed" {
+  set_time_limit(120s)
+  tab = open_with(largest_archive())
   tab.click(css(".settings button", text: "Refill"))
   expect tab.count(css(".spine")) == 5000 and tab.count(css(".load.tight")) == 0
   tab.click(css("[role=tab]", text: "Print"))
   tab.click("Index")
   tab.set_printing(true)
   expect tab.count(css("#index tbody tr:has(td:nth-child(6))")) == 5000
+}
+
+test "the largest archive's trips are all printed, though the screen draws only a few" {
+  set_time_limit(240s)
+  var made = largest_archive()
+  made.trolley = 800
+  lifted = Moving(Plan(made)).to_take_out().size
+  tab = open_with(made)
+  tab.click(css("[role=tab]", text: "Print"))
+  tab.click("Moving list")
+  expect 0 < tab.count(css(".trip")) < 10
+  expect tab.has_text(css("#trips-summary"), "No table is needed.")
+  tab.set_printing(true)
+  expect tab.has_text(css("#trips-summary"), "Trips: {tab.count(css(".trip"))}.")
+  expect tab.count(css(".trip tbody tr:has(td:nth-child(5))")) == 2 * lifted
 }

@@ -81,10 +81,13 @@ test "each guess is marked or counted on the list, and nothing else is" {
 
 test "a divider's long words aren't broken in the printed index" {
   var made = archive_of(List.filled_by(2, n => "Алқа_отырыстарының_хаттамалары,_{n} 100"))
+  made.trolley = each(none, some(archive.Trolley(100)))
   tab = open_paper(made, "Index")
   tab.resize(690, 900)
   tab.set_printing(true)
   expect rows(tab, "#index", 6)[1].ends_with("|Alqa otyrystarynyñ hattamalary, 1")
+  box = tab.bounding_box(css("#index table"))
+  expect box.x >= 0.0 and box.x + box.width <= 690.0
 
   // The first row's divider is just A, and the second's has only the words of its own title.
   cells = tab.bounding_boxes(css("#index td:nth-child(6)"))
