@@ -63,11 +63,25 @@ These are proved for any archive, tables and dividers. The files named are in si
   was entered, or else in one that's marked as a guess.
 - **The files left untouched are in the right drawers, and already in the new order,** if each of
   today's drawers is in the old order.
-- **Every other file is taken out once and put in once.** They go in from front to back, each at
-  the front of its drawer or behind its neighbor, as the plan has it.
+- **With no trolley, every other file is taken out once and put in once.** They go in from front to
+  back, each at the front of its drawer or behind its neighbor, as the plan has it.
 - **Every guess at today's drawer is right,** however full the drawers are, if the files stand in
   the old order, no drawer's number is skipped, and the drawers of each drawer's first file and of
   the very last file are entered. Files with one old title have to stand in their numbers' order.
+
+**The trips** (trips.stet)
+
+How trips are chosen isn't proved. The first three rules here are checked on every call, and it's
+proved that no trips that break them get past that check. That some always do pass is only tested.
+
+- **Trips lift the same files as the list with no trolley.** Each is taken out of today's drawer in
+  one trip, and put into its own in that trip or a later one. So none is set aside twice.
+- **No trip of two files or more overloads the trolley.**
+- **A drawer that a trip puts a file into is within its depth when that trip ends,** counting the
+  files that have yet to leave it.
+- **A trip puts in just what it took out,** and fills the drawers from front to back.
+- **A file goes behind the nearest one before it in the plan that's in its drawer to stay** by the
+  end of that trip, or at the front if there's none.
 
 **Changes** (archive.stet, arranging.stet, refilling.stet and tables.stet)
 
@@ -100,8 +114,12 @@ These are only tested:
 - Which moves of a divider are allowed, and that the plan then has no other new break, which are
   compared with a plain model.
 - The guesses when less is entered or a number is skipped, which are compared with a plain model.
-- Acting out the moving list: that it gives the plan, lifts the fewest files, and overflows no
-  drawer as files are put in.
+- Acting out the moving list with no trolley: that it gives the plan, lifts the fewest files, and
+  overflows no drawer as files are put in.
+- That there's always a list of trips, that the table is a last resort, and that the last of the
+  files go in one trip if they fit, which a plain model follows on generated drawers.
+- Acting out the trips line by line: that files are taken out as they stand, that every drawer ends
+  as planned, and that the drawers finished, the most on the table and the labels' order are right.
 - That each saved pin shows and can be taken out alone, and where the keys take the focus.
 - Reading lists, finding a title, saving, Undo, which change each button makes, and all that the
   page draws. Killing the browser was tried by hand, since a test can only imitate that.
@@ -197,7 +215,8 @@ The brief leaves these open.
 - **Printing doesn't freeze the plan.** A later change can move dividers and put printed papers out
   of date. The Print screen says so, in a sentence that isn't printed.
 - **The moving list** takes each drawer to be in the old order, and lifts as few files as it can. It
-  says how many it leaves off on a guess.
+  says how many it leaves off on a guess. A drawer that no trip touches is named by none, and can be
+  relabeled at any time. "Return to the sample…" clears the trolley, as it resets each setting.
 - **Files' numbers** begin again at 1 after "Start your own" or "Start with no files…", which keep
   the tables and the settings. Removing ticked files never frees a number.
 - **Lists** may have tabs, semicolons or commas. The first row is headings if it has no figures. A
@@ -206,13 +225,16 @@ The brief leaves these open.
 - **What's typed and not yet added** stays in its form or list until the page is reloaded. An order
   that's being retyped goes at Cancel or Escape.
 - **Size.** An archive has at most 5,000 files. At that size a change took up to a second here, and
-  up to three with titles of 200 characters or a drawer for each file.
+  up to three with titles of 200 characters or a drawer for each file. With a trolley, the moving
+  list, the index and the folder labels each appeared within a second. The browser then took 15 s to
+  lay out 120 trips for printing, and two minutes for 7,500.
 
 ## The code
 
 site/src/rules has the rules, with no page in them. They run from `alphabet`, `spelling` and `keys`
-through `shelf`, `breaks`, `packing` and `labels` to `plan` and `moving`. The state is in desk.stet,
-picking.stet and carrying.stet, and the screens are in site/src/views.
+through `shelf`, `breaks`, `packing` and `labels` to `plan` and `moving`. Then `loading` chooses the
+trips, and `trips` checks them and makes their lines. The state is in desk.stet, picking.stet and
+carrying.stet, and the screens are in site/src/views.
 
 It uses Stet's look, data table and grid, tree view, sortable list and dragging, undo, uploads'
 file button, icons, tabs, dialogs, menus, toasts, tooltips, shortcuts and combobox. It leaves out:
