@@ -127,6 +127,42 @@ These are only tested:
 These are checked at run time: the ranges of what's typed, and, each time that a saved archive is
 read, that its files have different numbers, fit the depth and are at most 5,000.
 
+## Shortened labels
+
+Where both ends of a drawer's or a cabinet's label begin with the same whole words, the second end
+leaves them all out, with the space and punctuation after them: "Jyldyq esep, 2003 – 2004". Words
+are the same if they're filed alike, and no part of a word or a number is left out. Only the words
+change, alike on the screen and on paper. No file, divider or tab does, and nothing is saved.
+
+**How to read one.** The sheet of drawer labels says this too.
+
+1. A label is shortened only if it seems to run backward: all that begins with its second end would
+   be filed before its first end. Numbers are filed before letters. Read any other as it stands.
+2. Take the second end's first word, and find the word of the first end that's filed nearest before
+   it, or the last of them if that word is there twice. The second end takes over from that word.
+3. If no word is filed before it, the second end follows the whole of the first.
+
+| The label                  | Its second end in full | Why                               |
+|----------------------------|------------------------|-----------------------------------|
+| Is 9 – 10                  | Is 10                  | 9 is nearest before 10            |
+| Esep, 2019, 2 – 4          | Esep, 2019, 4          | 2 is nearest before 4             |
+| Esep, 2019, 2 – 2021       | Esep, 2021             | 2019 is nearest before 2021       |
+| Şarttar, B – M             | Şarttar, M             | B is nearest before M             |
+| Jyldyq esep – 2004         | Jyldyq esep 2004       | no word is filed before 2004      |
+| Astana A – P               | P                      | it doesn't run backward           |
+
+**Which labels are shortened.** Every one that those steps read back rightly, and that doesn't look
+like a number cut short. Labels must always lead to the right drawer, and that outranks brevity. So
+these still repeat themselves, and are written in full:
+
+- One that wouldn't run backward. "Astana A – Astana P" can't be "Astana A – P", which is already
+  the label of a drawer that runs on to Pavlodar.
+- One that would be read from the wrong word. "Is 5/2 – Is 5/7" can't be "Is 5/2 – 7", which is the
+  label of a drawer that runs on to Is 7.
+- One whose second end would be just a number, with fewer digits than the number before the dash.
+  "Esep, 2001 – Esep, 2001, 8" is never "Esep, 2001 – 8".
+- One with an end in quotation marks.
+
 ## Trolley trips
 
 The trolley holds from 50 to 5,000 whole millimeters, typed as plain digits. It's saved with the
