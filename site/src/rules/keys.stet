@@ -18,6 +18,9 @@ pub type Rank = Int where it >= word_gap
 // Whether a rank only goes on with a number that began before it.
 pub fn is_digit(rank: Int) -> Bool { first_digit <= rank < first_length }
 
+// Whether a rank begins a number. Of two that do, the lower one's number has fewer digits.
+pub fn is_length(rank: Int) -> Bool { first_length <= rank < first_letter }
+
 // One rank of a title. `end` counts the title's characters up to the end of its letter, its gap or
 // its whole number.
 pub data Symbol { rank: Rank, end: Size }

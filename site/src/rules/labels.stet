@@ -63,11 +63,20 @@ fn cut(key: [Int], length: Size) -> [Int] {
   key[..end]
 }
 
-// Writes the first `length` ranks of a folder's key. Quotation marks mean that title and no longer
-// one. A title that several files share is followed by the old title and the file's number.
-pub fn wording(folder: Folder, length: Size, new_order: Order, old_order: Order) -> Text {
+// Writes the first `length` ranks of a folder's key, but for any whole words that are left out of
+// its start. Quotation marks mean that title and no longer one. A title that several files share is
+// followed by the old title and the file's number.
+pub fn wording(
+  folder: Folder,
+  length: Size,
+  new_order: Order,
+  old_order: Order,
+  left_out: Size = 0,
+) -> Text {
   if folder.symbols.get(length - 1) is some(symbol) {
-    return new_order.plain(folder.new_title.first_chars(symbol.end))
+    // A gap ends where the next word begins, so the punctuation between them goes with it.
+    start = if left_out == 0 { 0 } else { folder.symbols[left_out - 1].end }
+    return new_order.plain(Text.from_chars(folder.new_title.char_list()[start..symbol.end]))
   }
 
   exact = "“{new_order.plain(folder.new_title)}”"

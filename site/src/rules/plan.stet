@@ -5,6 +5,7 @@ import ./keys { Order, precedes, ranks_of }
 import ./labels { Label, is_label_of, label_for }
 import ./packing { Span, load, pack, subdivide, tiles }
 import ./shelf { Folder, follows_tables, is_in_order, shelve }
+import ./shortening
 
 // A cabinet, a drawer, or the section of a drawer that's behind a divider.
 pub data Run { span: Span, label: Label }
@@ -266,8 +267,8 @@ pub fn Plan.sections_in(self, drawer: Run) -> Span {
   Span { start: @section_of(drawer.span.start), end: @section_of(drawer.span.end - 1) + 1 }
 }
 
-fn Plan.wording(self, position: Size, length: Size) -> Text {
-  labels.wording(@folders[position], length, @new_order, @old_order)
+fn Plan.wording(self, position: Size, length: Size, left_out: Size = 0) -> Text {
+  labels.wording(@folders[position], length, @new_order, @old_order, left_out: left_out)
 }
 
 // What's written on the tab of the divider that a run begins with.
@@ -277,7 +278,7 @@ pub fn Plan.tab(self, run: Run) -> Text { @wording(run.span.start, run.label.fro
 pub fn Plan.tab_before(self, position: Size) -> Text { @tab(@sections[@section_of(position)]) }
 
 pub fn Plan.label(self, run: Run) -> Text {
-  ending = @wording(run.span.end - 1, run.label.to.size)
+  ending = @wording(run.span.end - 1, run.label.to.size, left_out: shortening.left_out(run.label))
   if run.label.from == run.label.to { ending } else { "{@tab(run)} – {ending}" }
 }
 

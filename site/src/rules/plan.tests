@@ -65,9 +65,13 @@ fn in_small_letters(title: Str, alphabet: Alphabet) -> Text {
   smalls.join("")
 }
 
+const gap = "0000000001"
+
 // Writes each letter and gap of a title as ten digits, and each number at the width of the longest
 // that a title can hold, so that text order is filing order.
-fn in_digits(title: Str, alphabet: Alphabet) -> Text {
+fn in_digits(title: Str, alphabet: Alphabet) -> Text { words_in_digits(title, alphabet).join(gap) }
+
+fn words_in_digits(title: Str, alphabet: Alphabet) -> List<Text> {
   small = in_small_letters(title, alphabet)
   var rest = small[..], words: List<Text> = [""]
   while not rest.is_empty() {
@@ -89,7 +93,7 @@ fn in_digits(title: Str, alphabet: Alphabet) -> Text {
     rest = rest[size..]
   }
 
-  words.filter(word => not word.is_empty()).join("0000000001")
+  words.filter(word => not word.is_empty())
 }
 
 // She would take a dash for the middle of a label, and a quotation mark for an exact title. She
@@ -115,10 +119,11 @@ fn cut_quoted(ending: Str) -> (Text, Text)? {
 }
 
 // How a file compares with one end of a label: below 0 if it's before, and 0 if that end covers it.
-fn compare_with(ending: Str, folder: Folder, archive: Archive) -> Int {
+// `missing` has the words that the end leaves out, in digits.
+fn compare_with(ending: Str, folder: Folder, archive: Archive, missing: [Text] = []) -> Int {
   title = in_digits(folder.new_title, archive.new_alphabet)
   (quoted, note) = cut_quoted(ending) else {
-    start = read_words(ending, archive.new_alphabet)
+    start = missing.map(word => word + gap).join("") + read_words(ending, archive.new_alphabet)
     return if title.starts_with(start) { 0 } else if title < start { -1 } else { 1 }
   }
 
@@ -133,9 +138,70 @@ fn compare_with(ending: Str, folder: Folder, archive: Archive) -> Int {
   if ours == theirs { 0 } else if ours < theirs { -1 } else { 1 }
 }
 
+// The words that she supplies in front of a second end, by the README's three steps.
+fn missing_words(first: [Text], second: [Text]) -> List<Text> {
+  (from, to) = (first.join(gap), second.join(gap))
+  if from.starts_with(to) or from < to { return [] }
+  nearest = first.filter(word => word < second[0]).max() else return first
+  first[..(first.find_last_where(word => word == nearest) else panic("it was just found"))]
+}
+
 fn leads_to(label: Str, folder: Folder, archive: Archive) -> Bool {
-  (from, to) = label.cut_text(" – ")
-  compare_with(from, folder, archive) >= 0 and compare_with(to else from, folder, archive) <= 0
+  (from, second_end) = label.cut_text(" – ")
+  (to, alphabet) = (second_end else from, archive.new_alphabet)
+  missing: List<Text> = if label.contains("“") {
+    []
+  } else {
+    missing_words(words_in_digits(from, alphabet), words_in_digits(to, alphabet))
+  }
+
+  compare_with(from, folder, archive) >= 0
+    and compare_with(to, folder, archive, missing: missing) <= 0
+}
+
+// How many digits the number has that ends a word in digits, if one does.
+fn final_digits(word: Str) -> Int? {
+  is_number = word.starts_with("1")
+  width = if is_number { 201 } else { 10 }
+  if word.size > width { return final_digits(word[width..]) }
+  if is_number { width - word.bytes.skip(1, ascii_set("0")) } else { none }
+}
+
+// How many words a label should leave out, given its ends in full.
+fn words_to_leave_out(from: Str, to: Str, alphabet: Alphabet) -> Size {
+  if from.contains("“") or to.contains("“") { return 0 }
+  (first, second) = (words_in_digits(from, alphabet), words_in_digits(to, alphabet))
+  var shared: Size = 0
+  while shared < first.size and first[shared] == second[shared] { shared += 1 }
+  if missing_words(first, second[shared..]).size != shared { return 0 }
+
+  // It's never "2001 – 8".
+  [word] = second[shared..] else return shared
+  after = final_digits(word) else return shared
+  before = final_digits(first[first.size - 1]) else return shared
+  if word.size == 201 and after < before { 0 } else { shared }
+}
+
+// A label is as it would be in full, but for whole words at the start of its second end.
+fn expect_shortened_rightly(plan: Plan, run: Run, alphabet: Alphabet) {
+  (from, to) = (plan.tab(run), plan.wording(run.span.end - 1, run.label.to.size))
+  if run.label.from == run.label.to {
+    expect plan.label(run) == to
+    return
+  }
+
+  written = plan.label(run).strip_prefix("{from} – ") else panic("the first end isn't in full")
+  count = words_to_leave_out(from, to, alphabet)
+  if count == 0 {
+    expect written == to
+    return
+  }
+
+  expect to.ends_with(written)
+  expect words_in_digits(written, alphabet) == words_in_digits(to, alphabet)[count..]
+  small = in_small_letters(written, alphabet)
+  expect in_digits(written.first_chars(1), alphabet) != ""
+    or alphabet.letters.any(letter => small.starts_with(letter.small))
 }
 
 fn expect_true_labels(archive: Archive) {
@@ -148,6 +214,10 @@ fn expect_true_labels(archive: Archive) {
   expect filed == filed.sorted()
   indexed = today.old_order(plan.folders).map(at => (filed[at].1, filed[at].2))
   expect indexed == indexed.sorted()
+  for run in plan.drawers + List.filled_by(plan.cabinet_count(), at => plan.cabinet(at)) {
+    expect_shortened_rightly(plan, run, archive.new_alphabet)
+  }
+
   for position, folder in plan.folders {
     drawer = plan.drawer_of(position)
     for at, other in plan.drawers {
@@ -291,6 +361,44 @@ test "numbers of any length go by value, and the labels' words cover what their 
   plan = Plan(archive)
   for title in titles {
     folder = shelf.folder_to_come(archive, title)
+    for drawer in plan.drawers {
+      expect drawer.label.covers(folder.key.ranks) == leads_to(plan.label(drawer), folder, archive)
+    }
+  }
+}
+
+// Some of these are filed alike, some begin others, and some come before the rest of a series'
+// name.
+const series_words = ["Іс", "ІС", "Іссапар", "а", "Ат", "Ш", "Шу", "2", "02", "5", "15", "2001"]
+const series_gaps = ["_", ",_", "-", "/", "_№_", "_(", "_«"]
+
+fn series_title(picks: [u8]) -> Text {
+  picks.map(pick => series_words[pick % 12] + series_gaps[pick / 12 % 7]).join("").trim_suffix("_")
+}
+
+test "a series' labels are as short as can be read, and their words cover what their keys do" (
+  name: Few,
+  drawn: List<(Few, Bool)>,
+  preset: Preset,
+  drawers_per_cabinet: DrawerCount,
+) {
+  set_time_limit(120s)
+
+  // The name is itself a title, and so are the words that follow it, by themselves.
+  var lines: List<Text> = ["{series_title(name)} 40"], titles = List<Text>()
+  for (picks, is_on_file) in drawn[..min(drawn.size, 12)] {
+    if is_on_file { lines.push("{series_title(name + picks)} 40") }
+    titles.extend([series_title(name + picks), series_title(picks)])
+  }
+
+  var archive = archive_of(lines)
+  archive.use_preset(preset)
+  archive.filling.drawers_per_cabinet = drawers_per_cabinet
+  expect_true_labels(archive)
+
+  plan = Plan(archive)
+  for title in titles {
+    folder = shelf.folder_to_come(archive, title.replace("_", " "))
     for drawer in plan.drawers {
       expect drawer.label.covers(folder.key.ranks) == leads_to(plan.label(drawer), folder, archive)
     }
