@@ -14,6 +14,14 @@ pub view DrawerLabels() {
     "Titles with no letter or number come first, and are all written “…”. "
     "A new title that falls between two labels goes in the earlier drawer."
   </p>
+  <p>
+    "A label that seems to run backward leaves out words that both ends begin with. "
+    "Numbers come before letters, so Is 9 – 10 ends at Is 10. "
+    "Its second end takes over from the first end's word that's filed nearest before it: "
+    "Esep 2019 2 – 4 ends at Esep 2019 4, and Esep 2019 2 – 2021 at Esep 2021. "
+    "If that word is there twice, take the last, and if there's none, add the second end on. "
+    "Read any other label as it stands."
+  </p>
   <OrderNote/>
   <h3>"For the cabinets"</h3>
   <ul class="cut-outs large" id="cabinet-labels">

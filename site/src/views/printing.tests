@@ -30,6 +30,14 @@ test "the sheet says how to read a number, and a title that has no letter" {
   expect tab.has_text(css(".paper"), "no letter or number come first, and are all written “…”.")
 }
 
+test "the printed sheet says how to read a shortened label" {
+  tab = open_screen("Print")
+  tab.set_printing(true)
+  expect tab.has_text(css(".paper"), "A label that seems to run backward leaves out words")
+  expect tab.has_text(css(".paper"), "the first end's word that's filed nearest before it")
+  expect tab.has_text(css(".paper"), "Read any other label as it stands.")
+}
+
 test "folder labels are in today's order, and tell namesakes apart" {
   tab = open_screen("Print")
   tab.click("Folder labels")

@@ -1,0 +1,99 @@
+// Shortened labels, wherever the page and its papers show them.
+import test_tabs { BrowserTab, css }
+import ../helpers { open_with, plates, rows, spines, tabs_of }
+import ../rules/archive { DrawerCount }
+import ../rules/examples { archive_of }
+import ../rules/refilling
+
+with test_tabs
+
+// The files stand two to a drawer. They're opened as an earlier version saved them.
+fn open_titles(titles: [Text], drawers_per_cabinet: DrawerCount = 4) -> BrowserTab {
+  var made = archive_of(titles.map(title => "{title.replace(" ", "_")} 40"), growth: 20)
+  made.filling.drawers_per_cabinet = drawers_per_cabinet
+  refilling.refill(edit made)
+  open_with(made)
+}
+
+fn years(name: Str, count: Size) -> List<Text> { List.filled_by(count, n => "{name}, {2001 + n}") }
+
+fn in_outline(tab: BrowserTab, kind: Str) -> List<Text> {
+  tab.texts(css("[role=treeitem]")).filter(row => row.starts_with(kind))
+}
+
+fn numbered(kind: Str, labels: [Text]) -> List<Text> {
+  List.filled_by(labels.size, at => "{kind} {at + 1} {labels[at]}")
+}
+
+// The fronts, the outline, the chart and the paper all have these labels.
+fn expect_drawers(tab: BrowserTab, labels: List<Text>) {
+  expect plates(tab) == labels
+  expect in_outline(tab, "Drawer") == numbered("Drawer", labels)
+  expect tab.texts(css("#new-drawers b")) == labels
+  tab.click("Print")
+  expect tab.texts(css("#drawer-labels strong")) == labels
+}
+
+test "a drawer's label says a series' name once" {
+  tab = open_titles(years("Жылдық есеп", 6))
+  expect_drawers(tab, [
+    "J – Jyldyq esep, 2002",
+    "Jyldyq esep, 2003 – 2004",
+    "Jyldyq esep, 2005 – 2006",
+  ])
+}
+
+test "tabs, folder labels and the index still have the name in full" {
+  tab = open_titles(years("Жылдық есеп", 6))
+  tabs: List<Text> = ["J", "Jyldyq esep, 2003", "Jyldyq esep, 2005"]
+  expect tabs_of(tab) == tabs and spines(tab, 2) == ["Jyldyq esep, 2003", "Jyldyq esep, 2004"]
+  tab.click("Print")
+  expect tab.texts(css("#divider-labels strong")) == tabs
+  tab.click("Folder labels")
+  expect tab.texts(css("#folder-labels strong")) == years("Jyldyq esep", 6)
+  tab.click("Index")
+  expect rows(tab, "#index", 6)[3] == "Жылдық есеп, 2004|Jyldyq esep, 2004|4|1|2|Jyldyq esep, 2003"
+}
+
+test "a cabinet's label says it once too" {
+  tab = open_titles(years("Жылдық есеп", 8), drawers_per_cabinet: 2)
+  labels: List<Text> = ["J – Jyldyq esep, 2004", "Jyldyq esep, 2005 – 2008"]
+  expect tab.texts(css(".cabinet h3")) == numbered("Cabinet", labels)
+  expect in_outline(tab, "Cabinet") == numbered("Cabinet", labels)
+  tab.click("Print")
+  expect tab.texts(css("#cabinet-labels strong")) == labels
+}
+
+test "a number is written whole" {
+  tab = open_titles(["Іс 7", "Іс 8", "Іс 9", "Іс 10", "Іс 101", "Іс 102"])
+  expect_drawers(tab, ["I – Is 8", "Is 9 – 10", "Is 101 – 102"])
+}
+
+test "capitals and punctuation make no difference" {
+  var titles = years("Штат кестесі", 6)
+  titles[3] = "ШТАТ КЕСТЕСІ 2004"
+  expect plates(open_titles(titles))[1] == "Ştat kestesı, 2003 – 2004"
+}
+
+test "part of a word is never left out" {
+  tab = open_titles(["Абай", "Ақжар", "Ақкөл", "Ақсай", "Ақсу", "Бюджет"])
+  expect_drawers(tab, ["A – Aqj", "Aqk – Aqsa", "Aqsu – B"])
+}
+
+test "ends in quotation marks are written in full" {
+  expect plates(open_titles(List.filled(6, "Есеп")))[1] == "“Esep” (Есеп, № 3) – “Esep” (Есеп, № 4)"
+}
+
+test "a label follows a new divider, and Undo" {
+  tab = open_titles(years("Жылдық есеп", 6))
+  tab.click(css(".spine", text: "Jyldyq esep, 2004"))
+  tab.click("Start a drawer here")
+  expect plates(tab)[1..] == ["Jyldyq esep, 2003", "Jyldyq esep, 2004", "Jyldyq esep, 2005 – 2006"]
+  tab.click("Undo")
+  expect plates(tab)[1] == "Jyldyq esep, 2003 – 2004"
+}
+
+test "a label that would be misread if it were shortened is in full everywhere" {
+  tab = open_titles(["Астана 1", "Астана 2", "Астана А", "Астана П", "Астана Р", "Бюджет"])
+  expect_drawers(tab, ["A – Astana 2", "Astana A – Astana P", "Astana R – B"])
+}
