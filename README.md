@@ -57,6 +57,17 @@ These are proved for any archive, tables and dividers. The files named are in si
 - **A section begins at each drawer and each divider inside one,** pinned or not, and nowhere else.
   So it lies in one drawer, and a file's divider is in the file's own drawer.
 
+**Shortened labels** (shortening.stet)
+
+These are about a label's keys. Whether its short form reads back is checked on every call, and it's
+written in full if not. That any are shortened, and the words that are written, are only tested.
+
+- **A second end leaves out only whole words that both ends begin with,** and all of them or none.
+  It leaves out nothing if either end is in quotation marks.
+- **Two different labels never come to have the same two ends,** even in different archives with the
+  same alphabets. So a shortened label can't be taken for another, shortened or not.
+- **A shortened label that's read as it stands covers no title,** so it never seems to overlap.
+
 **The move** (moving.stet and today.stet)
 
 - **Each file has one journey, which ends in its drawer in the plan.** It begins in the drawer that
@@ -109,6 +120,8 @@ These are only tested:
 - The words on a label or a tab. A separate reader, which has only those words and the alphabets,
   has to find each file of generated archives. She's given punctuation and capitals, edited
   spellings and orders, numbers of up to 200 digits, every dash, and cabinets of 1 to 12 drawers.
+- Which labels are shortened, and what's left of their words, which are compared with a plain model.
+  The same reader follows the steps under "Shortened labels", for titles on file and not.
 - Which changes call for a refill, and that it leaves the room for growth and chooses the best
   breaks, which is compared with trying every choice on small archives.
 - Which moves of a divider are allowed, and that the plan then has no other new break, which are
@@ -268,9 +281,9 @@ The brief leaves these open.
 ## The code
 
 site/src/rules has the rules, with no page in them. They run from `alphabet`, `spelling` and `keys`
-through `shelf`, `breaks`, `packing` and `labels` to `plan` and `moving`. Then `loading` chooses the
-trips, and `trips` checks them and makes their lines. The state is in desk.stet, picking.stet and
-carrying.stet, and the screens are in site/src/views.
+through `shelf`, `breaks`, `packing`, `labels` and `shortening` to `plan` and `moving`. Then
+`loading` chooses the trips, and `trips` checks them and makes their lines. The state is in
+desk.stet, picking.stet and carrying.stet, and the screens are in site/src/views.
 
 It uses Stet's look, data table and grid, tree view, sortable list and dragging, undo, uploads'
 file button, icons, tabs, dialogs, menus, toasts, tooltips, shortcuts and combobox. It leaves out:

@@ -5,11 +5,45 @@ import ./labels { Label, is_past }
 
 // How many ranks of a label's second end aren't written.
 pub fn left_out(label: Label) -> Size {
+  // What's left out is whole words that both ends begin with, and it's all of them or none.
+  claim result == 0 or shares_words(label, result)
+  claim result == 0 or every more in result + 1..=label.to.size { not shares_words(label, more) }
+
+  // An end in quotation marks runs to the end of its title.
+  claim if label.from.has(end_of_title) or label.to.has(end_of_title) { result == 0 }
+
+  // A clerk supplies just what's missing, which is nothing if the label is in full.
+  claim if not is_past(label.from, label.to) {
+    understood(label.from, label.to[result..]) == result
+  }
+
   if label.from.has(end_of_title) or label.to.has(end_of_title) { return 0 }
   shared = shared_words(label)
   rest = label.to[shared..]
   if understood(label.from, rest) != shared or looks_cut_short(label.from, rest) { return 0 }
   shared
+}
+
+// Whether the second end's first `size` ranks are whole words of the first end, and then a gap.
+spec fn shares_words(label: Label, size: Int) -> Bool {
+  0 < size <= label.to.size
+    and label.to[size - 1] == word_gap
+    and label.from.starts_with(label.to[..size - 1])
+    and (label.from.size == size - 1 or label.from[size - 1] == word_gap)
+}
+
+// Two labels that each cover something are never written alike, whichever archives they're from.
+// So a shortened label can't be taken for another, shortened or not.
+pub proof fn never_written_alike(a: Label, in_a: [Int], b: Label, in_b: [Int]) {
+  require a.covers(in_a), b.covers(in_b), a != b
+  claim a.from != b.from or a.to[left_out(a)..] != b.to[left_out(b)..]
+}
+
+// Someone who reads a shortened label as it stands isn't sent to its drawer for any title, so it
+// can't seem to overlap another.
+pub proof fn never_misleads(label: Label, key: [Int]) {
+  require left_out(label) > 0
+  claim precedes(key, label.from) or is_past(key, label.to[left_out(label)..])
 }
 
 // The ranks of the whole words that both ends begin with, each with the gap after it.
