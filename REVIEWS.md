@@ -1,0 +1,64 @@
+# Reviews
+
+## 2027-01-09, at b75cf5b
+
+I drove the built page in Chromium, and found two bugs, both on paper. I found no lost data, no
+panic and no fault in a proved rule.
+
+**What I tried.** On 240 generated archives of series, namesakes and odd punctuation, under all
+three alphabets and shuffled orders, a reader of my own followed every label and tab to its files
+and acted out the moving list, with a trolley and without. By hand: odd lists and cell edits,
+retyped orders, dragging a pin, Undo after replacing the archive, a copy cut short, two tabs (one
+frozen), and a killed browser. I printed all four papers to A4 PDF, with up to 5,000 files.
+
+### Bugs
+
+**1. The label sheet misreads a label that has a letter which the alphabet lacks.**
+
+- Input: the 2021 alphabet, drawers of 100 mm with 20% for growth, and Абай, Бюджет, Зайсан and
+  COVID-19, each 40 mm. Print the drawer labels.
+- Right: the sheet leads its reader to drawer 2 for COVID-19, since SPEC.md says that labels always
+  lead to the right drawer. README.md files such a letter last, so the reader needs to know that.
+- Seen: the labels are "A – B" and "Z – C". The sheet's order has no C, and nothing on it says where
+  one goes. It does say that a label that seems to run backward is shortened, which makes this one
+  "Z" to "Z C". So no label covers COVID-19, and a reader who puts C after B is sent to drawer 1.
+  The Cabinets screen warns of the letter, but the paper doesn't. X and W are missing too, as in
+  XX ғасыр.
+
+**2. One long title chops the words and numbers in other rows of the printed index and moving list.**
+
+- Input: with the default settings and no files, add this list. Print the index and the moving list
+  on A4.
+
+      БСН 990140000123; 300; 2
+      БСН 990140000124; 300; 3
+      Шаруашылық, 2001; 300; 6
+      Шаруашылық, 2002; 300; 7
+      Қазақстан Республикасы Үкіметінің қаулыларын орындау мәселелері бойынша жергілікті атқарушы органдармен және ведомстволық бағынысты ұйымдармен хат алмасу; 300; 1
+
+- Right: the index gives the dividers as "BSN 990140000124" and "Şaruaşylyq, 2002", with each word
+  whole, as their tabs read. A number in two pieces reads as two numbers, and the sheet has room.
+- Seen, with / for a new line: "BSN / 9901400 / 00124" and "Şaruaşyl / yq, 2002". Under "Goes to",
+  every row of the moving list is broken, as in "Drawe / r 3". The long title has 153 characters.
+
+### For the owner to decide
+
+These follow README.md, but could hurt a clerk.
+
+- **A list with commas can take a volume for a thickness, with no warning.** "Есеп, 1, 20" and
+  "Есеп, 2, 20" are added as two files called Есеп, 1 and 2 mm thick, in drawer 20. The plan then
+  counts 3 mm where there are 40. Should the dialog show what it has read before it adds?
+- **A series that goes by surname often still repeats its name.** Жеке іс, Мұқанов to Жеке іс,
+  Сейітов is "Jeke ıs, M – Jeke ıs, S", though the ticket asks for as few of those as possible.
+- **Some shortened labels still look like "2001 – 8".** Есеп, 2001 to Есеп, 2001, 8а is
+  "Esep, 2001 – 8a". Хаттама 2001-01-10 to Хаттама 2001-08-15 is "Hattama 2001 – 08 15". The sheet's
+  steps read both rightly, but at a glance they run to 2008.
+- **Retyping the 2021 order in small letters respells titles, with no warning.** With "ı i" in place
+  of "ı i/İ", İman becomes Iman, and is filed among the titles in ı. Typing the order in capitals is
+  refused, with advice to give each letter "in its small form".
+- **In the 2018 alphabet, capitals split a series.** МИНИСТРЛІК, 2002 is in drawer "M – MI", and
+  Министрлік, 2001 and 2003 are in "Mı – Mın". You settled that I is filed as i, but the sheet
+  gives both "I i" and "I ı" and doesn't say so.
+
+The gaps in the guesses at today's drawer, for an empty drawer and for files with one old title,
+are as README.md says. You've settled those.
