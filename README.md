@@ -39,60 +39,69 @@ Each change is saved at once, where it outlasts a killed browser. Undo takes bac
 
 These are proved for any archive, tables and dividers. The files named are in site/src/rules.
 
+A file is sorted by its *key*: its new title in the new alphabet's order, then its old title in the
+old one's, and then its number. Each end of a label, and each tab, stands for the start of a key.
+The rules about order and labels are proved of keys. **Respelling a title, turning it into a key and
+writing a label's words are only tested.**
+
 **The plan** (plan.stet and shelf.stet)
 
 - **Every file has exactly one place.** None is lost or repeated, and each is in just one drawer.
-- **A file's new title is its own old title, respelled by the archive's table.** Its *key* is that
-  new title as the new alphabet ranks it, then its old title as the old one does, then its number.
-- **Files stand in the order of their keys,** so none is behind one whose new title ranks later.
+- **A file's new title and key come from its own old title,** by the archive's own tables.
+- **Files stand in the order of their keys,** so none is behind one whose new title comes later.
   No two keys tie, so titles that come to be spelled alike stay separate files.
 - **The labels of two drawers, or of two cabinets, never overlap.** No key is covered by both, even
   that of a title not yet on file.
-- **A drawer's or a cabinet's label covers the keys of all its files, and of no others.** A file is
-  behind the last divider whose tab doesn't come after its key.
-- **No label or tab stops inside a number of a key.** Reading a title's numbers into its key, and
-  writing them out on the label, are only tested.
+- **A drawer's or a cabinet's label covers all of its files, and no other file.** A file is behind
+  the last divider whose tab doesn't come after it.
+- **No label or tab stops inside a number.**
 - **No drawer holds more than its depth.** An archive can't have a file that's thicker than that.
 - **A drawer begins at each drawer's divider,** and otherwise only where the next file won't fit.
-- **A section begins at each drawer and each divider inside one,** pinned or not, and nowhere else.
-  So it lies in one drawer, and a file's divider is in the file's own drawer.
+- **A file's divider is in the file's own drawer.** There's one at the front of each drawer, one at
+  each *card* (a divider inside a drawer), pinned or not, and no other.
 
 **Shortened labels** (shortening.stet)
 
-These are about a label's keys. Whether its short form reads back is checked on every call, and it's
-written in full if not. That any are shortened, and the words that are written, are only tested.
+The page reads each short form back, on every call, and writes the label in full if it comes out
+differently. That a clerk would read it the same way, and that any is shortened, are only tested.
 
 - **A second end leaves out only whole words that both ends begin with,** and all of them or none.
   It leaves out nothing if either end is in quotation marks.
 - **Two different labels never come to have the same two ends,** even in different archives with the
   same alphabets. So a shortened label can't be taken for another, shortened or not.
-- **A shortened label that's read as it stands covers no title,** so it never seems to overlap.
+- **A shortened label covers no title if it's mistaken for a full one,** so it never seems to
+  overlap another.
 
 **The move** (moving.stet and today.stet)
 
-- **Each file has one journey, which ends in its drawer in the plan.** It begins in the drawer that
-  was entered, or else in one that's marked as a guess.
-- **The files left untouched are in the right drawers, and already in the new order,** if each of
-  today's drawers is in the old order.
+The move and the trips take each file to be in the drawer that was entered or guessed, and each
+drawer to be in the old order. **If a guess is wrong, a file may be left in the wrong drawer, or a
+drawer may have less room than the list expects.**
+
+- **Each file goes from one drawer today to its drawer in the plan.** Today's is the one that was
+  entered, or else is marked as a guess.
+- **The files left untouched are in the right drawers, and already in the new order.**
 - **With no trolley, every other file is taken out once and put in once.** They go in from front to
   back, each at the front of its drawer or behind its neighbor, as the plan has it.
-- **Every guess at today's drawer is right,** however full the drawers are, if the files stand in
-  the old order, no drawer's number is skipped, and the drawers of each drawer's first file and of
-  the very last file are entered. Files with one old title have to stand in their numbers' order.
+- **Every guess is right if you enter the drawer of each drawer's first file, and of the very last
+  file,** however full the drawers are. For that, the whole archive has to stand in the old order,
+  with no drawer empty or skipped, and files with one old title in the order of their numbers.
 
 **The trips** (trips.stet)
 
-How trips are chosen isn't proved. The first three rules here are checked on every call, and it's
-proved that no trips that break them get past that check. That some always do pass is only tested.
+How trips are chosen isn't proved. So the first three rules are checked on every call, and it's
+proved that the page gives no list that breaks them. That it always gives a list is only tested.
 
 - **Trips lift the same files as the list with no trolley.** Each is taken out of today's drawer in
-  one trip, and put into its own in that trip or a later one. So none is set aside twice.
+  one trip, and put into its own in that trip or a later one. If it's a later one, the file is set
+  aside on a table until then, so none is set aside twice.
 - **No trip of two files or more overloads the trolley.**
 - **A drawer that a trip puts a file into is within its depth when that trip ends,** counting the
   files that have yet to leave it.
-- **A trip puts in just what it took out,** and fills the drawers from front to back.
-- **A file goes behind the nearest one before it in the plan that's in its drawer to stay** by the
-  end of that trip, or at the front if there's none.
+- **The trolley ends each trip empty.** What it took goes into drawers, from front to back, or onto
+  the table.
+- **A file goes behind one that's already in its drawer to stay.** That's the nearest such file
+  before it in the plan. If there's none, it goes at the front.
 
 **Changes** (archive.stet, arranging.stet, refilling.stet and tables.stet)
 
@@ -104,24 +113,23 @@ proved that no trips that break them get past that check. That some always do pa
 - **Starting over** clears the files and dividers, numbers from 1 again, and keeps all else. The
   page does it only after a yes to a question (site/src/app.stet).
 - **Adding, correcting or removing files, or setting the depth, the spellings or a ready-made
-  alphabet, changes nothing else,** except that a removed file's dividers go with it. A file is
-  refused only if it's too thick, it has been removed, or the archive is out of room or numbers.
-  But the page follows most such changes with a refill, which may move any unpinned divider.
+  alphabet, changes nothing else,** except that a removed file's dividers go with it. But the page
+  follows most such changes with a refill, which may move any unpinned divider.
+- **A file with a valid title and figures is refused only if** it's thicker than a drawer, it has
+  been removed, or the archive already has 5,000 files or has run out of numbers.
 
-**Where the proofs stop.** They're about calls that return, and don't rule out a panic. They show
-that the right title and the right tables go to the code that respells and ranks, and not that this
-code is right. They end at a label's keys, before its words, and say nothing of what a view draws.
+**Where the proofs stop.** They don't rule out an error that stops the page from giving an answer.
+They say nothing of how what's typed is read, or of what's drawn or printed.
 
 These are only tested:
 
-- Respelling a title and ranking its letters, numbers and dashes, which are compared with plain
-  models under ready-made and edited tables. So it's a test, and not a proof, that the ranks' order
-  is the alphabet's, and that numbers go by value.
+- Respelling a title, and that its key follows the alphabet and takes numbers by value. These are
+  compared with plain models, under ready-made and edited tables.
 - The words on a label or a tab. A separate reader, which has only those words and the alphabets,
   has to find each file of generated archives. She's given punctuation and capitals, edited
   spellings and orders, numbers of up to 200 digits, every dash, and cabinets of 1 to 12 drawers.
 - Which labels are shortened, and what's left of their words, which are compared with a plain model.
-  The same reader follows the steps under "Shortened labels", for titles on file and not.
+  The same reader follows the steps under "How to read one", for titles on file and not.
 - Which changes call for a refill, and that it leaves the room for growth and chooses the best
   breaks, which is compared with trying every choice on small archives.
 - Which moves of a divider are allowed, and that the plan then has no other new break, which are
