@@ -62,3 +62,63 @@ These follow README.md, but could hurt a clerk.
 
 The gaps in the guesses at today's drawer, for an empty drawer and for files with one old title,
 are as README.md says. You've settled those.
+
+## 2027-01-09, at 72e3957
+
+A second review of the same code, on the screens where the clerk enters and corrects things. I found
+three bugs, and no panic. The two above are still open.
+
+**What I tried,** on the built page in Chromium: ticks, searches, sorts and pasted blocks in the
+grid, spellings of whole names, the finder, odd settings, CSV files in four encodings, Undo on a
+Cyrillic keyboard, an emulated touch screen, the Back button after another tab's change, full
+storage, and printing in dark mode. Pasting, changing and removing thousands of files each took
+under a second. About 12,700 random clicks, drags and keys raised no error and overfilled no drawer.
+
+### Bugs
+
+**1. Ticks pass to another archive's files, and "Remove ticked" removes those too.**
+
+- Input: on the sample, choose "Save a copy" and then "Start with no files…". Add the list
+  `Абай; 10` and `Бюджет; 10`, a line each, and tick both. Stay on the Files screen, and open the
+  copy. Tick its top row, Ясауи кесенесі, and press "Remove ticked".
+- Right: only Ясауи кесенесі goes, since no other file of this archive was ever ticked.
+- Seen: Абай ауданы and Ақмола облысы go too. They are № 1 and № 2, at the bottom of 137 rows, so
+  their ticks are out of sight. Nothing asks first, and the only sign is "Removed 3 files." Undo
+  brings them back, but only if she notices before she leaves the page. "Return to the sample…"
+  passes ticks on in the same way.
+
+**2. On a touch screen, a double tap opens another file's cell.**
+
+- Input: the sample, in Chromium's touch emulation at 1024 by 768. Tap Files, and don't scroll.
+  Double-tap the thickness in the top row, Ясауи кесенесі. Replace it with 99, and press Enter.
+- Right: Ясауи кесенесі is 99 mm thick, as it would be after a double click.
+- Seen: the page jumps at the first tap, and the second opens the cell three rows down. Энергетика
+  goes from 30 to 99 mm, and Ясауи кесенесі stays at 24. A first tap on a row's tick box makes the
+  same jump, and ticks nothing. It also jumps at 390 by 800 and 1366 by 768, but not at 820 by 1180,
+  where the whole grid is in view. I had no real touch screen to try.
+
+**3. A spelling loses the capitals inside it, so names are misspelled on the folder labels.**
+
+- Input: the 2021 alphabet, and the files Нұр-Сұлтан қаласы and ҚазМұнайГаз АҚ. Add the spellings
+  Нұр-Сұлтан → Nur-Sultan and ҚазМұнайГаз → KazMunayGas. Look at the folder labels and the index.
+- Right: "Nur-Sultan qalasy" and "KazMunayGas AQ". The Alphabets screen says to "change whatever
+  your instructions spell differently", and both the titles and the spellings have those capitals.
+- Seen: "Nur-sultan qalasy" and "Kazmunaygas AQ", while the table goes on showing the spellings as
+  they were typed. Нью-Йорк → New York gives "New york". Without the added spellings the capitals
+  are kept, as in "Nūr-Sūltan qalasy". The order of the files isn't affected.
+
+### For the owner to decide
+
+- **A Latin letter that looks like a Cyrillic one misplaces a file in the old order.** Typed with a
+  Latin I, "Iс жүргізу" comes after Ядро in the index. In an archive of four drawers, with each
+  first file and the last entered, the moving list looked for it in drawer "≈ 5" and not 3. Only the
+  Alphabets screen points the letter out, and it offers to add it without naming the title. Should
+  the Files screen or the papers warn of it?
+- **A missing space takes a file out of its series.** Punctuation is ignored, so "Есеп,2002" is filed
+  after "Есеп, 2003", and Абай comes between "А. Байтұрсынов, 2" and "А.Байтұрсынов". The label
+  sheet doesn't say that filing is word by word, or that punctuation doesn't count.
+- **Roman numerals are taken as letters.** "IX том" is filed before "V том". Typed in Cyrillic,
+  "ХІХ ғасыр" is respelled "HIH ğasyr", with no warning.
+- **With your 69 drawers, the chart shows no labels and no drawers' numbers,** even in a window
+  1,920 pixels wide. The ticket names the chart as a place for labels, and README.md says that it
+  shows the start of a long one.
