@@ -83,6 +83,19 @@ pub fn add(tab: BrowserTab, title: Str, thickness: Str, drawer: Str = "") {
   tab.click("Add file")
 }
 
+// Corrects the cell that has this text.
+pub fn retype(tab: BrowserTab, cell: Str, text: Str) {
+  tab.double_click(css("td", text: cell))
+  tab.type(css("td input:not([type=checkbox])"), text)
+  tab.press("enter")
+}
+
+// Chooses from the Archive menu.
+pub fn choose(tab: BrowserTab, item: Str) {
+  tab.click("Archive")
+  tab.click(item)
+}
+
 pub fn open_screen(title: Str) -> BrowserTab {
   tab = open_small()
   tab.click(title)

@@ -1,15 +1,10 @@
 import json
 import test_tabs { BrowserTab, css, in_row, open_blank_tab, role }
-import ../helpers { add, open_small, plates, rows }
+import ../helpers { add, choose, open_small, plates, rows }
 import ../rules/alphabet { Alphabet, Letter }
 import ../rules/examples
 
 with test_tabs
-
-fn choose(tab: BrowserTab, item: Str) {
-  tab.click("Archive")
-  tab.click(item)
-}
 
 test "a saved copy brings back the files and the pins" {
   tab = open_small()

@@ -1,13 +1,7 @@
 import test_tabs { BrowserTab, css, in_row, role }
-import ../helpers { add, loads, open_files, open_screen, rows, spines }
+import ../helpers { add, loads, open_files, open_screen, retype, rows, spines }
 
 with test_tabs
-
-fn retype(tab: BrowserTab, cell: Str, text: Str) {
-  tab.double_click(css("td", text: cell))
-  tab.type(css("td input:not([type=checkbox])"), text)
-  tab.press("enter")
-}
 
 test "the files are listed newest first, with what becomes of them" {
   tab = open_screen("Files")
