@@ -1,19 +1,21 @@
 // A tick, an open cell and a picked file each stay with the file that the clerk chose.
+import json
 import test_tabs { BrowserTab, css, in_row, open_tab, role }
-import ../helpers { add, choose, open_files, retype }
+import ../helpers { add, choose, open_files, picked, retype }
+import ../rules/examples { archive_of }
 
 with test_tabs
 
 fn tick(tab: BrowserTab, title: Str) { tab.click(in_row(title, role(:checkbox))) }
 
-fn save_copy(tab: BrowserTab) {
+fn save_copy(tab: BrowserTab, name: Str = "copy.json") {
   choose(tab, "Save a copy")
-  tab.add_file("copy.json", "application/json", (tab.downloads().last() else panic("no copy")).body)
+  tab.add_file(name, "application/json", tab.downloads()[0].body)
 }
 
-fn open_copy(tab: BrowserTab) {
+fn open_copy(tab: BrowserTab, name: Str = "copy.json") {
   choose(tab, "Open a copy…")
-  tab.type(css("input[type=file]"), "copy.json")
+  tab.type(css("input[type=file]"), name)
 }
 
 fn return_to_sample(tab: BrowserTab) {
@@ -56,4 +58,138 @@ test "a tick outlasts a correction and a sort" {
   tab.click(css("th button", text: "Thickness, mm"))
   tab.click("Remove ticked")
   expect titles(tab) == ["Вагон", "Бюджет"]
+}
+
+// Every way in which file № 2 can give way to another of that number, even one that's just like it.
+type Swap =
+  | copy_opened
+  | own_copy_opened
+  | sample
+  | started_over
+  | opening_undone
+  | opening_redone
+  | adding_undone
+
+// A tab that's frozen misses the steps of a change, and hears only how it ended.
+type Place = here | another_tab | while_frozen
+
+fn hand_over(from: BrowserTab, to: BrowserTab) {
+  to.store(:unsent, "archive", from.stored(:unsent, "archive"))
+}
+
+// Has the clerk choose file № 2 in a tab, and then swaps it. Returns that tab.
+fn swapped(swap: Swap, place: Place, choose_it: fn(BrowserTab)) -> BrowserTab {
+  swapper = open_files(["Абай 11"])
+  swapper.click("Files")
+  add(swapper, "Бюджет", "12")
+  theirs = archive_of(["Вагон 21", "Дала 22"])
+  swapper.add_file("copy.json", "application/json", json.encode(theirs).bytes)
+  if swap is :opening_undone | :opening_redone { open_copy(swapper) }
+  if swap == :opening_redone { swapper.click("Undo") }
+
+  tab = match place {
+    :here => swapper
+    :another_tab => open_tab("/")
+    :while_frozen => open_tab("/", browser: "frozen")
+  }
+
+  if place == :while_frozen { hand_over(swapper, tab) }
+  choose_it(tab)
+  match swap {
+    :copy_opened => open_copy(swapper)
+    :own_copy_opened => {
+      save_copy(swapper, "own.json")
+      open_copy(swapper, "own.json")
+    }
+    :sample => return_to_sample(swapper)
+    :started_over => {
+      start_over(swapper)
+      add(swapper, "Абай", "11")
+      add(swapper, "Бюджет", "12")
+    }
+    :opening_undone => swapper.click("Undo")
+    :opening_redone => swapper.click("Redo")
+    :adding_undone => {
+      swapper.click("Undo")
+      swapper.click("Files")
+      add(swapper, "Есіл", "12")
+    }
+  }
+
+  if place == :while_frozen { hand_over(swapper, tab) }
+  tab
+}
+
+// The newest file is in the top row.
+const drawer_today = "tbody tr:first-of-type td:nth-child(5)"
+
+test "no tick passes to another file, however that comes by its number" {
+  set_time_limit(120s)
+  tab = swapped(each(Swap.all), each(Place.all), it => {
+    it.click("Files")
+    it.click("Select 2")
+    expect it.is_enabled("Remove ticked")
+  })
+
+  expect tab.is_disabled("Remove ticked")
+}
+
+test "nor does a correction that's half typed" {
+  set_time_limit(120s)
+  tab = swapped(each(Swap.all), each(Place.another_tab, :while_frozen), it => {
+    it.click("Files")
+    it.double_click(css(drawer_today))
+    it.type(css("td input:not([type=checkbox])"), "77")
+  })
+
+  tab.press("enter")
+  expect tab.is_disabled("Undo")
+}
+
+test "nor do the buttons of a picked file" {
+  set_time_limit(120s)
+  tab = swapped(each(Swap.all), each(Place.here, :while_frozen), it => {
+    it.click("Cabinets")
+    it.click(css("#spine-1"))
+    expect picked(it) != []
+  })
+
+  expect picked(tab) == []
+}
+
+type Change = added | add_undone | corrected | removed | respelled
+
+test "a tick stays through any change that leaves its file, in this tab or another" {
+  set_time_limit(120s)
+  (tab, other) = (open_files(["Абай 11", "Бюджет 12"]), open_tab("/"))
+  for it in [tab, other] { it.click("Files") }
+  add(tab, "Вагон", "13")
+  tick(tab, "Абай")
+  tick(tab, "Вагон")
+  change = each(Change.all)
+
+  // Only the other tab can remove a file or leave the Files screen, and not clear these ticks.
+  changer = if change is :removed | :respelled or each(true, false) { other } else { tab }
+  match change {
+    :added => add(changer, "Дала", "14")
+    :add_undone => {
+      add(changer, "Дала", "14")
+      changer.click("Undo")
+      add(changer, "Есіл", "15")
+    }
+    :corrected => {
+      retype(changer, "Абай", "Шу")
+      retype(changer, "Вагон", "Іле")
+    }
+    :removed => {
+      tick(changer, "Бюджет")
+      changer.click("Remove ticked")
+    }
+    :respelled => {
+      changer.click("Alphabets")
+      changer.click("2018, with acutes: á ǵ sh")
+    }
+  }
+
+  expect tab.texts(css("tbody tr:has(input:checked) td:nth-child(2)")) == ["3", "1"]
 }
