@@ -276,6 +276,10 @@ The brief leaves these open.
   relabeled at any time. "Return to the sample…" clears the trolley, as it resets each setting.
 - **Files' numbers** begin again at 1 after "Start your own" or "Start with no files…", which keep
   the tables and the settings. Removing ticked files never frees a number.
+- **Ticks** go whenever the archive is replaced, in this tab or another, or by Undo or Redo. So do a
+  half-typed cell, a block of cells and what's picked among the cabinets. None of them passes to a
+  file that's given the same number later. A search clears the ticks too, but a correction or a sort
+  leaves them.
 - **Lists** may have tabs, semicolons or commas. The first row is headings if it has no figures. A
   row that looks like a slip stops the list, as "Шу, 2,5" does. But "Том, 2, 15" is taken as 2 mm in
   drawer 15, so quote a title that has a comma.

@@ -1,13 +1,13 @@
 // The file or the divider that the clerk is looking at.
 import ./desk
-import ./rules/archive { FileId, Kind }
+import ./rules/archive { Identity, Kind }
 import ./rules/arranging { Shift }
 
 // The folder at a position in the plan, or else the divider in front of it.
 pub data Spot { at: Size, divider: Kind? = none }
 
-// This is kept by the file's number, so that it follows the file when the order changes.
-var picked: (FileId, Kind?)? = none
+// This is kept by the file's identity, so that it follows the file when the order changes.
+var picked: (Identity, Kind?)? = none
 
 // How the clerk came to it: by the id of an element, unless that's a divider's tab, which may move,
 // and whether it was a file, before any button put a divider in front.
@@ -19,8 +19,8 @@ var source = Source {}
 pub var returned_to: (Text, Spot)? = none
 
 live position: Size? = {
-  (id, _) = try @picked
-  desk.plan.folders.find_where(folder => folder.file.id == id)
+  file = try desk.archive.find((try @picked).0)
+  desk.plan.folders.find_where(folder => folder.file.id == file.id)
 }
 
 // It's none if the file or the divider has gone.
@@ -35,7 +35,7 @@ pub fn pick(chosen: Spot, take from: Text? = none) {
 }
 
 fn follow(chosen: Spot) {
-  @picked = (desk.plan.folders[chosen.at].file.id, chosen.divider)
+  @picked = (desk.archive.identity(desk.plan.folders[chosen.at].file.id), chosen.divider)
   @returned_to = none
 }
 

@@ -57,6 +57,11 @@ pub fn files_behind(dividers: [Divider], kind: Kind) -> Set<FileId> {
   ids
 }
 
+// A number is given again after Undo, and in another archive. So files that come in together, from
+// the number `first` on, get a stamp that's never given again. Only the two together name a file.
+pub data Batch is Json { first: FileId, stamp: Int }
+pub data Identity { id: FileId, stamp: Int }
+
 pub type Archive {
   pub readonly files: List<Record> = [],
   pub readonly depth: Depth = 400,
@@ -67,6 +72,7 @@ pub type Archive {
   pub spellings: List<Spelling>,
   pub dividers: List<Divider> = [],
   pub trolley: Trolley? = none,
+  pub batches: List<Batch> = [],
 }
   // No two files share a number, so even two with the same title can be told apart.
   claim every at in 1..@files.size { @files[at - 1].id < @files[at].id }
@@ -173,6 +179,30 @@ pub fn Archive.start_over(edit self) {
   @files = []
   @dividers = []
   @next_id = 1
+}
+
+// The sample's files have no stamp, and nor have those that an earlier version saved.
+pub fn Archive.identity(self, id: FileId) -> Identity {
+  Identity { id, stamp: @batches.last_where(batch => batch.first <= id)?.stamp else 0 }
+}
+
+pub fn Archive.find(self, wanted: Identity) -> read Record? {
+  claim if result is some(file) { @files.has(file) and @identity(file.id) == wanted }
+  claim if result is none { every file in @files { @identity(file.id) != wanted } }
+
+  if @identity(wanted.id) != wanted { return none }
+  @files.first_where(file => file.id == wanted.id)
+}
+
+pub fn Archive.stamp_from(edit self, first: FileId, stamp: Int) {
+  claim every id: FileId {
+    @identity(id) == if id >= first { Identity { id, stamp } } else { (old self).identity(id) }
+  }
+
+  claim identical(self, Archive { ..old self, batches: @batches })
+
+  @batches.retain(batch => batch.first < first)
+  @batches.push(Batch { first, stamp })
 }
 
 pub fn Archive.set_depth(edit self, depth: Depth) {

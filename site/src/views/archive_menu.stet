@@ -62,7 +62,7 @@ action return_to_sample() {
     accept: "Replace",
     is_destructive: true,
   ) {
-    desk.adopt(sample.ministry())
+    desk.replace_archive(sample.ministry())
   }
 }
 
@@ -77,7 +77,7 @@ view OpenDialog(on.close) {
       return
     }
 
-    desk.adopt(opened)
+    desk.replace_archive(opened)
     toasts.show("Opened {opened.files.size.with_noun("file", "files")}.", kind: :success)
     await on.close()
   }

@@ -5,13 +5,14 @@ import extra/data_table { column }
 import extra/data_table/grid
 import widgets/toasts
 import ../desk
-import ../rules/archive { DrawerNumber, Entry, FileId, Refusal, Thickness, Title, tidy }
+import ../rules/archive { DrawerNumber, Entry, FileId, Identity, Refusal, Thickness, Title, tidy }
 import ./file_form { FileForm }
 import ./list_dialog { ListDialog }
 import ./steady { Steady }
 
 data Row {
   id: FileId,
+  identity: Identity,
   title: Title,
   thickness: Thickness,
   drawer_today: DrawerNumber?,
@@ -45,6 +46,7 @@ fn file_rows() -> List<Row> {
     folder = desk.plan.folders[journey.position]
     Row {
       id: folder.file.id,
+      identity: desk.archive.identity(folder.file.id),
       title: folder.file.title,
       thickness: folder.file.thickness,
       drawer_today: folder.file.drawer_today,
@@ -58,18 +60,14 @@ fn file_rows() -> List<Row> {
 pub view FileList() {
   var is_adding_list = false
 
+  // Ticks and the open cell go by a row's id, so that can't be just the file's number.
   live table = data_table.table(
     file_rows(),
-    row => "{row.id}",
+    row => "{row.id} {row.identity.stamp}",
     columns,
     default_sort: "-id",
     is_paged: false,
     selectable: true,
-  )
-  live cursor = grid.cursor(
-    @table,
-    can_edit: (_, field) => field is "title" | "thickness" | "drawer_today",
-    on.edit: correct(value),
   )
 
   fn remove_ticked() {
@@ -98,25 +96,36 @@ pub view FileList() {
         <Icon name={icons.trash_2}/>"Remove ticked"
       </button>
     </div>
-    <Steady>
-      <grid.Grid
-        table={@table}
-        cursor={@cursor}
-        label="All files"
-        empty="There are no files yet. Add the first above."
-        style.max-height="60vh"
-      >
-        view cell(row, field) {
-          if field == "drawer_today" and row.drawer_today is none {
-            <span class="muted">"≈ {row.guess}"</span>
-          } else {
-            {@table.cell_text(row, field)}
-          }
-        }
-      </grid.Grid>
-    </Steady>
+    // A block of cells goes by its place, so the grid begins afresh with each archive.
+    <FileGrid table={@table} key={desk.archive.identity(1).stamp}/>
   </div>
   if @is_adding_list { <ListDialog on.close={@is_adding_list = false}/> }
+}
+
+view FileGrid(table: data_table.table<Row>) {
+  live cursor = grid.cursor(
+    table,
+    can_edit: (_, field) => field is "title" | "thickness" | "drawer_today",
+    on.edit: correct(value),
+  )
+
+  <Steady>
+    <grid.Grid
+      table={table}
+      cursor={@cursor}
+      label="All files"
+      empty="There are no files yet. Add the first above."
+      style.max-height="60vh"
+    >
+      view cell(row, field) {
+        if field == "drawer_today" and row.drawer_today is none {
+          <span class="muted">"≈ {row.guess}"</span>
+        } else {
+          {table.cell_text(row, field)}
+        }
+      }
+    </grid.Grid>
+  </Steady>
 }
 
 // Undo or another tab may have changed a file since its cell was opened, so only the edited cells
@@ -125,7 +134,7 @@ fn correct(changes: [grid.Edit<Row>]) {
   var entries = List<(FileId, Entry)>()
   for change in changes {
     (row, edited) = (change.after, change.fields)
-    file = desk.archive.files.first_where(file => file.id == row.id)
+    file = desk.archive.find(row.identity)
       else return toasts.show(Refusal.gone.message(), kind: :warning)
     title = Title.of(tidy(if edited.has("title") { row.title } else { file.title }))
       else return toasts.show("A file needs a title.", kind: :warning)

@@ -193,3 +193,23 @@ test "a tick stays through any change that leaves its file, in this tab or anoth
 
   expect tab.texts(css("tbody tr:has(input:checked) td:nth-child(2)")) == ["3", "1"]
 }
+
+test "a block of cells doesn't pass to another archive, where Delete would clear it" {
+  tab = open_files(["Абай 11 1", "Бюджет 12 1", "Вагон 13 1"])
+  tab.click("Files")
+  tab.click(css(drawer_today))
+  tab.press("shift+down")
+  tab.press("shift+down")
+  expect tab.count(css("td[aria-selected=true]")) == 3
+  return_to_sample(tab)
+  expect tab.count(css("td[aria-selected=true]")) <= 1
+}
+
+test "replacing an archive with one just like it clears the ticks, and leaves nothing to undo" {
+  tab = open_tab("/")
+  tab.click("Files")
+  tick(tab, "Ясауи кесенесі")
+  return_to_sample(tab)
+  expect tab.is_disabled("Remove ticked") and tab.is_disabled("Undo")
+  expect tab.is_visible("Start your own")
+}
