@@ -280,6 +280,8 @@ The brief leaves these open.
   half-typed cell, a block of cells and what's picked among the cabinets. None of them passes to a
   file that's given the same number later. A search clears the ticks too, but a correction or a sort
   leaves them.
+- **A tap or a click on a grid moves no row,** even if its cell is partly out of sight. The keys do
+  scroll to the current cell.
 - **Lists** may have tabs, semicolons or commas. The first row is headings if it has no figures. A
   row that looks like a slip stops the list, as "Шу, 2,5" does. But "Том, 2, 15" is taken as 2 mm in
   drawer 15, so quote a title that has a comma.

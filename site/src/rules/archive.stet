@@ -188,7 +188,9 @@ pub fn Archive.identity(self, id: FileId) -> Identity {
 
 pub fn Archive.find(self, wanted: Identity) -> read Record? {
   claim if result is some(file) { @files.has(file) and @identity(file.id) == wanted }
-  claim if result is none { every file in @files { @identity(file.id) != wanted } }
+  claim if result is none {
+    every file in @files { @identity(file.id) != wanted }
+  }
 
   if @identity(wanted.id) != wanted { return none }
   @files.first_where(file => file.id == wanted.id)

@@ -109,7 +109,7 @@ view FileGrid(table: data_table.table<Row>) {
     on.edit: correct(value),
   )
 
-  <Steady>
+  <Steady cursor={@cursor}>
     <grid.Grid
       table={table}
       cursor={@cursor}

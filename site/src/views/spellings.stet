@@ -78,7 +78,7 @@ pub view Spellings() {
   <section class="panel stack" id="spellings">
     <h3>"Spellings " <small>"Double-click to change one. The longest match wins."</small></h3>
     <SpellingForm/>
-    <Steady>
+    <Steady cursor={@cursor}>
       <grid.Grid
         table={@table}
         cursor={@cursor}

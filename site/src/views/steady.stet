@@ -1,19 +1,23 @@
-// A press on a grid gives its whole table the focus, and the browser then scrolls the page to show
-// more of it. That would slide another row under the second half of a double click, so this puts
-// the page back before it's painted.
+// A press on a grid scrolls the page to show more of its table, and the grid to show the whole of
+// the cell. That would slide another row under the rest of the press, or under the second half of a
+// double one. So this puts both back, before the press goes on and before they're painted.
 import browser
+import fields
+import extra/data_table/grid
 
-pub view Steady(children: view()) {
-  // How far the page was scrolled when a press began, for as long as that press lasts.
-  var scrolled: (F64, F64)? = none
+pub view Steady<T: fields.Fields + Owned + Copy>(cursor: grid.cursor<T>, children: view()) {
+  action hold_still() {
+    restart if running
 
-  <div
-    role="presentation"
-    on.pointerdown={@scrolled = (window.scroll_x, window.scroll_y)}
-    on.focusin={if @scrolled is some((x, y)) { window.scroll_to(x, y) }}
-    on.pointerup={@scrolled = none}
-    on.pointerleave={@scrolled = none}
-  >
+    boxes = document.query_selector_all("html, .data-grid")
+    scrolled = boxes.map(box => (box, box.scroll_left, box.scroll_top))
+    await next_draw()
+    for (box, left, top) in scrolled { box.scroll_to(left, top) }
+  }
+
+  // A finger's mousedown comes after its pointerup, which the grid waits for to end a drag. It
+  // would take the next touch for more of that drag.
+  <div role="presentation" on.mousedown={hold_still()} on.mouseup={cursor.end_drag()}>
     children()
   </div>
 }
