@@ -56,7 +56,7 @@ const quotation_marks = `«»“”„"`
 const unwritten = dashes + soft_hyphen + quotation_marks
 
 // On paper, an accent that was typed after its letter looks like one that's part of it.
-fn in_small_letters(title: Str, alphabet: Alphabet) -> Text {
+pub fn in_small_letters(title: Str, alphabet: Alphabet) -> Text {
   smalls = unicode.nfc(title).replace("’", "'").char_list().map(char => {
     owner = alphabet.letters.first_where(letter => letter.capital.first_chars(1) == "{char}")
     owner.map(letter => Text(letter.small.first_chars(1))) else unicode.lower_simple("{char}")
@@ -146,7 +146,7 @@ fn missing_words(first: [Text], second: [Text]) -> List<Text> {
   first[..(first.find_last_where(word => word == nearest) else panic("it was just found"))]
 }
 
-fn leads_to(label: Str, folder: Folder, archive: Archive) -> Bool {
+pub fn leads_to(label: Str, folder: Folder, archive: Archive) -> Bool {
   (from, second_end) = label.cut_text(" – ")
   (to, alphabet) = (second_end else from, archive.new_alphabet)
   missing: List<Text> = if label.contains("“") {

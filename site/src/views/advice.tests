@@ -1,6 +1,12 @@
 // What the papers say of the order, and of how to read a label.
 import test_tabs { BrowserTab, css }
-import ../helpers { open_files }
+import unicode
+import ../helpers { open_files, open_with }
+import ../rules/alphabet { Alphabet, Letter }
+import ../rules/archive { Archive, Entry }
+import ../rules/edits { Edited }
+import ../rules/examples { archive_of }
+import ../rules/plan { Plan, in_small_letters, leads_to }
 import ../rules/presets { Preset }
 
 with test_tabs
@@ -51,4 +57,87 @@ test "the sheet says how words are filed, in short and separate points" {
 
   expect points.filter(point => point.char_count() > 200) == []
   expect tab.count(css(".paper p")) == 0
+}
+
+// What follows gives the label reader of plan.tests only what the sheet says of an alphabet.
+data Printed { letters: List<Letter>, capitals: Map<Char, Char> }
+
+fn printed(tab: BrowserTab, age: Str) -> Printed {
+  pairs = tab.texts(css("#{age}-order b span")).map(pair => pair.words().list().map(it => Text(it)))
+  var capitals = Map<Char, Char>()
+  for point in tab.texts(css("#{age}-order li")) {
+    ["A", "capital", capital, "is", "filed", "as", small] = point.words().list() else continue
+    capitals[capital.char_list()[0]] = small.char_list()[0]
+  }
+
+  Printed { letters: pairs.map(pair => Letter { capital: pair[0], small: pair[1] }), capitals }
+}
+
+// She won't guess between two small letters, or at one that the sheet doesn't have.
+fn Printed.small(self, char: Char) -> Char {
+  if not unicode.is_upper(char) { return char }
+  if @capitals.get(char) is some(small) { return small }
+  var smalls = List<Char>()
+  for letter in @letters {
+    for at, small in letter.small.char_list() {
+      capital = letter.capital.char_list()[at]
+      is_its = capital == char or (capital == small and unicode.upper_char(small) == char)
+      if is_its and not smalls.has(small) { smalls.push(small) }
+    }
+  }
+
+  [only] = smalls else panic("the sheet doesn't say how {char} is filed")
+  only
+}
+
+// The reader would fall back on rules of her own, so the sheet mustn't leave her any need to.
+fn expect_legible(title: Str, sheet: Printed) {
+  small = Text.from_chars(title.replace("’", "'").char_list().map(char => sheet.small(char)))
+  expect small == in_small_letters(title, Alphabet { letters: sheet.letters })
+  var rest = small[..]
+  while rest.char_list().first() is some(char) {
+    size = sheet.letters.filter(it => rest.starts_with(it.small)).map(it => it.small.size).max()
+    if size is none and unicode.is_letter(char) { panic("the sheet has no place for {char}") }
+    rest = rest[(size else "{char}".size)..]
+  }
+}
+
+fn expect_enough(made: Archive) {
+  tab = open_with(made)
+  tab.click("Print")
+  (new, older) = (printed(tab, "new"), printed(tab, "old"))
+  var known = Archive()
+  known.new_alphabet = Alphabet { letters: new.letters }
+  known.old_alphabet = Alphabet { letters: older.letters }
+  labels = tab.texts(css("#drawer-labels strong"))
+  needs_old_titles = labels.any(label => label.contains("” ("))
+
+  filed = Plan(made)
+  for at, folder in filed.folders {
+    expect_legible(folder.new_title, new)
+    if needs_old_titles { expect_legible(folder.file.title, older) }
+    for drawer, label in labels {
+      expect leads_to(label, folder, known) == (drawer == filed.drawer_of(at))
+    }
+  }
+}
+
+test "the sheet alone leads to each file, whatever letters and capitals its titles have" {
+  set_time_limit(120s)
+  titles = match each(0..3) {
+    0 => "Абай Зайсан COVID-19 Web-сайт XX çay Ürümqi 中国 Чу CHP Сх"
+    1 => "Иман иман Іле іле Iran ıs is İzmir Isa"
+    else => "Елтай Эльтай Eltai Хат Һат"
+  }
+
+  var made = archive_of(titles.words().list().map(title => "{title} 60"))
+  made.use_preset(each(Preset.all))
+  expect_enough(made)
+}
+
+test "it does so whatever a clerk has done to the tables" (edited: Edited) {
+  set_time_limit(120s)
+  var made = edited.archive()
+  made.add(Entry { title: "Сих Wı", thickness: 100 })
+  expect_enough(made)
 }
