@@ -244,6 +244,11 @@ The brief leaves these open.
     the labels' own marks (– “ … ·) in a letter. A saved archive that has one is still read, and the
     page and its papers warn that the labels may mislead until that order is retyped.
   - Titles with no letter or number are filed first, as if spelled alike, and are written “…”.
+- **The sheet of drawer labels is enough to find a file.** It and the index give the new order, and
+  say that a letter which the alphabet lacks comes after its last. They list, in filing order, those
+  that the new titles have, and say how a capital is filed if two letters share it or none has it.
+  The sheet also gives the rules of filing and of reading a label, as separate points. If a label or
+  a tab names an old title, it gives the old order too.
 - **Long labels** are set smaller, so that no word is broken unless it's longer than a line. One that
   still won't fit on a drawer's front is drawn across the top of that drawer. The chart, the outline
   and a narrow tab show only the start of one.

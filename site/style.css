@@ -59,6 +59,10 @@
 /* A table's cell that the page works out, and that can't be edited. */
 .worked-out { color: var(--primary-text) }
 
+/* A paper's advice to its reader. */
+.points { margin: 0; padding: 0; font-size: 9.5pt; line-height: 1.3 }
+.points li { margin: 0 0 0 1.5em; padding: 0 0 0.3em; break-inside: avoid }
+
 .line-of-fields { display: flex; flex-flow: row wrap; align-items: end; gap: 0.5rem 0.75rem; max-width: none }
 .line-of-fields label { width: 8.5rem; gap: 0.15rem; font-size: 0.85rem }
 .line-of-fields > button { align-self: end }

@@ -1,5 +1,3 @@
-p { margin: 0; font-size: 9pt }
-
 h3 { margin: 1.25rem 0 0.5rem; font-size: 0.95rem; break-after: avoid }
 
 .cut-outs {

@@ -1,28 +1,11 @@
 // The replacement labels, laid out to be printed and cut apart.
 import ../desk
 import ../rules/moving { Journey }
+import ./advice { Advice }
 import ./label_text { LabelText, widest_word }
-import ./order_note { OrderNote }
 
 pub view DrawerLabels() {
-  <p>
-    "A label covers both of its ends, so Aq – Bal holds every title that begins with Bal too. "
-    "A number counts whole, so Is 2 doesn't cover Is 25. "
-    "Numbers of any length go by value, and zeros in front don't count. "
-    "An end in quotation marks is that title and no longer one. "
-    "If an old title and a № follow it, the files of that title go by old title, and then by №. "
-    "Titles with no letter or number come first, and are all written “…”. "
-    "A new title that falls between two labels goes in the earlier drawer."
-  </p>
-  <p>
-    "A label that seems to run backward leaves out words that both ends begin with. "
-    "Numbers come before letters, so Is 9 – 10 ends at Is 10. "
-    "Its second end takes over from the first end's word that's filed nearest before it: "
-    "Esep 2019 2 – 4 ends at Esep 2019 4, and Esep 2019 2 – 2021 at Esep 2021. "
-    "If that word is there twice, take the last, and if there's none, add the second end on. "
-    "Read any other label as it stands."
-  </p>
-  <OrderNote/>
+  <Advice/>
   <h3>"For the cabinets"</h3>
   <ul class="cut-outs large" id="cabinet-labels">
     for cabinet in 0..desk.plan.cabinet_count() {

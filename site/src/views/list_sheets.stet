@@ -4,7 +4,7 @@ import extra/data_table { Column }
 import ../desk
 import ../rules/moving { Journey }
 import ../rules/trips { Passage, Trip, Trips }
-import ./order_note { OrderNote }
+import ./order_note { NewOrder }
 
 // Each list has one right order, so no column sorts.
 fn column(field: Str, label: Str, width: data_table.Width? = none) -> Column {
@@ -232,6 +232,6 @@ pub view Index() {
       " A file with no trip stays where it is. One with two is on the table between them."
     }
   </p>
-  <OrderNote/>
+  <NewOrder/>
   <div id="index" class="sheet"><data_table.Table table={@table} label="Index" cards={false}/></div>
 }
