@@ -40,6 +40,28 @@ test "a new spelling isn't respelled in its turn" {
   expect Speller(swap, alphabet, alphabet).respell("Abba") == "Baab"
 }
 
+// Respells by a ready-made table, with rows such as "ш=SH" put in front of its own.
+fn spelled_with(rows: [Str], title: Str, preset: Preset = :umlauts) -> Text {
+  added = rows.map(row => Spelling { before: row.cut('=').0, after: row.cut('=').1 else "" })
+  Speller(added + preset.spellings(), presets.cyrillic(), preset.alphabet()).respell(title)
+}
+
+test "a name keeps the capitals that were typed inside it" {
+  rows = ["Нұр-Сұлтан=Nur-Sultan", "ҚазМұнайГаз=KazMunayGas", "Нью-Йорк=New York"]
+  expect spelled_with(rows, "Нұр-Сұлтан қаласы") == "Nur-Sultan qalasy"
+  expect spelled_with(rows, "ҚазМұнайГаз АҚ") == "KazMunayGas AQ"
+  expect spelled_with(rows, "Нью-Йорк") == "New York"
+  expect spelled_with(rows, "НҰР-СҰЛТАН ҚАЛАСЫ") == "NUR-SULTAN QALASY"
+  expect spelled_with(rows, "нұр-сұлтан") == "nur-sultan"
+}
+
+test "its first letter follows the title's, and a spelling in capitals follows the whole title" {
+  rows = ["әл-Фараби=al-Farabi", "ДЖ=DJ", "ш=SH"]
+  expect spelled_with(rows, "әл-Фараби") == "al-Farabi"
+  expect spelled_with(rows, "Әл-Фараби") == "Al-Farabi"
+  expect spelled_with(rows, "Джамбул") == "Djambul" and spelled_with(rows, "Шу") == "Shu"
+}
+
 // Tries each row of the table at each place. It's only for text in small letters.
 fn plainly_respelled(title: Str, table_rows: [Spelling]) -> Text {
   var rest = title, respelled = ""

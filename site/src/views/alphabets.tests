@@ -139,3 +139,18 @@ test "a change to a spelling's cell leaves all the others as they are by then" {
   tab.press("enter")
   expect other.texts(cells) == wanted
 }
+
+test "a spelling's capitals are on the screen, the folder labels and the index" {
+  tab = helpers.open_files(["Нұр-Сұлтан_қаласы 10", "ҚазМұнайГаз_АҚ 10", "Нью-Йорк 10"])
+  tab.click("Alphabets")
+  add_spelling(tab, "Нұр-Сұлтан", "Nur-Sultan")
+  add_spelling(tab, "ҚазМұнайГаз", "KazMunayGas")
+  add_spelling(tab, "Нью-Йорк", "New York")
+  expect new_order(tab) == "KazMunayGas AQ New York Nur-Sultan qalasy"
+  in_old_order: List<Text> = ["KazMunayGas AQ", "Nur-Sultan qalasy", "New York"]
+  tab.click("Print")
+  tab.click("Folder labels")
+  expect tab.texts(css("#folder-labels strong")) == in_old_order
+  tab.click("Index")
+  expect tab.texts(css("#index td:nth-child(2)")) == in_old_order
+}
