@@ -96,3 +96,38 @@ test "any edited table respells as a plain model does" (edited: Edited) {
       == in_capitals(speller.respell(unicode.lower(file.title)))
   }
 }
+
+// Every text of three characters, each from its own choices.
+fn triples(first: Str, second: Str, third: Str) -> List<Text> {
+  first.char_list().flat_map(a => {
+    second.char_list().flat_map(b => third.char_list().map(c => "{a}{b}{c}"))
+  })
+}
+
+// The presets disagree about the capitals of i and ı, and only some of those can take a stress
+// mark.
+test "any mix of capitals is written as typed, if the title has a mix and would be filed no other way" {
+  (alphabet, stress) = (each(Preset.all).alphabet(), each("", "\u{301}"))
+  (casing, olds) = (Casing(alphabet), triples("сС", "иИ", "хХ"))
+  for before in olds {
+    for after in triples("sSıI", "hHiıIİ", "-aAiıIİ") {
+      speller = Speller([Spelling { before, after }], presets.cyrillic(), alphabet)
+      smalls = casing.fold(after)
+      capitals = smalls.map(char => casing.capital(char))
+      is_in_capitals = before == "СИХ" and not after.char_list().any(unicode.is_lower)
+      for title in olds {
+        first = if title.starts_with("С") { capitals[0] } else { smalls[0] }
+        rest = if title.starts_with("СИ") { capitals[1..] } else { smalls[1..] }
+        even = unicode.nfc("{first}{Text.from_chars(rest)}{stress}")
+        typed = unicode.nfc("{first}{Text.from_chars(after.char_list()[1..])}{stress}")
+        written = speller.respell(title + stress)
+
+        // No file moves for its capitals.
+        expect casing.fold(written) == casing.fold(even)
+        is_exempt = is_in_capitals or title is "сих" | "СИХ"
+        expect written
+          == if is_exempt or casing.fold(typed) != casing.fold(even) { even } else { typed }
+      }
+    }
+  }
+}
