@@ -229,6 +229,12 @@ The brief leaves these open.
   under it too. In the 2018 alphabet I is the capital of both i and ı, and is filed as i, since a
   label's reader has only the letters to go by. So Иман is under i, and иман under ı. An а with a
   stress mark becomes á, and is filed as that letter.
+- **Capitals** follow the title's, so Шу is Shu and АҚШ is AQSH. But where the part that a spelling
+  replaces has both capitals and small letters, the new side is written as it was typed, and only
+  its first letter follows the title's: Нұр-Сұлтан is Nur-Sultan. There are two exceptions. One is a
+  spelling with both sides wholly in capitals, so ДЖ → DJ gives Djambul. The other is where the
+  typed capitals would move the file. In the 2018 alphabet ҚР Министрі → QR Mınıstri gives
+  QR MINISTRI, since Mı isn't filed where MI is.
 - **The ready-made tables are a starting point.** They weren't checked against the decrees, and
   their spellings of ё, ц, ч, щ, э, ю and я are common choices where an alphabet has no such letter.
 - **Labels.** "Aq – Bal" covers all that begins with Bal too, but a number counts whole, so "Is 2"

@@ -62,6 +62,17 @@ test "its first letter follows the title's, and a spelling in capitals follows t
   expect spelled_with(rows, "Джамбул") == "Djambul" and spelled_with(rows, "Шу") == "Shu"
 }
 
+test "the first letter may come after a mark" {
+  rows = ["«Нұр Отан»=«nur Otan»", "«ҚазМұнайГаз»=KazMunayGas"]
+  expect spelled_with(rows, "«Нұр Отан», «ҚазМұнайГаз»") == "«Nur Otan», KazMunayGas"
+}
+
+test "a part keeps the title's capitals if its typed ones would move the file" {
+  rows = ["ҚР Министрі=QR Mınıstri", "Нью-Йорк=New York"]
+  expect spelled_with(rows, "ҚР Министрі, Нью-Йорк", :acutes) == "QR MINISTRI, New York"
+  expect spelled_with(rows, "ҚР Министрі, Нью-Йорк", :umlauts) == "QR Mınıstri, New York"
+}
+
 // Tries each row of the table at each place. It's only for text in small letters.
 fn plainly_respelled(title: Str, table_rows: [Spelling]) -> Text {
   var rest = title, respelled = ""
