@@ -1,0 +1,76 @@
+// How the index and the moving list are laid out on A4, between its margins.
+import test_tabs { BrowserTab, css }
+import ../helpers { open_with }
+import ../rules/archive { Trolley }
+import ../rules/examples { archive_of }
+import ../rules/refilling
+
+with test_tabs
+
+const sheet_width = 688
+
+fn open_printed(lines: [Text], trolley: Trolley?, paper: Str) -> BrowserTab {
+  var made = archive_of(lines, depth: 400, growth: 20)
+  made.trolley = trolley
+  refilling.refill(edit made)
+  tab = open_with(made)
+  tab.click("Print")
+  tab.click(paper)
+  tab.resize(sheet_width, 900)
+  tab.set_printing(true)
+  tab
+}
+
+// A row's cells, and how many lines of type it takes.
+data Printed { cells: List<Text>, lines: Int }
+
+fn printed_rows(tab: BrowserTab, columns: Int) -> List<Printed> {
+  cells = tab.texts(css(".sheet tbody td")).chunks(columns).map(row => List<Text>() + row)
+  boxes = tab.bounding_boxes(css(".sheet tbody td:first-child"))
+  List.filled_by(boxes.size, at => Printed {
+    cells: cells[at],
+    lines: (boxes[at].height / 19.0).to_int() else panic("that's no height"),
+  })
+}
+
+fn expect_nothing_cut_off(tab: BrowserTab) {
+  expect not tab.overflows_horizontally(css(".sheet td, .sheet th"))
+  for box in tab.bounding_boxes(css(".sheet table")) {
+    expect box.x >= 0.0 and box.x + box.width <= F64(sheet_width)
+  }
+}
+
+const long_title = "Қазақстан_Республикасы_Үкіметінің_қаулыларын_орындау_мәселелері_бойынша_"
+  + "жергілікті_атқарушы_органдармен_және_ведомстволық_бағынысты_ұйымдармен_хат_алмасу"
+
+fn with_a_long_title(has_long_word: Bool) -> List<Text> {
+  lines: List<Text> = [
+    "БСН_990140000123 300 2", "БСН_990140000124 300 3", "Шаруашылық,_2001 300 6",
+    "Шаруашылық,_2002 300 7", "{long_title} 300 1",
+  ]
+
+  if has_long_word { lines + ["{"а".repeat(200)} 300 8"] } else { lines }
+}
+
+test "a long title or a long word chops no divider's name in the index" {
+  set_time_limit(120s)
+  (has_long_word, trolley) = (each(false, true), each(none, some(Trolley(600))))
+  tab = open_printed(with_a_long_title(has_long_word), trolley, "Index")
+  expect_nothing_cut_off(tab)
+  rows = printed_rows(tab, if trolley is none { 6 } else { 7 })
+  for divider in ["BSN 990140000124", "Şaruaşylyq, 2002"] {
+    expect rows.count(row => row.cells[5] == divider and row.lines <= 2) == 1
+  }
+
+  expect rows.any(row => row.cells[..2] == ["а".repeat(200), "a".repeat(200)]) == has_long_word
+}
+
+test "nor does it chop a drawer's name in the moving list" {
+  set_time_limit(120s)
+  (has_long_word, trolley) = (each(false, true), each(none, some(Trolley(600))))
+  tab = open_printed(with_a_long_title(has_long_word), trolley, "Moving list")
+  expect_nothing_cut_off(tab)
+  rows = printed_rows(tab, 5).filter(row => row.cells[4].starts_with("Drawer"))
+  short = rows.filter(row => row.cells[2].char_count() <= 16)
+  expect not short.is_empty() and short.filter(row => row.lines > 1) == []
+}
