@@ -74,3 +74,33 @@ test "nor does it chop a drawer's name in the moving list" {
   short = rows.filter(row => row.cells[2].char_count() <= 16)
   expect not short.is_empty() and short.filter(row => row.lines > 1) == []
 }
+
+// Two titles are the word, and differ only at its end, so it's on a divider too. No cell of theirs
+// then needs a second line, except to break that word or the number after it.
+test "a word is whole if it's short or there's room for it, whatever else is on the sheet" {
+  set_time_limit(120s)
+  word = each(
+    "Шаруашылық",
+    "99014000012",
+    "М".repeat(11),
+    "Ж".repeat(11),
+    "Нұр-Сұлтан",
+    "2019/2020",
+    "中".repeat(11),
+    "Ауылшаруашылықтандыру",
+    "9".repeat(20),
+  )
+  neighbor = each(long_title, "Щ".repeat(200), "990140000124/".repeat(15))
+  lines: List<Text> = ["{word}1 300 9", "{word}2 300 9999", "{neighbor} 300 1"]
+  tab = open_printed(lines, 5000, "Index")
+  expect_nothing_cut_off(tab)
+  rows = printed_rows(tab, 7).filter(row => row.cells[0].starts_with(word))
+  expect rows.map(row => row.lines) == [1, 1] and rows.any(row => row.cells[5] == row.cells[1])
+
+  tab.set_printing(false)
+  tab.click("Moving list")
+  tab.set_printing(true)
+  expect_nothing_cut_off(tab)
+  taken_out = printed_rows(tab, 5).filter(row => row.cells[4].starts_with("Drawer"))
+  expect taken_out.filter(row => row.cells[2].starts_with(word)).map(row => row.lines) == [1, 1]
+}
