@@ -258,6 +258,10 @@ The brief leaves these open.
 - **Long labels** are set smaller, so that no word is broken unless it's longer than a line. One that
   still won't fit on a drawer's front is drawn across the top of that drawer. The chart, the outline
   and a narrow tab show only the start of one.
+- **Words in the index and the moving list** are whole on A4. One that barely has room is set
+  smaller, down to 7 points, and only past that is it broken, at a dash or a slash if it has one. One
+  of 12 characters or fewer is never broken. The room is estimated, on the wide side, since the font
+  depends on the device. On the screen the columns are fixed, and may still break a long word.
 - **Breaks.** A refill weighs few drawers, short labels and even loads, and may use a drawer more
   to get shorter labels, in which a number counts as one letter. It uses the room for growth only
   for one thick file, or to keep files that are spelled alike together. By hand you may use all of

@@ -6,8 +6,3 @@ h4 { margin: 0.6rem 0 0.25rem; font-size: 0.95rem; break-after: avoid }
 .trip p { margin: 0.5rem 0 0 }
 .by-hand { break-after: avoid }
 .finishes { font-weight: 600; break-before: avoid }
-
-.sheet :global(table) { font-size: 10pt }
-
-/* A title on paper has to be whole, so it wraps where a screen's table would cut it short. */
-.sheet :global(td) { height: auto; padding-block: 0.2rem; white-space: normal; overflow-wrap: anywhere }

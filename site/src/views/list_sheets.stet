@@ -5,6 +5,7 @@ import ../desk
 import ../rules/moving { Journey }
 import ../rules/trips { Passage, Trip, Trips }
 import ./order_note { NewOrder }
+import ./sheet { Sheet }
 
 // Each list has one right order, so no column sorts.
 fn column(field: Str, label: Str, width: data_table.Width? = none) -> Column {
@@ -178,7 +179,7 @@ view Steps(id: HtmlName, label: Str, steps: List<Step>, headings: (Str, Str, Str
 
   live table = data_table.table(steps, step => "{step.number}", @columns, is_paged: false)
 
-  <div id={id} class="sheet"><data_table.Table table={@table} label={label} cards={false}/></div>
+  <Sheet id={id} label={label} table={@table}/>
 }
 
 data Entry {
@@ -233,5 +234,5 @@ pub view Index() {
     }
   </p>
   <NewOrder/>
-  <div id="index" class="sheet"><data_table.Table table={@table} label="Index" cards={false}/></div>
+  <Sheet id="index" label="Index" table={@table}/>
 }

@@ -24,6 +24,7 @@ view OrderNote(age: Literal, alphabet: Alphabet, titles: [Text]) {
   live in_doubt = tables.capitals_in_doubt(alphabet, @lacking, titles)
 
   last = alphabet.letters.last()?.capital
+
   <ul class="points" id="{age}-order">
     <li>"The letters are in this order: "<Letters letters={alphabet.letters}/>"."</li>
     if alphabet.letters.first_where(letter => letter.capital.char_count() > 1) is some(long) {
