@@ -114,7 +114,10 @@ proved that the page gives no list that breaks them. That it always gives a list
   page does it only after a yes to a question (site/src/app.stet).
 - **Adding, correcting or removing files, or setting the depth, the spellings or a ready-made
   alphabet, changes nothing else,** except that a removed file's dividers go with it. But the page
-  follows most such changes with a refill, which may move any unpinned divider.
+  follows most such changes with a refill, which may move any unpinned divider, and it gives added
+  files a *stamp*, which tells them from any that had their numbers before.
+- **Stamping files changes no earlier file's stamp, and nothing else.** Looking a file up by its
+  number and stamp finds no other. That ticks and corrections go by those is only tested.
 - **A file with a valid title and figures is refused only if** it's thicker than a drawer, it has
   been removed, or the archive already has 5,000 files or has run out of numbers.
 
@@ -125,9 +128,13 @@ These are only tested:
 
 - Respelling a title, and that its key follows the alphabet and takes numbers by value. These are
   compared with plain models, under ready-made and edited tables.
+- A spelling's capitals, for every mix of them in three letters. That they don't change where a title
+  is filed is checked on every call.
 - The words on a label or a tab. A separate reader, which has only those words and the alphabets,
   has to find each file of generated archives. She's given punctuation and capitals, edited
   spellings and orders, numbers of up to 200 digits, every dash, and cabinets of 1 to 12 drawers.
+- That the sheet of drawer labels has every letter and capital that this reader needs. The rules of
+  filing that it gives in words are only looked for.
 - Which labels are shortened, and what's left of their words, which are compared with a plain model.
   The same reader follows the steps under "How to read one", for titles on file and not.
 - Which changes call for a refill, and that it leaves the room for growth and chooses the best
@@ -142,6 +149,9 @@ These are only tested:
 - Acting out the trips line by line: that files are taken out as they stand, that every drawer ends
   as planned, and that the drawers finished, the most on the table and the labels' order are right.
 - That each saved pin shows and can be taken out alone, and where the keys take the focus.
+- That no tick, open cell or picked file passes to another file, in one tab or two.
+- That a tap moves no row, in Chromium's imitation of a touch screen. No real one was tried.
+- That printed words are whole and on the sheet, in Chromium at A4's width, and in one font.
 - Reading lists, finding a title, saving, Undo, which change each button makes, and all that the
   page draws. Killing the browser was tried by hand, since a test can only imitate that.
 
@@ -307,12 +317,22 @@ The brief leaves these open.
   list, the index and the folder labels each appeared within a second. The browser then took 15 s to
   lay out 120 trips for printing, and two minutes for 7,500.
 
+## Limits
+
+- Roman numerals are letters, so IX is filed before V, and a Cyrillic ХІХ is respelled HIH.
+- A Latin letter isn't the Cyrillic one that it resembles. A title with a Latin I for І is in another
+  place in the old order, and so in the index and in the guess at today's drawer.
+- A missing space joins words, so "Есеп,2002" is filed after "Есеп, 2003".
+- A thickness of 1,200 is a fraction, which rounds up to 2 mm.
+- A chart of many drawers shows no labels or numbers.
+
 ## The code
 
 site/src/rules has the rules, with no page in them. They run from `alphabet`, `spelling` and `keys`
 through `shelf`, `breaks`, `packing`, `labels` and `shortening` to `plan` and `moving`. Then
-`loading` chooses the trips, and `trips` checks them and makes their lines. The state is in
-desk.stet, picking.stet and carrying.stet, and the screens are in site/src/views.
+`loading` chooses the trips, and `trips` checks them and makes their lines. `fitting` fits a
+printed table's words to the sheet. The state is in desk.stet, picking.stet and carrying.stet, and
+the screens are in site/src/views.
 
 It uses Stet's look, data table and grid, tree view, sortable list and dragging, undo, uploads'
 file button, icons, tabs, dialogs, menus, toasts, tooltips, shortcuts and combobox. It leaves out:

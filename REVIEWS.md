@@ -122,3 +122,7 @@ under a second. About 12,700 random clicks, drags and keys raised no error and o
 - **With your 69 drawers, the chart shows no labels and no drawers' numbers,** even in a window
   1,920 pixels wide. The ticket names the chart as a place for labels, and README.md says that it
   shows the start of a long one.
+
+## Since then
+
+The five bugs above are fixed, and the owner has settled the questions. README.md has the rules.
