@@ -128,8 +128,8 @@ These are only tested:
 
 - Respelling a title, and that its key follows the alphabet and takes numbers by value. These are
   compared with plain models, under ready-made and edited tables.
-- A spelling's capitals, for every mix of them in three letters. That they don't change where a title
-  is filed is checked on every call.
+- A spelling's capitals, for every mix of them in three letters. That they don't change where a
+  title is filed is checked on every call.
 - The words on a label or a tab. A separate reader, which has only those words and the alphabets,
   has to find each file of generated archives. She's given punctuation and capitals, edited
   spellings and orders, numbers of up to 200 digits, every dash, and cabinets of 1 to 12 drawers.
@@ -269,9 +269,9 @@ The brief leaves these open.
   still won't fit on a drawer's front is drawn across the top of that drawer. The chart, the outline
   and a narrow tab show only the start of one.
 - **Words in the index and the moving list** are whole on A4. One that barely has room is set
-  smaller, down to 7 points, and only past that is it broken, at a dash or a slash if it has one. One
-  of 12 characters or fewer is never broken. The room is estimated, on the wide side, since the font
-  depends on the device. On the screen the columns are fixed, and may still break a long word.
+  smaller, down to 7 points, and only past that is it broken, at a dash or a slash if it has one.
+  One of 12 characters or fewer is never broken. The room is estimated, on the wide side, since the
+  font depends on the device. On the screen the columns are fixed, and may still break a long word.
 - **Breaks.** A refill weighs few drawers, short labels and even loads, and may use a drawer more
   to get shorter labels, in which a number counts as one letter. It uses the room for growth only
   for one thick file, or to keep files that are spelled alike together. By hand you may use all of
@@ -320,8 +320,8 @@ The brief leaves these open.
 ## Limits
 
 - Roman numerals are letters, so IX is filed before V, and a Cyrillic ХІХ is respelled HIH.
-- A Latin letter isn't the Cyrillic one that it resembles. A title with a Latin I for І is in another
-  place in the old order, and so in the index and in the guess at today's drawer.
+- A Latin letter isn't the Cyrillic one that it resembles. A title with a Latin I for І is in
+  another place in the old order, and so in the index and in the guess at today's drawer.
 - A missing space joins words, so "Есеп,2002" is filed after "Есеп, 2003".
 - A thickness of 1,200 is a fraction, which rounds up to 2 mm.
 - A chart of many drawers shows no labels or numbers.
