@@ -1,5 +1,5 @@
 import test_tabs { css, open_tab }
-import ./helpers { add, open_screen, open_small, open_with, plates }
+import ./helpers { add, open_small, open_with, plates }
 import ./rules/archive { Divider }
 import ./rules/examples { archive_of }
 
@@ -16,7 +16,7 @@ test "a file that was just added outlasts a killed browser" {
 }
 
 test "an archive that an earlier version saved is opened, and carried on from" {
-  tab = open_screen("Files")
+  tab = open_small("Files")
   add(tab, "Шу", "5")
   tab.click("Undo")
   expect tab.is_visible("8 files on record")
@@ -29,6 +29,7 @@ test "an archive that an earlier version saved is opened, and carried on from" {
 test "an archive that was saved in a wrong order opens in the right one, with its pins" {
   var made = archive_of(
     ["БСН_1000000000 45", "БСН_999999999 45", "Әл\u{2011}Фараби 45", "Әлем 45", "Шу 10"],
+    depth: 100,
     growth: 20,
   )
   made.dividers = [
@@ -54,7 +55,7 @@ test "the clerk is told if an earlier version's archive stands in for one that c
 }
 
 test "changes that can't be saved are kept in the page, and saved when there's room" {
-  tab = open_screen("Files")
+  tab = open_small("Files")
   tab.set_storage_full(true)
   add(tab, "Шу", "5")
   add(tab, "Әуе", "5")

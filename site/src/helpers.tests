@@ -1,10 +1,27 @@
-// What the page tests share.
+// What the page tests share. A test makes its archive with `refilled`, or with `archive_of` if it's
+// to have no dividers and no room for growth, and gives the drawers' depth either way.
 import json
 import test_tabs { BrowserTab, css, open_blank_tab }
-import ./rules/archive { Archive, Depth, Trolley }
+import ./rules/archive { Archive, Depth, DrawerCount, Trolley }
 import ./rules/examples { archive_of }
 import ./rules/presets { Preset }
 import ./rules/refilling
+
+// Files such as "Абай 30 1", with the dividers that a refill gives them at 20% for growth.
+pub fn refilled(
+  lines: [Text],
+  depth: Depth,
+  preset: Preset = :umlauts,
+  drawers_per_cabinet: DrawerCount = 4,
+  trolley: Trolley? = none,
+) -> Archive {
+  var made = archive_of(lines, depth: depth, growth: 20)
+  made.use_preset(preset)
+  made.filling.drawers_per_cabinet = drawers_per_cabinet
+  made.trolley = trolley
+  refilling.refill(edit made)
+  made
+}
 
 // Eight files in drawers of 100 mm, two to a cabinet. By hand, the new order and its drawers are:
 //   1  Abai 30, Aqsu 20, Aqtau 25           of which all are in drawer 1 today
@@ -16,47 +33,36 @@ pub fn small_archive() -> Archive {
     "Зайсан 45 2", "Ақсу 20 1",
   ]
 
-  var made = archive_of(lines, growth: 20)
+  var made = archive_of(lines, depth: 100, growth: 20)
   made.filling.drawers_per_cabinet = 2
   made.filling.spacing = 60
   refilling.refill(edit made)
   made
 }
 
+// In drawers of 100 mm, each file has to wait for the next to leave, and Абай stays.
+pub const in_a_chain: List<Text> = ["Абай 50 1", "Бюджет 50 1", "Дала 60 2", "Есеп 60 3"]
+
+// In drawers of 100 mm, each of the last three is in the drawer that another needs.
+pub const in_a_ring: List<Text> = ["Абай 60 1", "Вагон 60 2", "Дала 60 3", "Есеп 60 4"]
+
 // The archive is put where earlier versions saved it, which a test can reach before the page loads.
-pub fn open_with(archive: Archive) -> BrowserTab {
+// The page opens it as it is, with no refill.
+pub fn open_with(archive: Archive, screen: Str? = none) -> BrowserTab {
   tab = open_blank_tab()
   tab.store(:local, "archive", json.encode(archive))
   tab.visit("/")
+  if screen is some(title) { tab.click(title) }
   tab
 }
 
-pub fn open_small() -> BrowserTab { open_with(small_archive()) }
+pub fn open_small(screen: Str? = none) -> BrowserTab { open_with(small_archive(), screen) }
 
-// Opens files such as "Абай 300", in drawers with 20% for growth.
-pub fn open_files(lines: [Text], preset: Preset = :umlauts, depth: Depth = 400) -> BrowserTab {
-  var made = archive_of(lines, depth: depth, growth: 20)
-  made.use_preset(preset)
-  refilling.refill(edit made)
-  open_with(made)
-}
-
-// Opens a paper for files such as "Абай 50 1", in drawers of 100 mm with 20% for growth.
-pub fn open_in_trips(lines: [Text], trolley: Trolley, paper: Str = "Moving list") -> BrowserTab {
-  var made = archive_of(lines, growth: 20)
-  made.trolley = trolley
-  refilling.refill(edit made)
-  tab = open_with(made)
-  tab.click("Print")
+pub fn open_paper(archive: Archive, paper: Str) -> BrowserTab {
+  tab = open_with(archive, "Print")
   tab.click(paper)
   tab
 }
-
-// Each file has to wait for the next to leave, and Абай stays.
-pub const in_a_chain: List<Text> = ["Абай 50 1", "Бюджет 50 1", "Дала 60 2", "Есеп 60 3"]
-
-// Each of the last three is in the drawer that another needs.
-pub const in_a_ring: List<Text> = ["Абай 60 1", "Вагон 60 2", "Дала 60 3", "Есеп 60 4"]
 
 pub fn plates(tab: BrowserTab) -> List<Text> { tab.texts(css(".drawer .plate")) }
 
@@ -94,12 +100,6 @@ pub fn retype(tab: BrowserTab, cell: Str, text: Str) {
 pub fn choose(tab: BrowserTab, item: Str) {
   tab.click("Archive")
   tab.click(item)
-}
-
-pub fn open_screen(title: Str) -> BrowserTab {
-  tab = open_small()
-  tab.click(title)
-  tab
 }
 
 // The rows of the tables in an element, with a bar between the cells that have text.

@@ -1,11 +1,11 @@
 import test_tabs { BrowserTab, css }
-import ./helpers { open_files, open_small, picked }
+import ./helpers { enter, open_small, open_with, picked, refilled }
 
 with test_tabs
 
 test "in an archive of 1,000 files, Tab goes from a picked divider to its buttons and Escape back" {
   set_time_limit(120s)
-  tab = open_files(List.filled_by(1000, n => "Іс_{n} 10"))
+  tab = open_with(refilled(List.filled_by(1000, n => "Іс_{n} 10"), depth: 400))
   divider = css("#drawer-1 .begins-drawer .tab")
   tab.press_in(divider, "enter")
   expect picked(tab)[1].starts_with("Begins drawer 2,")
@@ -53,7 +53,7 @@ fn open_and_pick(way: Way) -> BrowserTab {
     :first_tab => tab.press_in("Divider A", "enter")
     :divider_row => press_all(tab, "down enter down down enter")
     :file_row => press_all(tab, "down enter down down enter down down enter")
-    :finder => helpers.enter(tab, "Find a title", "зай")
+    :finder => enter(tab, "Find a title", "зай")
     :parting_link => tab.press_in(css("#parting button", text: "Жем"), "enter")
     :namesake_link => {
       tab.click(css("summary"))
@@ -105,7 +105,7 @@ test "Tab goes to the first button of a divider that a file's button has put in"
 }
 
 test "the arrow keys move a divider press after press, before a visit to its buttons and after" {
-  tab = open_files(List.filled_by(6, n => "Іс_{n} 40"))
+  tab = open_with(refilled(List.filled_by(6, n => "Іс_{n} 40"), depth: 400))
   tab.press_in(css("#tab-3"), "enter")
   press_all(tab, "left left")
   expect whereabouts(tab) == ["Is 1"]
@@ -123,7 +123,7 @@ test "Tab goes on as usual from anywhere but where the thing was picked" {
 }
 
 test "Escape goes to a file's folder if the link that it was picked from has gone" {
-  tab = open_files(["Абай 10 1", "Шу 10 1", "Тараз 300 2", "Ясы 10 2"])
+  tab = open_with(refilled(["Абай 10 1", "Шу 10 1", "Тараз 300 2", "Ясы 10 2"], depth: 400))
   tab.press_in(css("#parting button", text: "Ясы"), "enter")
   press_all(tab, "tab tab enter escape")
   expect tab.texts(css("#parting button")) == ["Абай", "Шу"] and whereabouts(tab) == ["İasy"]

@@ -23,6 +23,11 @@ pub fn archive_of(
   made
 }
 
+// The lines for `archive_of` that give each of these titles the same thickness.
+pub fn lines_of(titles: [Text], thickness: Int) -> List<Text> {
+  titles.map(title => "{title.replace(" ", "_")} {thickness}")
+}
+
 // There are few pieces, so generated titles often begin alike, or become the same.
 pub table Piece | text: Str {
   a             | "а"

@@ -1,27 +1,22 @@
 // What the papers say of the order, and of how to read a label.
 import test_tabs { BrowserTab, css }
 import unicode
-import ../helpers { open_files, open_with }
+import ../helpers { open_with, refilled }
 import ../rules/alphabet { Alphabet, Letter }
 import ../rules/archive { Archive, Entry }
 import ../rules/edits { Edited }
-import ../rules/examples { archive_of }
+import ../rules/examples { archive_of, lines_of }
 import ../rules/plan { Plan, in_small_letters, leads_to }
 import ../rules/presets { Preset }
 
 with test_tabs
 
-fn open_sheet(titles: [Text], preset: Preset = :umlauts) -> BrowserTab {
-  tab = open_files(titles.map(title => "{title} 40"), preset: preset, depth: 100)
-  tab.click("Print")
-  tab
-}
-
 const with_strangers: List<Text> = ["Абай", "Бюджет", "Зайсан", "XX_ғасыр", "COVID-19", "Web-сайт"]
 
 test "the sheet and the index say where the letters go that the alphabet lacks" {
   has_any = each(true, false)
-  tab = open_sheet(if has_any { with_strangers[..] } else { with_strangers[..3] })
+  titles = if has_any { with_strangers[..] } else { with_strangers[..3] }
+  tab = open_with(refilled(lines_of(titles, 40), depth: 100), "Print")
   if has_any {
     expect tab.texts(css("#drawer-labels strong")) == ["A – B", "Z – C", "W – X"]
   }
@@ -37,13 +32,13 @@ test "the sheet and the index say where the letters go that the alphabet lacks" 
 
 test "the sheet says how a shared capital is filed, only if there is one" {
   preset = each(Preset.all)
-  tab = open_sheet(with_strangers, preset)
+  tab = open_with(refilled(lines_of(with_strangers, 40), depth: 100, preset: preset), "Print")
   expect tab.has_text(css(".paper"), "A capital I is filed as i.") == (preset == :acutes)
   expect tab.has_text(css(".paper"), "is filed as") == (preset == :acutes)
 }
 
 test "the sheet says how words are filed, in short and separate points" {
-  tab = open_sheet(["Абай"])
+  tab = open_with(refilled(["Абай 40"], depth: 100), "Print")
   points = tab.texts(css(".points li"))
   for start in [
     "Filing is word by word",
@@ -103,8 +98,7 @@ fn expect_legible(title: Str, sheet: Printed) {
 }
 
 fn expect_enough(made: Archive) {
-  tab = open_with(made)
-  tab.click("Print")
+  tab = open_with(made, "Print")
   (new, older) = (printed(tab, "new"), printed(tab, "old"))
   var known = Archive()
   known.new_alphabet = Alphabet { letters: new.letters }
@@ -130,7 +124,7 @@ test "the sheet alone leads to each file, whatever letters and capitals its titl
     else => "Елтай Эльтай Eltai Хат Һат"
   }
 
-  var made = archive_of(titles.words().list().map(title => "{title} 60"))
+  var made = archive_of(titles.words().list().map(title => "{title} 60"), depth: 100)
   made.use_preset(each(Preset.all))
   expect_enough(made)
 }

@@ -1,5 +1,5 @@
 import test_tabs { BrowserTab, css, role }
-import ../helpers { open_screen, rows }
+import ../helpers { open_small, open_with, refilled, rows }
 
 with test_tabs
 
@@ -23,14 +23,14 @@ fn add_spelling(tab: BrowserTab, before: Str, after: Str) {
 }
 
 test "another ready-made alphabet respells the files" {
-  tab = open_screen("Alphabets")
+  tab = open_small("Alphabets")
   tab.click("2018, with acutes: á ǵ sh")
   expect tab.texts(css(".presets [aria-pressed=true]")) == ["2018, with acutes: á ǵ sh"]
   expect new_order(tab) == "Abaı Aqsý Aqtaý Eltaı Eltaı Hromtaý Jem Zaısan"
 }
 
 test "the clerk's own tables aren't replaced without asking" {
-  tab = open_screen("Alphabets")
+  tab = open_small("Alphabets")
   add_spelling(tab, "ль", "lh")
   expect tab.count(css(".presets [aria-pressed=true]")) == 0
   tab.click("2021, with umlauts: ä ğ ş")
@@ -40,7 +40,7 @@ test "the clerk's own tables aren't replaced without asking" {
 }
 
 test "a spelling is changed in place, but can't be given twice" {
-  tab = open_screen("Alphabets")
+  tab = open_small("Alphabets")
   tab.double_click(css("#spellings td", text: "j"))
   tab.type(css("#spellings td input"), "zh")
   tab.press("enter")
@@ -50,7 +50,7 @@ test "a spelling is changed in place, but can't be given twice" {
 }
 
 test "a letter with no spelling is filed last and pointed out, until it's given a place" {
-  tab = open_screen("Alphabets")
+  tab = open_small("Alphabets")
   tab.click("Remove the spelling of а")
   expect new_order(tab) == "Eltаi Eltаi Hromtаu Jem Zаisаn Аbаi Аqsu Аqtаu"
   tab.click("Add а (7 titles)")
@@ -59,13 +59,13 @@ test "a letter with no spelling is filed last and pointed out, until it's given 
 }
 
 test "a letter is dragged to another place in the order" {
-  tab = open_screen("Alphabets")
+  tab = open_small("Alphabets")
   tab.drag(css("#letters-new .letter", text: "E e"), css("#letters-new .letter", text: "A a"))
   expect new_order(tab) == "Eltai Eltai Abai Aqsu Aqtau Hromtau Jem Zaisan"
 }
 
 test "the order is retyped, and a mistake in it changes nothing" {
-  tab = open_screen("Alphabets")
+  tab = open_small("Alphabets")
   retype(tab, "z j z")
   expect tab.texts(role(:alert))
     == ["“z” is there twice. Give each letter once, in its small form."]
@@ -76,7 +76,7 @@ test "the order is retyped, and a mistake in it changes nothing" {
 }
 
 test "the printed labels and the index follow the clerk's own spelling and order" {
-  tab = open_screen("Alphabets")
+  tab = open_small("Alphabets")
   add_spelling(tab, "же", "zhe")
   retype(tab, "zh z h e a t s q b")
   tab.click("Print")
@@ -87,14 +87,14 @@ test "the printed labels and the index follow the clerk's own spelling and order
 }
 
 test "a dash that's typed for a range of letters is refused, since labels have a use for it" {
-  tab = open_screen("Alphabets")
+  tab = open_small("Alphabets")
   retype(tab, "a – z")
   expect tab.texts(role(:alert))
     == ["The mark – has its own meaning on labels, so it can't be in a letter."]
 }
 
 test "the old order is that of the index, and decides between namesakes" {
-  tab = open_screen("Alphabets")
+  tab = open_small("Alphabets")
   tab.click("Retype the old order")
   tab.type(css("textarea"), "э х з ж е а б қ с т")
   tab.click("Use this order")
@@ -106,7 +106,7 @@ test "the old order is that of the index, and decides between namesakes" {
 }
 
 test "a spelling that's being changed doesn't replace the row that has moved into its place" {
-  (tab, other) = (open_screen("Alphabets"), test_tabs.open_tab("/"))
+  (tab, other) = (open_small("Alphabets"), test_tabs.open_tab("/"))
   other.click("Alphabets")
   tab.double_click(css("#spellings td", text: "ё"))
   tab.type(css("#spellings td input"), "йо")
@@ -119,7 +119,7 @@ type Meanwhile = earlier_removed | added | other_cell_changed | itself_removed
 
 test "a change to a spelling's cell leaves all the others as they are by then" {
   set_time_limit(120s)
-  (tab, other) = (open_screen("Alphabets"), test_tabs.open_tab("/"))
+  (tab, other) = (open_small("Alphabets"), test_tabs.open_tab("/"))
   other.click("Alphabets")
   tab.double_click(css("#spellings td", text: "ё"))
   tab.type(css("#spellings td input"), "йо")
@@ -141,8 +141,8 @@ test "a change to a spelling's cell leaves all the others as they are by then" {
 }
 
 test "a spelling's capitals are on the screen, the folder labels and the index" {
-  tab = helpers.open_files(["Нұр-Сұлтан_қаласы 10", "ҚазМұнайГаз_АҚ 10", "Нью-Йорк 10"])
-  tab.click("Alphabets")
+  made = refilled(["Нұр-Сұлтан_қаласы 10", "ҚазМұнайГаз_АҚ 10", "Нью-Йорк 10"], depth: 400)
+  tab = open_with(made, "Alphabets")
   add_spelling(tab, "Нұр-Сұлтан", "Nur-Sultan")
   add_spelling(tab, "ҚазМұнайГаз", "KazMunayGas")
   add_spelling(tab, "Нью-Йорк", "New York")

@@ -1,8 +1,8 @@
 import json
 import test_tabs { BrowserTab, css, in_row, open_blank_tab, role }
-import ../helpers { add, choose, open_small, plates, rows }
+import ../helpers { add, choose, enter, open_small, plates, rows }
 import ../rules/alphabet { Alphabet, Letter }
-import ../rules/examples
+import ../rules/examples { archive_of }
 
 with test_tabs
 
@@ -110,7 +110,7 @@ test "a fresh start keeps the settings, and nothing of the files that were there
 }
 
 test "a copy whose alphabet makes the labels mislead is opened with a warning, until it's retyped" {
-  var made = examples.archive_of(["А_–_А 100", "А_–_Б 100", "Б 100"])
+  var made = archive_of(["А_–_А 100", "А_–_Б 100", "Б 100"], depth: 100)
   made.new_alphabet = Alphabet { letters: made.new_alphabet.letters + [Letter.usual("–")] }
   tab = open_small()
   tab.add_file("copy.json", "application/json", json.encode(made).bytes)
@@ -129,15 +129,15 @@ test "a copy whose alphabet makes the labels mislead is opened with a warning, u
 }
 
 test "the trolley outlasts starting over, and comes back with a saved copy" {
-  tab = helpers.open_screen("Print")
-  helpers.enter(tab, "The trolley holds", "60")
+  tab = open_small("Print")
+  enter(tab, "The trolley holds", "60")
   choose(tab, "Save a copy")
   tab.add_file("copy.json", "application/json", tab.downloads()[0].body)
   choose(tab, "Start with no files…")
   tab.click("Remove all")
   tab.click("Print")
   expect tab.value("The trolley holds") == "60"
-  helpers.enter(tab, "The trolley holds", "70")
+  enter(tab, "The trolley holds", "70")
   choose(tab, "Open a copy…")
   tab.type(css("input[type=file]"), "copy.json")
   expect tab.value("The trolley holds") == "60"

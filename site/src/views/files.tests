@@ -1,17 +1,17 @@
 import test_tabs { BrowserTab, css, in_row, role }
-import ../helpers { add, loads, open_files, open_screen, retype, rows, spines }
+import ../helpers { add, loads, open_small, open_with, refilled, retype, rows, spines }
 
 with test_tabs
 
 test "the files are listed newest first, with what becomes of them" {
-  tab = open_screen("Files")
+  tab = open_small("Files")
   expect tab.is_visible("8 files on record")
   expect rows(tab, "main", 6)[..3]
     == ["8|Ақсу|20|1|Aqsu|1", "7|Зайсан|45|2|Zaisan|3", "6|Елтай|20|2|Eltai|2"]
 }
 
 test "a new file is respelled and placed, and the form is ready for the next" {
-  tab = open_screen("Files")
+  tab = open_small("Files")
   add(tab, "  Әулие   ата ", "4,2")
   expect tab.is_visible("Әулие ата becomes Äulie ata, in cabinet 1, drawer 1.")
   expect rows(tab, "main", 6)[0] == "9|Әулие ата|5|≈ 1|Äulie ata|1"
@@ -23,7 +23,7 @@ test "a new file is respelled and placed, and the form is ready for the next" {
 }
 
 test "a form with a mistake keeps what was typed, and says what's wrong" {
-  tab = open_screen("Files")
+  tab = open_small("Files")
   add(tab, " ", "5")
   expect tab.texts(role(:alert)) == ["Give the file a title, of up to 200 characters."]
   add(tab, "Шу", "thin")
@@ -36,7 +36,7 @@ test "a form with a mistake keeps what was typed, and says what's wrong" {
 }
 
 test "a cell is corrected in place, unless the file would no longer fit" {
-  tab = open_screen("Files")
+  tab = open_small("Files")
   retype(tab, "45", "120")
   expect tab.is_visible("“Зайсан” is 120 mm thick, which won't fit in a drawer of 100 mm.")
   expect tab.is_disabled("Undo")
@@ -47,7 +47,7 @@ test "a cell is corrected in place, unless the file would no longer fit" {
 }
 
 test "ticked files are removed together" {
-  tab = open_screen("Files")
+  tab = open_small("Files")
   expect tab.is_disabled("Remove ticked")
   tab.click(in_row("Зайсан", role(:checkbox)))
   tab.click(in_row("Жем", role(:checkbox)))
@@ -63,7 +63,8 @@ fn drawers_today(tab: BrowserTab) -> List<Text> {
 }
 
 test "what's left of a crammed drawer is guessed to be in it, and is moved" {
-  tab = open_files(["Абай 200 1", "Ақсу 190", "Арал 20", "Балқаш 200 2", "Бейнеу 100"])
+  made = refilled(["Абай 200 1", "Ақсу 190", "Арал 20", "Балқаш 200 2", "Бейнеу 100"], depth: 400)
+  tab = open_with(made)
   expect tab.texts(css(".overview h2")) == ["4 of 5 files change drawers"]
   tab.click("Files")
   expect drawers_today(tab) == ["1", "≈ 1", "≈ 1", "2", "≈ 2"]
@@ -73,14 +74,14 @@ test "what's left of a crammed drawer is guessed to be in it, and is moved" {
 }
 
 test "guesses stop short of the next drawer that's entered, and go on after the last" {
-  tab = open_files(["Абай 300 1", "Ақсу 300", "Арал 300", "Балқаш 100 3", "Бейнеу 350"])
-  tab.click("Files")
+  made = refilled(["Абай 300 1", "Ақсу 300", "Арал 300", "Балқаш 100 3", "Бейнеу 350"], depth: 400)
+  tab = open_with(made, "Files")
   expect drawers_today(tab) == ["1", "≈ 2", "≈ 2", "3", "≈ 4"]
   expect tab.has_text(css(".intro"), "first file of each drawer, and for the very last file too.")
 }
 
 test "a title that's being corrected doesn't put back a thickness that has changed meanwhile" {
-  (tab, other) = (open_screen("Files"), test_tabs.open_tab("/"))
+  (tab, other) = (open_small("Files"), test_tabs.open_tab("/"))
   other.click("Files")
   tab.double_click(css("td", text: "Зайсан"))
   tab.type(css("td input:not([type=checkbox])"), "Шу")
@@ -94,7 +95,7 @@ test "a correction changes its own cell, and leaves the others as they are by th
   cells: List<(Text, Text)> = [("Зайсан", "Шу"), ("45", "77"), ("12", "13")]
   (ours, theirs) = (each(0..3), each(0..3))
   if ours == theirs { return }
-  (tab, other) = (open_files(["Зайсан 45 12"]), test_tabs.open_tab("/"))
+  (tab, other) = (open_with(refilled(["Зайсан 45 12"], depth: 400)), test_tabs.open_tab("/"))
   tab.click("Files")
   other.click("Files")
   tab.double_click(css("td", text: cells[ours].0))

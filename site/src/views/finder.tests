@@ -1,5 +1,5 @@
 import test_tabs { css }
-import ../helpers { open_files, open_small, picked }
+import ../helpers { open_small, open_with, picked, refilled }
 
 with test_tabs
 
@@ -21,14 +21,14 @@ test "a title that isn't on file is sent to a drawer by the labels" {
 }
 
 test "a file whose title is typed without its quotation marks isn't said to be missing" {
-  tab = open_files(["«Қазсу»_РМК 10"])
+  tab = open_with(refilled(["«Қазсу»_РМК 10"], depth: 400))
   tab.type("Find a title", "Қазсу РМК")
   expect tab.texts(css("#not-on-file")) == []
   expect tab.texts(css("[role=option] small")) == ["«Қазсу» РМК · drawer 1"]
 }
 
 test "a file is found by its whole title, though many others have that in them" {
-  tab = open_files(List.filled_by(8, n => "Ақсу_{n} 10") + ["Су 10"])
+  tab = open_with(refilled(List.filled_by(8, n => "Ақсу_{n} 10") + ["Су 10"], depth: 400))
   tab.type("Find a title", "Су")
   tab.press("enter")
   expect picked(tab)[0] == "Su"

@@ -1,5 +1,7 @@
 import test_tabs { BrowserTab, css, open_tab }
-import ../helpers { loads, open_small, picked, plates, spines, tabs_of }
+import ../helpers {
+  enter, loads, open_small, open_with, picked, plates, refilled, small_archive, spines, tabs_of,
+}
 import ../rules/archive { Divider, Kind }
 import ../rules/examples { archive_of }
 
@@ -92,7 +94,7 @@ test "nothing is picked after a visit to another screen" {
 }
 
 test "a file that's only guessed to stay says so" {
-  tab = helpers.open_files(["Абай 100"])
+  tab = open_with(refilled(["Абай 100"], depth: 400))
   tab.click(css(".spine"))
   expect picked(tab)[2] == "Stays (a guess) in cabinet 1, drawer 1, behind A."
 }
@@ -116,7 +118,7 @@ test "a pinned divider whose file has come to be first can be unpinned by itself
 }
 
 test "every pin that's shown can be taken out" {
-  var made = helpers.small_archive()
+  var made = small_archive()
   made.dividers = made.files.map(file => {
     Divider {
       kind: if file.id % 2 == 0 { :drawer } else { :card },
@@ -125,7 +127,7 @@ test "every pin that's shown can be taken out" {
     }
   })
 
-  tab = helpers.open_with(made)
+  tab = open_with(made)
   for at in 0..8 {
     expect tab.count(css(".divider.pinned")) == 8 - at
     tab.click(css("#tab-{at}"))
@@ -137,7 +139,7 @@ test "every pin that's shown can be taken out" {
 
 // Pins cards in front of Бюджет and Вагон, and then thickens Абай until a drawer begins at Бюджет.
 fn open_with_a_hidden_pin() -> BrowserTab {
-  tab = helpers.open_with(archive_of(["Абай 40", "Бюджет 40", "Вагон 10"]))
+  tab = open_with(archive_of(["Абай 40", "Бюджет 40", "Вагон 10"], depth: 100))
   for title in ["Biudjet", "Vagon"] {
     tab.click(css(".spine", text: title))
     tab.click("Put a divider in front")
@@ -170,7 +172,7 @@ test "a pinned card shows on the drawer that comes to begin at its file, and is 
 
 test "a pinned card that's left alone comes back when the drawer's break moves on" {
   tab = open_with_a_hidden_pin()
-  helpers.enter(tab, "Drawer depth", "120")
+  enter(tab, "Drawer depth", "120")
   expect plates(tab) == ["A – V"] and tab.is_visible("Divider B, pinned")
 }
 
@@ -180,12 +182,12 @@ test "every pin that's saved shows on a tab, and is taken out by itself" {
   set_time_limit(120s)
   (turn, is_card_first) = (each(0..4), each(false, true))
   mixes: List<List<Kind>> = [[], [:card], [:drawer], [:card, :drawer]]
-  var made = archive_of(["А 40", "Б 70", "Д 10", "Е 10", "Ф 95"])
+  var made = archive_of(["А 40", "Б 70", "Д 10", "Е 10", "Ф 95"], depth: 100)
   made.dividers = made.files.flat_map(file => {
     mixes[(file.id + turn) % 4].map(kind => Divider { kind, before: file.id, is_pinned: true })
   })
 
-  tab = helpers.open_with(made)
+  tab = open_with(made)
   var pins = copy made.dividers
   for pin in if is_card_first { copy made.dividers } else { made.dividers.reversed() } {
     for file in made.files {

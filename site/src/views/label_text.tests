@@ -1,16 +1,17 @@
 import test_tabs { BrowserTab, css }
 import unicode
-import ../helpers { open_files, plates, rows, spines, tabs_of }
+import ../helpers { open_with, plates, refilled, rows, spines, tabs_of }
+import ../rules/archive { Archive }
+import ../rules/examples { lines_of }
 
 with test_tabs
 
 test "a title's dash is a space on labels, and stays on its folder and in the index" {
-  tab = open_files([
-    "Астана_–_Алматы_жолы 300",
-    "Астана_–_Павлодар_жолы 300",
-    "Балқаш 200",
-    "Есіл 100",
-  ])
+  made = refilled(
+    ["Астана_–_Алматы_жолы 300", "Астана_–_Павлодар_жолы 300", "Балқаш 200", "Есіл 100"],
+    depth: 400,
+  )
+  tab = open_with(made)
   labels: List<Text> = ["A – Astana A", "Astana P", "B – E"]
   expect plates(tab) == labels and tab.texts(css("#new-drawers b")) == labels
   expect tabs_of(tab) == ["A", "Astana P", "B", "E"]
@@ -23,33 +24,36 @@ test "a title's dash is a space on labels, and stays on its folder and in the in
 }
 
 test "a hyphen or a dash between numbers is a space on labels" {
-  tab = open_files(["Бағдарлама_2020-2024 300", "Бағдарлама_2020—2025 300", "Есіл 300"])
+  made = refilled(["Бағдарлама_2020-2024 300", "Бағдарлама_2020—2025 300", "Есіл 300"], depth: 400)
+  tab = open_with(made)
   expect plates(tab) == ["B – Bağdarlama 2020 2024", "Bağdarlama 2020 2025", "E"]
 }
 
 test "a non-breaking hyphen is filed as an ordinary one is, and stays in its title" {
-  tab = open_files(["Әл\u{2011}Фараби 60", "Әлем 60", "Әл-Фараби 10"], depth: 100)
+  tab = open_with(refilled(["Әл\u{2011}Фараби 60", "Әлем 60", "Әл-Фараби 10"], depth: 100))
   expect spines(tab, 1) == ["Äl\u{2011}Farabi", "Äl-Farabi"]
   expect plates(tab) == ["Ä – Äl F", "Äle"]
 }
 
 test "a minus sign or a rare hyphen between numbers is a space on labels" {
-  tab = open_files(
+  made = refilled(
     ["Есеп_2019\u{2212}2020 60", "Есеп_2019\u{2010}2021 60", "Есеп_2019-2022 60"],
     depth: 100,
   )
+  tab = open_with(made)
   expect tab.texts(css(".spine"))
     == ["Esep 2019\u{2212}2020", "Esep 2019\u{2010}2021", "Esep 2019-2022"]
   expect plates(tab) == ["E – Esep 2019 2020", "Esep 2019 2021", "Esep 2019 2022"]
 }
 
 test "a soft hyphen is passed over" {
-  tab = open_files(["Ақ\u{ad}су 60", "Ақбұлақ 60", "Ақ_жол 60"], depth: 100)
+  tab = open_with(refilled(["Ақ\u{ad}су 60", "Ақбұлақ 60", "Ақ_жол 60"], depth: 100))
   expect plates(tab) == ["A – Aq j", "Aqb", "Aqs"]
 }
 
 test "a title's quotation marks are left off labels, and stay on its folder's label" {
-  tab = open_files(["“Қазақтелеком”_АҚ 300", "«Қазпошта»_АҚ 300", `"Самұрық"_қоры 300`])
+  made = refilled(["“Қазақтелеком”_АҚ 300", "«Қазпошта»_АҚ 300", `"Самұрық"_қоры 300`], depth: 400)
+  tab = open_with(made)
   expect plates(tab) == ["Q – Qaza", "Qazp", "S"]
   expect tab.texts(css(".cabinet h3")) == ["Cabinet 1 Q – S"]
   expect tab.texts(css("#old-drawers b")) == ["Қ", "Қ", "С"]
@@ -59,17 +63,18 @@ test "a title's quotation marks are left off labels, and stay on its folder's la
 }
 
 test "an exact title has just the label's own quotation marks" {
-  tab = open_files(["«Абай» 300", "Абай_–_Семей_жолы 300", "Есіл 300"])
+  tab = open_with(refilled(["«Абай» 300", "Абай_–_Семей_жолы 300", "Есіл 300"], depth: 400))
   expect plates(tab) == ["A – “Abai”", "Abai S", "E"]
 }
 
 test "apostrophes stay on labels" {
-  tab = open_files(["Әл-Фараби 300", "Әл-Хорезми 300", "Есіл 300"], preset: :apostrophes)
+  made = refilled(["Әл-Фараби 300", "Әл-Хорезми 300", "Есіл 300"], depth: 400, preset: :apostrophes)
+  tab = open_with(made)
   expect plates(tab) == ["A' – A'l F", "A'l H", "E"]
 }
 
 test "a number of ten digits is filed after one of nine" {
-  tab = open_files(["БСН_1000000000 60", "БСН_999999999 60"], depth: 100)
+  tab = open_with(refilled(["БСН_1000000000 60", "БСН_999999999 60"], depth: 100))
   expect plates(tab) == ["B – BSN 999999999", "BSN 1000000000"]
   tab.click("Print")
   tab.click("Index")
@@ -78,10 +83,8 @@ test "a number of ten digits is filed after one of nine" {
 }
 
 test "a label or a tab has the whole of a business number" {
-  tab = open_files(
-    ["БСН_990140000123 60", "БСН_990140000124 60", "БСН_990140001000 60"],
-    depth: 100,
-  )
+  made = refilled(["БСН_990140000123 60", "БСН_990140000124 60", "БСН_990140001000 60"], depth: 100)
+  tab = open_with(made)
   expect plates(tab) == ["B – BSN 990140000123", "BSN 990140000124", "BSN 990140001000"]
   expect tabs_of(tab) == ["B", "BSN 990140000124", "BSN 990140001000"]
 }
@@ -89,7 +92,7 @@ test "a label or a tab has the whole of a business number" {
 test "numbers of forty digits go by value, and zeros in front don't count" {
   (nines, power) = ("9".repeat(40), "1" + "0".repeat(40))
   numbers: List<Text> = ["0000000007", "5", "10", power, nines]
-  tab = open_files(numbers.map(number => "Шарт_{number} 60"), depth: 100)
+  tab = open_with(refilled(numbers.map(number => "Шарт_{number} 60"), depth: 100))
   expect tab.texts(css(".spine"))
     == ["Şart 5", "Şart 0000000007", "Şart 10", "Şart {nines}", "Şart {power}"]
   expect plates(tab) == ["Ş – Şart 5", "Şart 0000000007", "Şart 10", "Şart {nines}", "Şart {power}"]
@@ -105,34 +108,34 @@ fn expect_neat_fronts(tab: BrowserTab) {
 
 test "a long label fits on the front of its drawer" {
   minutes = "Алқа_отырыстарының_хаттамалары,_2000_ж.,"
-  tab = open_files([
-    "Алматы_облысы 300",
-    "Алматы_–_Павлодар_жолы 150",
-    "{minutes}_2 150",
-    "{minutes}_3 300",
-  ])
+  made = refilled(
+    ["Алматы_облысы 300", "Алматы_–_Павлодар_жолы 150", "{minutes}_2 150", "{minutes}_3 300"],
+    depth: 400,
+  )
+  tab = open_with(made)
   expect plates(tab)[1] == "Almaty P – Alqa otyrystarynyñ hattamalary, 2000 j., 2"
   expect_neat_fronts(tab)
   expect tab.count(css(".front .plate")) == 3
 }
 
 // Each title is the start of the next, and fills a drawer. So the labels come in every length.
-fn open_lengths(title: Str, step: Int) -> BrowserTab {
-  open_files(List.filled_by(title.char_count() / step, n => {
-    "{title.first_chars((n + 1) * step).trim().replace(" ", "_")} 300"
-  }))
+fn every_length(title: Str, step: Int) -> Archive {
+  titles =
+    List.filled_by(title.char_count() / step, n => Text(title.first_chars((n + 1) * step).trim()))
+  refilled(lines_of(titles, 300), depth: 400)
 }
 
 test "labels of any length fit, in any window" {
   set_time_limit(120s)
   title = "Су ресурстары комитетінің облыстық басқармаларымен хат алмасу, 2000 ж."
-  tab = match each(0..4) {
-    0 => open_lengths(title, 1)
-    1 => open_lengths(unicode.upper(title), 2)
-    2 => open_lengths("Мм ".repeat(66), 6)
-    else => open_lengths("М".repeat(200), 10)
+  made = match each(0..4) {
+    0 => every_length(title, 1)
+    1 => every_length(unicode.upper(title), 2)
+    2 => every_length("Мм ".repeat(66), 6)
+    else => every_length("М".repeat(200), 10)
   }
 
+  tab = open_with(made)
   expect_neat_fronts(tab)
   tab.resize(720, 800)
   expect not tab.overflows_horizontally(css("html, .front, .plate"))
@@ -153,11 +156,10 @@ fn broken_words(tab: BrowserTab, labels: Str) -> List<Text> {
 }
 
 test "a long word isn't broken on a drawer's front, or on paper" {
-  tab = open_lengths("М".repeat(20), 1)
+  tab = open_with(every_length("М".repeat(20), 1))
   expect broken_words(tab, ".plate") == []
   tab.resize(360, 700)
   expect broken_words(tab, ".plate") == []
-  sheet = open_lengths("М".repeat(12), 1)
-  sheet.click("Print")
+  sheet = open_with(every_length("М".repeat(12), 1), "Print")
   expect broken_words(sheet, ".cut-outs") == []
 }

@@ -1,10 +1,10 @@
 import test_tabs { BrowserTab, css }
-import ../helpers { open_screen, rows }
+import ../helpers { open_small, rows }
 
 with test_tabs
 
 fn open_dialog() -> BrowserTab {
-  tab = open_screen("Files")
+  tab = open_small("Files")
   tab.click("Add a list…")
   tab
 }

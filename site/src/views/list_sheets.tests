@@ -1,16 +1,9 @@
 import test_tabs { BrowserTab, css, open_tab }
-import ../helpers { enter, in_a_chain, in_a_ring, open_in_trips, open_with, rows, small_archive }
-import ../rules/archive { Archive }
+import ../helpers { enter, in_a_chain, in_a_ring, open_paper, refilled, rows, small_archive }
+import ../rules/archive { Trolley }
 import ../rules/examples { archive_of }
 
 with test_tabs
-
-fn open_paper(archive: Archive, title: Str) -> BrowserTab {
-  tab = open_with(archive)
-  tab.click("Print")
-  tab.click(title)
-  tab
-}
 
 test "the moving list has just the files that must be lifted, and where each goes" {
   tab = open_paper(small_archive(), "Moving list")
@@ -28,14 +21,14 @@ test "the moving list has just the files that must be lifted, and where each goe
 }
 
 test "a file that only changes places in its drawer is listed, and a guess is marked" {
-  tab = open_paper(archive_of(["В 5", "Д 5", "Е 5"]), "Moving list")
+  tab = open_paper(archive_of(["В 5", "Д 5", "Е 5"], depth: 100), "Moving list")
   expect rows(tab, "#take-out", 5) == ["☐|≈ 1|В|1|The same drawer"]
   expect rows(tab, "#put-in", 5) == ["☐|1|V|1|Behind E (№ 3)"]
   expect tab.has_text(css(".paper"), "A drawer marked ≈ is a guess")
 }
 
 test "the list says so if nothing moves" {
-  tab = open_paper(archive_of(["А 5", "Б 5"]), "Moving list")
+  tab = open_paper(archive_of(["А 5", "Б 5"], depth: 100), "Moving list")
   expect tab.is_visible("Every file is already where it belongs, so only the labels change.")
 }
 
@@ -60,7 +53,7 @@ test "a printed index has the rows that aren't on the screen too" {
 }
 
 test "the list doesn't state as a fact that nothing moves, if that's a guess" {
-  tab = open_paper(archive_of(["А 5", "Б 5"]), "Moving list")
+  tab = open_paper(archive_of(["А 5", "Б 5"], depth: 100), "Moving list")
   expect tab.texts(css("#left-on-a-guess")) == [
     "2 files are left off this list on a guess from the old order. To be sure, enter the drawers that are marked ≈ on the Files screen.",
   ]
@@ -73,15 +66,16 @@ test "each guess is marked or counted on the list, and nothing else is" {
   by_turns = [each(false, true), each(false, true)]
   entered = List.filled_by(titles.size, at => by_turns[at % 2])
   lines = List.filled_by(titles.size, at => "{titles[at]}{if entered[at] { " 1" } else { "" }}")
-  tab = open_paper(archive_of(lines), "Moving list")
+  tab = open_paper(archive_of(lines, depth: 100), "Moving list")
   marked = tab.texts(css("#take-out td")).count(cell => cell.starts_with("≈"))
   counted = tab.texts(css("#left-on-a-guess")).sum(note => note.cut(' ').0.to_int() else -1)
   expect marked + counted == entered.count(is_entered => not is_entered)
 }
 
 test "a divider's long words aren't broken in the printed index" {
-  var made = archive_of(List.filled_by(2, n => "Алқа_отырыстарының_хаттамалары,_{n} 100"))
-  made.trolley = each(none, some(archive.Trolley(100)))
+  var made =
+    archive_of(List.filled_by(2, n => "Алқа_отырыстарының_хаттамалары,_{n} 100"), depth: 100)
+  made.trolley = each(none, some(Trolley(100)))
   tab = open_paper(made, "Index")
   tab.resize(690, 900)
   tab.set_printing(true)
@@ -122,7 +116,7 @@ const chain_trips: List<List<Text>> = [
 ]
 
 test "each trip makes room for the next" {
-  tab = open_in_trips(in_a_chain, 60)
+  tab = open_paper(refilled(in_a_chain, depth: 100, trolley: 60), "Moving list")
   expect summary(tab) == "Trolley: 60 mm. Trips: 3. No table is needed."
   expect printed_trips(tab) == chain_trips
   expect tab.count(css("#room-on-a-guess")) == 0
@@ -133,19 +127,21 @@ test "each trip makes room for the next" {
 }
 
 test "trips from guessed drawers keep their marks, and warn that the room is a guess" {
-  tab = open_in_trips(["Абай 50", "Бюджет 50", "Дала 60", "Есеп 60"], 60)
+  made = refilled(["Абай 50", "Бюджет 50", "Дала 60", "Есеп 60"], depth: 100, trolley: 60)
+  tab = open_paper(made, "Moving list")
   expect printed_trips(tab) == chain_trips.map(trip => trip[..1] + ["≈ {trip[1]}"] + trip[2..])
   expect tab.has_text(css("#room-on-a-guess"), "The room in the drawers rests on guesses")
 }
 
 test "the room is a guess even if the only guessed file stays" {
-  tab = open_in_trips(["Абай 50"] + in_a_chain[1..], 60)
+  tab = open_paper(refilled(["Абай 50"] + in_a_chain[1..], depth: 100, trolley: 60), "Moving list")
   expect printed_trips(tab) == chain_trips
   expect tab.count(css("#room-on-a-guess")) == 1 and tab.count(css("#left-on-a-guess")) == 1
 }
 
 test "a file goes behind one that's there already, and not behind its neighbor to come" {
-  tab = open_in_trips(["Абай 10 1", "Вагон 70 1", "Хат 30 2", "Іле 20 2"], 70)
+  made = refilled(["Абай 10 1", "Вагон 70 1", "Хат 30 2", "Іле 20 2"], depth: 100, trolley: 70)
+  tab = open_paper(made, "Moving list")
   expect summary(tab) == "Trolley: 70 mm. Trips: 3. No table is needed."
   expect printed_trips(tab).map(trip => trip[2..].join(" / ")) == [
     "1|Ile|4|Behind Abai (№ 1) / This trip finishes no drawer.",
@@ -155,7 +151,7 @@ test "a file goes behind one that's there already, and not behind its neighbor t
 }
 
 test "a ring of files is one trip if it fits, and otherwise one of them is set aside" {
-  tab = open_in_trips(in_a_ring, 180)
+  tab = open_paper(refilled(in_a_ring, depth: 100, trolley: 180), "Moving list")
   expect summary(tab) == "Trolley: 180 mm. Trips: 1. No table is needed."
   expect printed_trips(tab) == [
     [
@@ -176,7 +172,8 @@ test "a ring of files is one trip if it fits, and otherwise one of them is set a
 }
 
 test "two files change places in one trip, or are carried by hand by way of the table" {
-  tab = open_in_trips(["Жер 60 1", "Иман 60 2", "Тараз 60 3", "Шу 60 4"], 120)
+  made = refilled(["Жер 60 1", "Иман 60 2", "Тараз 60 3", "Шу 60 4"], depth: 100, trolley: 120)
+  tab = open_paper(made, "Moving list")
   expect summary(tab) == "Trolley: 120 mm. Trips: 2. No table is needed."
   expect printed_trips(tab).map(trip => trip[..3].join(" / ")) == [
     "Trip 1: 120 mm / 1|Жер|1|Drawer 2 / 2|Иман|2|Drawer 1",
@@ -190,7 +187,8 @@ test "two files change places in one trip, or are carried by hand by way of the 
 }
 
 test "nothing goes into a drawer while it's overfull" {
-  tab = open_in_trips(["Вагон 75 1", "Гүл 60 1", "Хат 10 2"], 80)
+  made = refilled(["Вагон 75 1", "Гүл 60 1", "Хат 10 2"], depth: 100, trolley: 80)
+  tab = open_paper(made, "Moving list")
   expect printed_trips(tab).map(trip => trip[2..].join(" / ")) == [
     "2|Vagon|1|At the front / This trip finishes no drawer.",
     "1|Hat|3|Behind Gül (№ 2) / This trip finishes drawers 1 and 2.",
@@ -198,7 +196,8 @@ test "nothing goes into a drawer while it's overfull" {
 }
 
 test "a finished drawer that the plan doesn't use is called empty" {
-  expect printed_trips(open_in_trips(["Абай 10 1", "Бюджет 10 7"], 50)) == [
+  tab = open_paper(refilled(["Абай 10 1", "Бюджет 10 7"], depth: 100, trolley: 50), "Moving list")
+  expect printed_trips(tab) == [
     [
       "Trip 1: 10 mm",
       "7|Бюджет|2|Drawer 1",
@@ -209,7 +208,12 @@ test "a finished drawer that the plan doesn't use is called empty" {
 }
 
 test "a trip names every drawer that it empties, and a file that keeps its drawer" {
-  tab = open_in_trips(["Абай 5 2", "Бюджет 5 3", "Вагон 5 1", "Дала 5 1", "Есеп 5 1"], 50)
+  made = refilled(
+    ["Абай 5 2", "Бюджет 5 3", "Вагон 5 1", "Дала 5 1", "Есеп 5 1"],
+    depth: 100,
+    trolley: 50,
+  )
+  tab = open_paper(made, "Moving list")
   expect printed_trips(tab) == [
     [
       "Trip 1: 15 mm",
@@ -225,13 +229,13 @@ test "a trip names every drawer that it empties, and a file that keeps its drawe
 }
 
 test "there are no trips if nothing moves" {
-  tab = open_in_trips(["Абай 10 1", "Бюджет 10 1"], 50)
+  tab = open_paper(refilled(["Абай 10 1", "Бюджет 10 1"], depth: 100, trolley: 50), "Moving list")
   expect summary(tab) == "Trolley: 50 mm. Trips: 0. No table is needed."
   expect tab.is_visible("Every file is already where it belongs, so only the labels change.")
 }
 
 test "clearing the trolley gives the list with no trips, and Undo brings them back" {
-  tab = open_in_trips(in_a_chain, 60)
+  tab = open_paper(refilled(in_a_chain, depth: 100, trolley: 60), "Moving list")
   enter(tab, "The trolley holds", "")
   expect tab.texts(css(".paper h3")) == ["First take out", "Then put in"] and summary(tab) == ""
   tab.click("Undo")
@@ -239,7 +243,7 @@ test "clearing the trolley gives the list with no trips, and Undo brings them ba
 }
 
 test "the index gives each file's trip, and none if it stays" {
-  tab = open_in_trips(in_a_chain, 60, paper: "Index")
+  tab = open_paper(refilled(in_a_chain, depth: 100, trolley: 60), "Index")
   expect tab.texts(css("#index td:nth-child(1)")) == ["Абай", "Бюджет", "Дала", "Есеп"]
   expect tab.texts(css("#index td:nth-child(7)")) == ["", "3", "2", "1"]
   expect tab.texts(css("#index th"))[5..] == ["Divider", "Trip"]
@@ -248,6 +252,6 @@ test "the index gives each file's trip, and none if it stays" {
 }
 
 test "the index gives both trips of a file that's set aside" {
-  tab = open_in_trips(in_a_ring, 60, paper: "Index")
+  tab = open_paper(refilled(in_a_ring, depth: 100, trolley: 60), "Index")
   expect tab.texts(css("#index td:nth-child(7)")) == ["", "2", "3", "1 and 4"]
 }

@@ -1,5 +1,5 @@
 import test_tabs { css, open_tab }
-import ../helpers { open_small, open_with, picked }
+import ../helpers { open_small, open_with, picked, spines }
 import ../rules/examples { archive_of }
 
 with test_tabs
@@ -16,7 +16,7 @@ test "the headline counts the files that change drawers, and names two that part
 }
 
 test "a file that only changes places in its drawer isn't counted" {
-  tab = open_with(archive_of(["В 5", "Д 5"]))
+  tab = open_with(archive_of(["В 5", "Д 5"], depth: 100))
   expect tab.texts(css(".story h2")) == ["0 of 2 files change drawers"]
     and tab.count(css(".note")) == 0
 }
@@ -38,7 +38,7 @@ test "namesakes are listed, and each can be picked" {
 }
 
 test "letters that the new alphabet lacks are pointed out" {
-  tab = open_with(archive_of(["Wax 5"]))
+  tab = open_with(archive_of(["Wax 5"], depth: 100))
   expect tab.has_text(css("#strangers"), "The new alphabet has no place for w, x,")
   tab.click("Mend the tables")
   expect tab.is_visible("Add w (1 title)")
@@ -53,5 +53,5 @@ test "empty cabinets say what to do" {
 test "another alphabet can be tried without leaving the cabinets" {
   tab = open_small()
   tab.click("2017, with apostrophes: a' g' s'")
-  expect helpers.spines(tab, 1) == ["Abai'", "Aqsy'", "Aqtay'"]
+  expect spines(tab, 1) == ["Abai'", "Aqsy'", "Aqtay'"]
 }

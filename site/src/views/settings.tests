@@ -1,6 +1,6 @@
 import test_tabs { css }
-import ../helpers { enter, loads, open_small, plates, tabs_of }
-import ../rules/examples
+import ../helpers { enter, loads, open_small, open_with, plates, tabs_of }
+import ../rules/examples { archive_of }
 
 with test_tabs
 
@@ -24,7 +24,7 @@ test "a drawer can't be made too small for a file" {
   expect tab.value("Drawer depth") == "100" and tab.is_disabled("Undo")
   expect tab.is_visible("Drawer depth has to be from 50 to 2000.")
 
-  other = helpers.open_with(examples.archive_of(["Шу 70"]))
+  other = open_with(archive_of(["Шу 70"], depth: 100))
   enter(other, "Drawer depth", "69")
   expect other.is_visible("“Шу” is 70 mm thick, which won't fit in a drawer of 69 mm.")
   expect other.value("Drawer depth") == "100"

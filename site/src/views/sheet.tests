@@ -1,24 +1,15 @@
 // How the index and the moving list are laid out on A4, between its margins.
 import test_tabs { BrowserTab, css }
-import ../helpers { open_with }
+import ../helpers { open_paper, refilled }
 import ../rules/archive { Trolley }
-import ../rules/examples { archive_of }
-import ../rules/refilling
 
 with test_tabs
 
 const sheet_width = 688
 
-fn open_printed(lines: [Text], trolley: Trolley?, paper: Str) -> BrowserTab {
-  var made = archive_of(lines, depth: 400, growth: 20)
-  made.trolley = trolley
-  refilling.refill(edit made)
-  tab = open_with(made)
-  tab.click("Print")
-  tab.click(paper)
+fn print_on_a4(tab: BrowserTab) {
   tab.resize(sheet_width, 900)
   tab.set_printing(true)
-  tab
 }
 
 // A row's cells, and how many lines of type it takes.
@@ -55,7 +46,9 @@ fn with_a_long_title(has_long_word: Bool) -> List<Text> {
 test "a long title or a long word chops no divider's name in the index" {
   set_time_limit(120s)
   (has_long_word, trolley) = (each(false, true), each(none, some(Trolley(600))))
-  tab = open_printed(with_a_long_title(has_long_word), trolley, "Index")
+  made = refilled(with_a_long_title(has_long_word), depth: 400, trolley: trolley)
+  tab = open_paper(made, "Index")
+  print_on_a4(tab)
   expect_nothing_cut_off(tab)
   rows = printed_rows(tab, if trolley is none { 6 } else { 7 })
   for divider in ["BSN 990140000124", "Şaruaşylyq, 2002"] {
@@ -68,7 +61,9 @@ test "a long title or a long word chops no divider's name in the index" {
 test "nor does it chop a drawer's name in the moving list" {
   set_time_limit(120s)
   (has_long_word, trolley) = (each(false, true), each(none, some(Trolley(600))))
-  tab = open_printed(with_a_long_title(has_long_word), trolley, "Moving list")
+  made = refilled(with_a_long_title(has_long_word), depth: 400, trolley: trolley)
+  tab = open_paper(made, "Moving list")
+  print_on_a4(tab)
   expect_nothing_cut_off(tab)
   rows = printed_rows(tab, 5).filter(row => row.cells[4].starts_with("Drawer"))
   short = rows.filter(row => row.cells[2].char_count() <= 16)
@@ -92,7 +87,8 @@ test "a word is whole if it's short or there's room for it, whatever else is on 
   )
   neighbor = each(long_title, "Щ".repeat(200), "770140000124/".repeat(15))
   lines: List<Text> = ["{word}1 300 9", "{word}2 300 9999", "{neighbor} 300 1"]
-  tab = open_printed(lines, 5000, "Index")
+  tab = open_paper(refilled(lines, depth: 400, trolley: 5000), "Index")
+  print_on_a4(tab)
   expect_nothing_cut_off(tab)
   rows = printed_rows(tab, 7).filter(row => row.cells[0].starts_with(word))
   expect rows.map(row => row.lines) == [1, 1]

@@ -1,19 +1,12 @@
 // Shortened labels, wherever the page and its papers show them.
 import test_tabs { BrowserTab, css }
-import ../helpers { open_with, plates, rows, spines, tabs_of }
-import ../rules/archive { DrawerCount }
-import ../rules/examples { archive_of }
-import ../rules/refilling
+import ../helpers { open_with, plates, refilled, rows, spines, tabs_of }
+import ../rules/examples { lines_of }
 
 with test_tabs
 
-// The files stand two to a drawer. They're opened as an earlier version saved them.
-fn open_titles(titles: [Text], drawers_per_cabinet: DrawerCount = 4) -> BrowserTab {
-  var made = archive_of(titles.map(title => "{title.replace(" ", "_")} 40"), growth: 20)
-  made.filling.drawers_per_cabinet = drawers_per_cabinet
-  refilling.refill(edit made)
-  open_with(made)
-}
+// Two of these fill a drawer of 100 mm.
+fn in_pairs(titles: [Text]) -> List<Text> { lines_of(titles, 40) }
 
 fn years(name: Str, count: Size) -> List<Text> { List.filled_by(count, n => "{name}, {2001 + n}") }
 
@@ -35,7 +28,7 @@ fn expect_drawers(tab: BrowserTab, labels: List<Text>) {
 }
 
 test "a drawer's label says a series' name once" {
-  tab = open_titles(years("Жылдық есеп", 6))
+  tab = open_with(refilled(in_pairs(years("Жылдық есеп", 6)), depth: 100))
   expect_drawers(tab, [
     "J – Jyldyq esep, 2002",
     "Jyldyq esep, 2003 – 2004",
@@ -44,7 +37,7 @@ test "a drawer's label says a series' name once" {
 }
 
 test "tabs, folder labels and the index still have the name in full" {
-  tab = open_titles(years("Жылдық есеп", 6))
+  tab = open_with(refilled(in_pairs(years("Жылдық есеп", 6)), depth: 100))
   tabs: List<Text> = ["J", "Jyldyq esep, 2003", "Jyldyq esep, 2005"]
   expect tabs_of(tab) == tabs and spines(tab, 2) == ["Jyldyq esep, 2003", "Jyldyq esep, 2004"]
   tab.click("Print")
@@ -56,7 +49,7 @@ test "tabs, folder labels and the index still have the name in full" {
 }
 
 test "a cabinet's label says it once too" {
-  tab = open_titles(years("Жылдық есеп", 8), drawers_per_cabinet: 2)
+  tab = open_with(refilled(in_pairs(years("Жылдық есеп", 8)), depth: 100, drawers_per_cabinet: 2))
   labels: List<Text> = ["J – Jyldyq esep, 2004", "Jyldyq esep, 2005 – 2008"]
   expect tab.texts(css(".cabinet h3")) == numbered("Cabinet", labels)
   expect in_outline(tab, "Cabinet") == numbered("Cabinet", labels)
@@ -65,27 +58,31 @@ test "a cabinet's label says it once too" {
 }
 
 test "a number is written whole" {
-  tab = open_titles(["Іс 7", "Іс 8", "Іс 9", "Іс 10", "Іс 101", "Іс 102"])
+  made = refilled(in_pairs(["Іс 7", "Іс 8", "Іс 9", "Іс 10", "Іс 101", "Іс 102"]), depth: 100)
+  tab = open_with(made)
   expect_drawers(tab, ["I – Is 8", "Is 9 – 10", "Is 101 – 102"])
 }
 
 test "capitals and punctuation make no difference" {
   var titles = years("Штат кестесі", 6)
   titles[3] = "ШТАТ КЕСТЕСІ 2004"
-  expect plates(open_titles(titles))[1] == "Ştat kestesı, 2003 – 2004"
+  tab = open_with(refilled(in_pairs(titles), depth: 100))
+  expect plates(tab)[1] == "Ştat kestesı, 2003 – 2004"
 }
 
 test "part of a word is never left out" {
-  tab = open_titles(["Абай", "Ақжар", "Ақкөл", "Ақсай", "Ақсу", "Бюджет"])
+  made = refilled(in_pairs(["Абай", "Ақжар", "Ақкөл", "Ақсай", "Ақсу", "Бюджет"]), depth: 100)
+  tab = open_with(made)
   expect_drawers(tab, ["A – Aqj", "Aqk – Aqsa", "Aqsu – B"])
 }
 
 test "ends in quotation marks are written in full" {
-  expect plates(open_titles(List.filled(6, "Есеп")))[1] == "“Esep” (Есеп, № 3) – “Esep” (Есеп, № 4)"
+  tab = open_with(refilled(in_pairs(List.filled(6, "Есеп")), depth: 100))
+  expect plates(tab)[1] == "“Esep” (Есеп, № 3) – “Esep” (Есеп, № 4)"
 }
 
 test "a label follows a new divider, and Undo" {
-  tab = open_titles(years("Жылдық есеп", 6))
+  tab = open_with(refilled(in_pairs(years("Жылдық есеп", 6)), depth: 100))
   tab.click(css(".spine", text: "Jyldyq esep, 2004"))
   tab.click("Start a drawer here")
   expect plates(tab)[1..] == ["Jyldyq esep, 2003", "Jyldyq esep, 2004", "Jyldyq esep, 2005 – 2006"]
@@ -94,6 +91,10 @@ test "a label follows a new divider, and Undo" {
 }
 
 test "a label that would be misread if it were shortened is in full everywhere" {
-  tab = open_titles(["Астана 1", "Астана 2", "Астана А", "Астана П", "Астана Р", "Бюджет"])
+  made = refilled(
+    in_pairs(["Астана 1", "Астана 2", "Астана А", "Астана П", "Астана Р", "Бюджет"]),
+    depth: 100,
+  )
+  tab = open_with(made)
   expect_drawers(tab, ["A – Astana 2", "Astana A – Astana P", "Astana R – B"])
 }

@@ -1,7 +1,7 @@
 // A tick, an open cell and a picked file each stay with the file that the clerk chose.
 import json
 import test_tabs { BrowserTab, css, in_row, open_tab, role }
-import ../helpers { add, choose, open_files, picked, retype }
+import ../helpers { add, choose, open_with, picked, refilled, retype }
 import ../rules/examples { archive_of }
 
 with test_tabs
@@ -51,8 +51,7 @@ test "ticks don't pass to the files of a copy or the sample, whichever tab opens
 }
 
 test "a tick outlasts a correction and a sort" {
-  tab = open_files(["Абай 10", "Бюджет 15", "Вагон 10"])
-  tab.click("Files")
+  tab = open_with(refilled(["Абай 10", "Бюджет 15", "Вагон 10"], depth: 400), "Files")
   tick(tab, "Абай")
   retype(tab, "15", "20")
   tab.click(css("th button", text: "Thickness, mm"))
@@ -79,10 +78,9 @@ fn hand_over(from: BrowserTab, to: BrowserTab) {
 
 // Has the clerk choose file № 2 in a tab, and then swaps it. Returns that tab.
 fn swapped(swap: Swap, place: Place, choose_it: fn(BrowserTab)) -> BrowserTab {
-  swapper = open_files(["Абай 11"])
-  swapper.click("Files")
+  swapper = open_with(refilled(["Абай 11"], depth: 400), "Files")
   add(swapper, "Бюджет", "12")
-  theirs = archive_of(["Вагон 21", "Дала 22"])
+  theirs = archive_of(["Вагон 21", "Дала 22"], depth: 100)
   swapper.add_file("copy.json", "application/json", json.encode(theirs).bytes)
   if swap is :opening_undone | :opening_redone { open_copy(swapper) }
   if swap == :opening_redone { swapper.click("Undo") }
@@ -161,7 +159,7 @@ type Change = added | add_undone | corrected | removed | respelled
 
 test "a tick stays through any change that leaves its file, in this tab or another" {
   set_time_limit(120s)
-  (tab, other) = (open_files(["Абай 11", "Бюджет 12"]), open_tab("/"))
+  (tab, other) = (open_with(refilled(["Абай 11", "Бюджет 12"], depth: 400)), open_tab("/"))
   for it in [tab, other] { it.click("Files") }
   add(tab, "Вагон", "13")
   tick(tab, "Абай")
@@ -195,8 +193,7 @@ test "a tick stays through any change that leaves its file, in this tab or anoth
 }
 
 test "a block of cells doesn't pass to another archive, where Delete would clear it" {
-  tab = open_files(["Абай 11 1", "Бюджет 12 1", "Вагон 13 1"])
-  tab.click("Files")
+  tab = open_with(refilled(["Абай 11 1", "Бюджет 12 1", "Вагон 13 1"], depth: 400), "Files")
   tab.click(css(drawer_today))
   tab.press("shift+down")
   tab.press("shift+down")
