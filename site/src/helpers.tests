@@ -1,7 +1,7 @@
 // What the page tests share. A test makes its archive with `refilled`, or with `archive_of` if it's
 // to have no dividers and no room for growth, and gives the drawers' depth either way.
 import json
-import test_tabs { BrowserTab, css, open_blank_tab }
+import test_tabs { BrowserTab, css, in_row, open_blank_tab, role }
 import ./rules/archive { Archive, Depth, DrawerCount, Trolley }
 import ./rules/examples { archive_of }
 import ./rules/presets { Preset }
@@ -76,6 +76,12 @@ pub fn spines(tab: BrowserTab, drawer: Int) -> List<Text> {
 
 pub fn picked(tab: BrowserTab) -> List<Text> { tab.texts(css(".inspector .words > *")) }
 
+// The rows of the tables in an element, with a bar between the cells that have text.
+pub fn rows(tab: BrowserTab, within: Str, columns: Int) -> List<Text> {
+  cells = tab.texts(css("{within} tbody td")).filter(cell => not cell.is_empty())
+  cells.chunks(columns).map(row => row.join("|"))
+}
+
 pub fn enter(tab: BrowserTab, field: Str, text: Str) {
   tab.type(field, text)
   tab.press("enter")
@@ -89,11 +95,25 @@ pub fn add(tab: BrowserTab, title: Str, thickness: Str, drawer: Str = "") {
   tab.click("Add file")
 }
 
-// Corrects the cell that has this text.
-pub fn retype(tab: BrowserTab, cell: Str, text: Str) {
-  tab.double_click(css("td", text: cell))
+pub fn tick(tab: BrowserTab, title: Str) { tab.click(in_row(title, role(:checkbox))) }
+
+// Opens a cell of either grid and types in it, but doesn't press Enter.
+pub fn type_in_cell(tab: BrowserTab, cell: Str, text: Str) {
+  tab.double_click(cell)
   tab.type(css("td input:not([type=checkbox])"), text)
+}
+
+// Corrects the cell that reads `before`.
+pub fn correct_cell(tab: BrowserTab, before: Str, after: Str) {
+  type_in_cell(tab, css("td", text: before), after)
   tab.press("enter")
+}
+
+// Replaces the "new" or the "old" order, on the Alphabets screen.
+pub fn retype_order(tab: BrowserTab, age: Str, letters: Str) {
+  tab.click("Retype the {age} order")
+  tab.type(css("textarea"), letters)
+  tab.click("Use this order")
 }
 
 // Chooses from the Archive menu.
@@ -102,8 +122,31 @@ pub fn choose(tab: BrowserTab, item: Str) {
   tab.click(item)
 }
 
-// The rows of the tables in an element, with a bar between the cells that have text.
-pub fn rows(tab: BrowserTab, within: Str, columns: Int) -> List<Text> {
-  cells = tab.texts(css("{within} tbody td")).filter(cell => not cell.is_empty())
-  cells.chunks(columns).map(row => row.join("|"))
+// The copy is left where `open_a_copy` can choose it.
+pub fn save_a_copy(tab: BrowserTab, name: Str = "copy.json") {
+  choose(tab, "Save a copy")
+  tab.add_file(name, "application/json", tab.downloads()[0].body)
+}
+
+pub fn open_a_copy(tab: BrowserTab, name: Str = "copy.json") {
+  choose(tab, "Open a copy…")
+  tab.type(css("input[type=file]"), name)
+}
+
+pub fn return_to_the_sample(tab: BrowserTab) {
+  choose(tab, "Return to the sample…")
+  tab.click("Replace")
+}
+
+pub fn start_over(tab: BrowserTab) {
+  choose(tab, "Start with no files…")
+  tab.click("Remove all")
+}
+
+// A first visit, on which the clerk has cleared the sample. She's then on the Files screen.
+pub fn start_your_own() -> BrowserTab {
+  tab = test_tabs.open_tab("/")
+  tab.click("Start your own")
+  tab.click("Remove all")
+  tab
 }

@@ -1,5 +1,5 @@
 import test_tabs { BrowserTab, css, role }
-import ../helpers { open_small, open_with, refilled, rows }
+import ../helpers { open_small, open_with, refilled, retype_order, rows, type_in_cell }
 
 with test_tabs
 
@@ -8,12 +8,6 @@ fn new_order(tab: BrowserTab) -> Text {
   titles = tab.texts(css(".spine")).join(" ")
   tab.click("Alphabets")
   titles
-}
-
-fn retype(tab: BrowserTab, letters: Str) {
-  tab.click("Retype the new order")
-  tab.type(css("textarea"), letters)
-  tab.click("Use this order")
 }
 
 fn add_spelling(tab: BrowserTab, before: Str, after: Str) {
@@ -41,8 +35,7 @@ test "the clerk's own tables aren't replaced without asking" {
 
 test "a spelling is changed in place, but can't be given twice" {
   tab = open_small("Alphabets")
-  tab.double_click(css("#spellings td", text: "j"))
-  tab.type(css("#spellings td input"), "zh")
+  type_in_cell(tab, css("#spellings td", text: "j"), "zh")
   tab.press("enter")
   expect new_order(tab) == "Abai Aqsu Aqtau Eltai Eltai Hromtau Zaisan Zhem"
   add_spelling(tab, "Ж", "j")
@@ -66,19 +59,19 @@ test "a letter is dragged to another place in the order" {
 
 test "the order is retyped, and a mistake in it changes nothing" {
   tab = open_small("Alphabets")
-  retype(tab, "z j z")
+  retype_order(tab, "new", "z j z")
   expect tab.texts(role(:alert))
     == ["“z” is there twice. Give each letter once, in its small form."]
   tab.click("Cancel")
   expect tab.is_disabled("Undo")
-  retype(tab, "z j h e a t s q b")
+  retype_order(tab, "new", "z j h e a t s q b")
   expect new_order(tab) == "Zaisan Jem Hromtau Eltai Eltai Aqtau Aqsu Abai"
 }
 
 test "the printed labels and the index follow the clerk's own spelling and order" {
   tab = open_small("Alphabets")
   add_spelling(tab, "же", "zhe")
-  retype(tab, "zh z h e a t s q b")
+  retype_order(tab, "new", "zh z h e a t s q b")
   tab.click("Print")
   expect tab.texts(css("#cabinet-labels strong")) == ["Zh – E", "A"]
   expect tab.texts(css("#drawer-labels strong")) == ["Zh – Z", "H – E", "A"]
@@ -88,16 +81,14 @@ test "the printed labels and the index follow the clerk's own spelling and order
 
 test "a dash that's typed for a range of letters is refused, since labels have a use for it" {
   tab = open_small("Alphabets")
-  retype(tab, "a – z")
+  retype_order(tab, "new", "a – z")
   expect tab.texts(role(:alert))
     == ["The mark – has its own meaning on labels, so it can't be in a letter."]
 }
 
 test "the old order is that of the index, and decides between namesakes" {
   tab = open_small("Alphabets")
-  tab.click("Retype the old order")
-  tab.type(css("textarea"), "э х з ж е а б қ с т")
-  tab.click("Use this order")
+  retype_order(tab, "old", "э х з ж е а б қ с т")
   tab.click("Print")
   tab.click("Index")
   expect tab.texts(css("#index td:first-child"))[..3] == ["Эльтай", "Хромтау", "Зайсан"]
@@ -108,8 +99,7 @@ test "the old order is that of the index, and decides between namesakes" {
 test "a spelling that's being changed doesn't replace the row that has moved into its place" {
   (tab, other) = (open_small("Alphabets"), test_tabs.open_tab("/"))
   other.click("Alphabets")
-  tab.double_click(css("#spellings td", text: "ё"))
-  tab.type(css("#spellings td input"), "йо")
+  type_in_cell(tab, css("#spellings td", text: "ё"), "йо")
   other.click("Remove the spelling of ә")
   tab.press("enter")
   expect tab.texts(css("#spellings td:first-child"))[7..10] == ["йо", "ж", "з"]
@@ -121,15 +111,13 @@ test "a change to a spelling's cell leaves all the others as they are by then" {
   set_time_limit(120s)
   (tab, other) = (open_small("Alphabets"), test_tabs.open_tab("/"))
   other.click("Alphabets")
-  tab.double_click(css("#spellings td", text: "ё"))
-  tab.type(css("#spellings td input"), "йо")
+  type_in_cell(tab, css("#spellings td", text: "ё"), "йо")
   match each(Meanwhile.all) {
     :earlier_removed => other.click("Remove the spelling of ә")
     :added => add_spelling(other, "ль", "lh")
     :itself_removed => other.click("Remove the spelling of ё")
     :other_cell_changed => {
-      other.double_click(css("#spellings td", text: "io"))
-      other.type(css("#spellings td input"), "yo")
+      type_in_cell(other, css("#spellings td", text: "io"), "yo")
       other.press("enter")
     }
   }

@@ -1,6 +1,9 @@
 import json
-import test_tabs { BrowserTab, css, in_row, open_blank_tab, role }
-import ../helpers { add, choose, enter, open_small, plates, rows }
+import test_tabs { BrowserTab, css, open_blank_tab }
+import ../helpers {
+  add, choose, enter, open_a_copy, open_small, plates, return_to_the_sample, retype_order, rows,
+  save_a_copy, start_over, start_your_own, tick,
+}
 import ../rules/alphabet { Alphabet, Letter }
 import ../rules/examples { archive_of }
 
@@ -9,21 +12,17 @@ with test_tabs
 test "a saved copy brings back the files and the pins" {
   tab = open_small()
   tab.press_in("Divider E", "left")
-  choose(tab, "Save a copy")
-  tab.add_file("copy.json", "application/json", tab.downloads()[0].body)
-  choose(tab, "Return to the sample…")
-  tab.click("Replace")
+  save_a_copy(tab)
+  return_to_the_sample(tab)
   expect tab.count(css(".spine")) == 137
-  choose(tab, "Open a copy…")
-  tab.type(css("input[type=file]"), "copy.json")
+  open_a_copy(tab)
   expect plates(tab) == ["A – Aqs", "Aqt – H", "J – Z"] and tab.is_visible("Divider Aqt, pinned")
 }
 
 test "a file that isn't a copy changes nothing" {
   tab = open_small()
   tab.add_file("other.json", "application/json", "\{}".bytes)
-  choose(tab, "Open a copy…")
-  tab.type(css("input[type=file]"), "other.json")
+  open_a_copy(tab, "other.json")
   expect tab.is_visible("That isn't a copy that this page saved, so nothing has changed.")
   tab.click("Cancel")
   expect tab.count(css(".spine")) == 8
@@ -34,8 +33,7 @@ test "starting empty asks first, and can be undone" {
   choose(tab, "Start with no files…")
   tab.click("Cancel")
   expect tab.count(css(".spine")) == 8
-  choose(tab, "Start with no files…")
-  tab.click("Remove all")
+  start_over(tab)
   expect tab.is_visible("0 files on record")
   tab.click("Undo")
   expect tab.is_visible("8 files on record")
@@ -56,9 +54,7 @@ test "the clerk is told if what was saved can't be read" {
 }
 
 test "the sample says that it's made up, until it's replaced" {
-  tab = test_tabs.open_tab("/")
-  tab.click("Start your own")
-  tab.click("Remove all")
+  tab = start_your_own()
   expect tab.is_visible("0 files on record") and not tab.is_visible("Start your own")
 }
 
@@ -68,14 +64,12 @@ fn numbered(tab: BrowserTab) -> List<Text> {
 }
 
 test "starting your own begins the numbers again, and removing files doesn't" {
-  tab = test_tabs.open_tab("/")
-  tab.click("Start your own")
-  tab.click("Remove all")
+  tab = start_your_own()
   add(tab, "Абай", "20")
   add(tab, "Вагон", "20")
   expect numbered(tab) == ["2 Вагон", "1 Абай"]
-  tab.click(in_row("Абай", role(:checkbox)))
-  tab.click(in_row("Вагон", role(:checkbox)))
+  tick(tab, "Абай")
+  tick(tab, "Вагон")
   tab.click("Remove ticked")
   add(tab, "Есіл", "20")
   expect numbered(tab) == ["3 Есіл"]
@@ -91,14 +85,13 @@ test "a fresh start keeps the settings, and nothing of the files that were there
   before = each(Before.all)
   tab = if before == :sample { test_tabs.open_tab("/") } else { open_small() }
   tab.click("Files")
-  if before == :some_ticked { tab.click(in_row("Хромтау", role(:checkbox))) }
+  if before == :some_ticked { tick(tab, "Хромтау") }
   if before == :all_removed {
     tab.click(css("thead input[type=checkbox]"))
     tab.click("Remove ticked")
   }
 
-  choose(tab, "Start with no files…")
-  tab.click("Remove all")
+  start_over(tab)
   add(tab, "Шу", "20")
   expect numbered(tab) == ["1 Шу"] and tab.is_disabled("Remove ticked")
   tab.reload()
@@ -114,31 +107,25 @@ test "a copy whose alphabet makes the labels mislead is opened with a warning, u
   made.new_alphabet = Alphabet { letters: made.new_alphabet.letters + [Letter.usual("–")] }
   tab = open_small()
   tab.add_file("copy.json", "application/json", json.encode(made).bytes)
-  choose(tab, "Open a copy…")
-  tab.type(css("input[type=file]"), "copy.json")
+  open_a_copy(tab)
   expect plates(tab) == ["A – A – A", "A – B", "B"]
   expect tab.texts(css(".alert")) == [
     "The labels may mislead until the new order is retyped. The mark – has its own meaning on labels, so it can't be in a letter.",
   ]
 
   tab.click("Alphabets")
-  tab.click("Retype the new order")
-  tab.type(css("textarea"), "a b")
-  tab.click("Use this order")
+  retype_order(tab, "new", "a b")
   expect tab.texts(css(".alert")) == []
 }
 
 test "the trolley outlasts starting over, and comes back with a saved copy" {
   tab = open_small("Print")
   enter(tab, "The trolley holds", "60")
-  choose(tab, "Save a copy")
-  tab.add_file("copy.json", "application/json", tab.downloads()[0].body)
-  choose(tab, "Start with no files…")
-  tab.click("Remove all")
+  save_a_copy(tab)
+  start_over(tab)
   tab.click("Print")
   expect tab.value("The trolley holds") == "60"
   enter(tab, "The trolley holds", "70")
-  choose(tab, "Open a copy…")
-  tab.type(css("input[type=file]"), "copy.json")
+  open_a_copy(tab)
   expect tab.value("The trolley holds") == "60"
 }

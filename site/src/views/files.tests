@@ -1,5 +1,7 @@
-import test_tabs { BrowserTab, css, in_row, role }
-import ../helpers { add, loads, open_small, open_with, refilled, retype, rows, spines }
+import test_tabs { BrowserTab, css, role }
+import ../helpers {
+  add, correct_cell, loads, open_small, open_with, refilled, rows, spines, tick, type_in_cell,
+}
 
 with test_tabs
 
@@ -37,10 +39,10 @@ test "a form with a mistake keeps what was typed, and says what's wrong" {
 
 test "a cell is corrected in place, unless the file would no longer fit" {
   tab = open_small("Files")
-  retype(tab, "45", "120")
+  correct_cell(tab, "45", "120")
   expect tab.is_visible("“Зайсан” is 120 mm thick, which won't fit in a drawer of 100 mm.")
   expect tab.is_disabled("Undo")
-  retype(tab, "Зайсан", "Ізбасар")
+  correct_cell(tab, "Зайсан", "Ізбасар")
   expect rows(tab, "main", 6)[1] == "7|Ізбасар|45|2|Izbasar|3"
   tab.click("Cabinets")
   expect spines(tab, 3) == ["Izbasar", "Jem"]
@@ -49,8 +51,8 @@ test "a cell is corrected in place, unless the file would no longer fit" {
 test "ticked files are removed together" {
   tab = open_small("Files")
   expect tab.is_disabled("Remove ticked")
-  tab.click(in_row("Зайсан", role(:checkbox)))
-  tab.click(in_row("Жем", role(:checkbox)))
+  tick(tab, "Зайсан")
+  tick(tab, "Жем")
   tab.click("Remove ticked")
   expect tab.is_visible("6 files on record") and tab.is_disabled("Remove ticked")
   tab.click("Cabinets")
@@ -83,9 +85,8 @@ test "guesses stop short of the next drawer that's entered, and go on after the 
 test "a title that's being corrected doesn't put back a thickness that has changed meanwhile" {
   (tab, other) = (open_small("Files"), test_tabs.open_tab("/"))
   other.click("Files")
-  tab.double_click(css("td", text: "Зайсан"))
-  tab.type(css("td input:not([type=checkbox])"), "Шу")
-  retype(other, "45", "77")
+  type_in_cell(tab, css("td", text: "Зайсан"), "Шу")
+  correct_cell(other, "45", "77")
   tab.press("enter")
   expect rows(tab, "main", 6)[1] == "7|Шу|77|2|Şu|4"
 }
@@ -98,9 +99,8 @@ test "a correction changes its own cell, and leaves the others as they are by th
   (tab, other) = (open_with(refilled(["Зайсан 45 12"], depth: 400)), test_tabs.open_tab("/"))
   tab.click("Files")
   other.click("Files")
-  tab.double_click(css("td", text: cells[ours].0))
-  tab.type(css("td input:not([type=checkbox])"), cells[ours].1)
-  retype(other, cells[theirs].0, cells[theirs].1)
+  type_in_cell(tab, css("td", text: cells[ours].0), cells[ours].1)
+  correct_cell(other, cells[theirs].0, cells[theirs].1)
   tab.press("enter")
   expect tab.texts(css("tbody td"))[2..5]
     == List.filled_by(3, at => if at == ours or at == theirs { cells[at].1 } else { cells[at].0 })

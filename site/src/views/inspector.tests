@@ -1,6 +1,7 @@
 import test_tabs { BrowserTab, css, open_tab }
 import ../helpers {
-  enter, loads, open_small, open_with, picked, plates, refilled, small_archive, spines, tabs_of,
+  enter, loads, open_small, open_with, picked, plates, refilled, retype_order, small_archive,
+  spines, tabs_of, type_in_cell,
 }
 import ../rules/archive { Divider, Kind }
 import ../rules/examples { archive_of }
@@ -107,9 +108,7 @@ test "a pinned divider whose file has come to be first can be unpinned by itself
   }
 
   tab.click("Alphabets")
-  tab.click("Retype the new order")
-  tab.type(css("textarea"), "e a h j z")
-  tab.click("Use this order")
+  retype_order(tab, "new", "e a h j z")
   tab.click("Cabinets")
   tab.click("Divider E, pinned")
   expect tab.texts(css(".inspector .buttons button")) == ["Unpin"]
@@ -146,8 +145,7 @@ fn open_with_a_hidden_pin() -> BrowserTab {
   }
 
   tab.click("Files")
-  tab.double_click(test_tabs.in_row("Абай", css("td", text: "40")))
-  tab.type(css("td input:not([type=checkbox])"), "70")
+  type_in_cell(tab, test_tabs.in_row("Абай", css("td", text: "40")), "70")
   tab.press("enter")
   tab.click("Cabinets")
   tab

@@ -1,4 +1,5 @@
 import test_tabs { BoundingBox, BrowserTab, css, in_row, open_blank_tab, open_tab, role }
+import ../helpers { type_in_cell }
 
 with test_tabs
 
@@ -41,8 +42,7 @@ test "a tap moves no row, so a double tap corrects the file that's under it" {
   expect tab.bounding_box(thickness) == before
 
   // A test's two taps never make a double one.
-  tab.double_click(thickness)
-  tab.type(css("td input:not([type=checkbox])"), "99")
+  type_in_cell(tab, thickness, "99")
   tab.press("enter")
   expect tab.texts(thickness) == ["99"]
   expect tab.texts(in_row("Энергетика", css("td:nth-child(4)"))) == ["30"]

@@ -1,32 +1,13 @@
 // A tick, an open cell and a picked file each stay with the file that the clerk chose.
 import json
-import test_tabs { BrowserTab, css, in_row, open_tab, role }
-import ../helpers { add, choose, open_with, picked, refilled, retype }
+import test_tabs { BrowserTab, css, open_tab }
+import ../helpers {
+  add, correct_cell, open_a_copy, open_with, picked, refilled, return_to_the_sample, save_a_copy,
+  start_over, tick, type_in_cell,
+}
 import ../rules/examples { archive_of }
 
 with test_tabs
-
-fn tick(tab: BrowserTab, title: Str) { tab.click(in_row(title, role(:checkbox))) }
-
-fn save_copy(tab: BrowserTab, name: Str = "copy.json") {
-  choose(tab, "Save a copy")
-  tab.add_file(name, "application/json", tab.downloads()[0].body)
-}
-
-fn open_copy(tab: BrowserTab, name: Str = "copy.json") {
-  choose(tab, "Open a copy…")
-  tab.type(css("input[type=file]"), name)
-}
-
-fn return_to_sample(tab: BrowserTab) {
-  choose(tab, "Return to the sample…")
-  tab.click("Replace")
-}
-
-fn start_over(tab: BrowserTab) {
-  choose(tab, "Start with no files…")
-  tab.click("Remove all")
-}
 
 fn titles(tab: BrowserTab) -> List<Text> { tab.texts(css("tbody td:nth-child(3)")) }
 
@@ -34,14 +15,14 @@ test "ticks don't pass to the files of a copy or the sample, whichever tab opens
   set_time_limit(120s)
   (tab, other) = (open_tab("/"), open_tab("/"))
   opener = if each(true, false) { tab } else { other }
-  save_copy(opener)
+  save_a_copy(opener)
   start_over(tab)
   for title in ["Абай", "Бюджет"] {
     add(tab, title, "10")
     tick(tab, title)
   }
 
-  if each(true, false) { open_copy(opener) } else { return_to_sample(opener) }
+  if each(true, false) { open_a_copy(opener) } else { return_to_the_sample(opener) }
   expect tab.count(css("input:checked")) == 0 and tab.is_disabled("Remove ticked")
   tick(tab, "Ясауи кесенесі")
   tab.click("Remove ticked")
@@ -53,7 +34,7 @@ test "ticks don't pass to the files of a copy or the sample, whichever tab opens
 test "a tick outlasts a correction and a sort" {
   tab = open_with(refilled(["Абай 10", "Бюджет 15", "Вагон 10"], depth: 400), "Files")
   tick(tab, "Абай")
-  retype(tab, "15", "20")
+  correct_cell(tab, "15", "20")
   tab.click(css("th button", text: "Thickness, mm"))
   tab.click("Remove ticked")
   expect titles(tab) == ["Вагон", "Бюджет"]
@@ -82,7 +63,7 @@ fn swapped(swap: Swap, place: Place, choose_it: fn(BrowserTab)) -> BrowserTab {
   add(swapper, "Бюджет", "12")
   theirs = archive_of(["Вагон 21", "Дала 22"], depth: 100)
   swapper.add_file("copy.json", "application/json", json.encode(theirs).bytes)
-  if swap is :opening_undone | :opening_redone { open_copy(swapper) }
+  if swap is :opening_undone | :opening_redone { open_a_copy(swapper) }
   if swap == :opening_redone { swapper.click("Undo") }
 
   tab = match place {
@@ -94,12 +75,12 @@ fn swapped(swap: Swap, place: Place, choose_it: fn(BrowserTab)) -> BrowserTab {
   if place == :while_frozen { hand_over(swapper, tab) }
   choose_it(tab)
   match swap {
-    :copy_opened => open_copy(swapper)
+    :copy_opened => open_a_copy(swapper)
     :own_copy_opened => {
-      save_copy(swapper, "own.json")
-      open_copy(swapper, "own.json")
+      save_a_copy(swapper, "own.json")
+      open_a_copy(swapper, "own.json")
     }
-    :sample => return_to_sample(swapper)
+    :sample => return_to_the_sample(swapper)
     :started_over => {
       start_over(swapper)
       add(swapper, "Абай", "11")
@@ -136,8 +117,7 @@ test "nor does a correction that's half typed" {
   set_time_limit(120s)
   tab = swapped(each(Swap.all), each(Place.another_tab, :while_frozen), it => {
     it.click("Files")
-    it.double_click(css(drawer_today))
-    it.type(css("td input:not([type=checkbox])"), "77")
+    type_in_cell(it, css(drawer_today), "77")
   })
 
   tab.press("enter")
@@ -176,8 +156,8 @@ test "a tick stays through any change that leaves its file, in this tab or anoth
       add(changer, "Есіл", "15")
     }
     :corrected => {
-      retype(changer, "Абай", "Шу")
-      retype(changer, "Вагон", "Іле")
+      correct_cell(changer, "Абай", "Шу")
+      correct_cell(changer, "Вагон", "Іле")
     }
     :removed => {
       tick(changer, "Бюджет")
@@ -198,7 +178,7 @@ test "a block of cells doesn't pass to another archive, where Delete would clear
   tab.press("shift+down")
   tab.press("shift+down")
   expect tab.count(css("td[aria-selected=true]")) == 3
-  return_to_sample(tab)
+  return_to_the_sample(tab)
   expect tab.count(css("td[aria-selected=true]")) <= 1
 }
 
@@ -206,7 +186,7 @@ test "replacing an archive with one just like it clears the ticks, and leaves no
   tab = open_tab("/")
   tab.click("Files")
   tick(tab, "Ясауи кесенесі")
-  return_to_sample(tab)
+  return_to_the_sample(tab)
   expect tab.is_disabled("Remove ticked") and tab.is_disabled("Undo")
   expect tab.is_visible("Start your own")
 }
