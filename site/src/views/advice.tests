@@ -6,7 +6,8 @@ import ../rules/alphabet { Alphabet, Letter }
 import ../rules/archive { Archive, Entry }
 import ../rules/edits { Edited }
 import ../rules/examples { archive_of, lines_of }
-import ../rules/plan { Plan, in_small_letters, leads_to }
+import ../rules/label_reader { in_small_letters, leads_to }
+import ../rules/plan { Plan }
 import ../rules/presets { Preset }
 
 with test_tabs
@@ -54,7 +55,7 @@ test "the sheet says how words are filed, in short and separate points" {
   expect tab.count(css(".paper p")) == 0
 }
 
-// What follows gives the label reader of plan.tests only what the sheet says of an alphabet.
+// What follows gives the reader of rules/label_reader.tests only what the sheet says of an alphabet.
 data Printed { letters: List<Letter>, capitals: Map<Char, Char> }
 
 fn printed(tab: BrowserTab, age: Str) -> Printed {

@@ -88,7 +88,7 @@ test "the sheet says how to read the note after a title that several files share
   expect open_small("Print").has_text(css(".paper"), "go by old title, and then by №.")
 }
 
-// The label reader in plan.tests is given the alphabet, so a clerk has to be given all of it too.
+// The label reader is given the alphabet, so a clerk has to be given all of it too.
 test "the alphabet can be read back from each paper that leads to a drawer" {
   set_time_limit(120s)
   var made = archive_of(["Абай 10"], depth: 100)
