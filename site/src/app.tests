@@ -1,6 +1,8 @@
 import test_tabs { BrowserTab, css }
 import ./helpers { open_small, open_with }
+import ./rules/alphabet { Alphabet, Letter }
 import ./rules/archive { Archive, Entry }
+import ./rules/examples { archive_of }
 import ./rules/moving { Moving }
 import ./rules/plan { Plan }
 import ./rules/sample
@@ -85,4 +87,16 @@ test "the largest archive's trips are all printed, though the screen draws only 
   tab.set_printing(true)
   expect tab.has_text(css("#trips-summary"), "Trips: {tab.count(css(".trip"))}.")
   expect tab.count(css(".trip tbody tr:has(td:nth-child(5))")) == 2 * lifted
+}
+
+test "any saved order that couldn't be typed is warned of on the printed labels" {
+  set_time_limit(120s)
+  letter = each(Letter.usual("…"), Letter.usual("l·l"), Letter { small: "w", capital: "ı" })
+  age = each("new", "old")
+  var made = archive_of(["Абай 10"], depth: 100)
+  edit order = if age == "new" { made.new_alphabet } else { made.old_alphabet }
+  order = Alphabet { letters: order.letters + [letter] }
+  tab = open_with(made, "Print")
+  tab.set_printing(true)
+  expect tab.has_text(css("main"), "The labels may mislead until the {age} order is retyped.")
 }

@@ -1,5 +1,5 @@
-import test_tabs { css, open_tab }
-import ./helpers { add, open_small, open_with, plates }
+import test_tabs { css, open_blank_tab, open_tab }
+import ./helpers { add, open_small, open_with, plates, spines }
 import ./rules/archive { Divider }
 import ./rules/examples { archive_of }
 
@@ -64,4 +64,30 @@ test "changes that can't be saved are kept in the page, and saved when there's r
   add(tab, "Іле", "5")
   tab.reload()
   expect tab.count(css(".spine")) == 11
+}
+
+test "the clerk is told if what was saved can't be read" {
+  tab = open_blank_tab()
+  tab.store(:local, "archive", "\{")
+  tab.visit("/")
+  expect tab.is_visible("What this browser had saved can't be read, so this is the sample.")
+}
+
+test "a change is undone, redone and kept after a reload" {
+  tab = open_small()
+  tab.press_in("Divider E", "left")
+  tab.press("ctrl+z")
+  expect spines(tab, 1) == ["Abai", "Aqsu", "Aqtau"] and tab.is_disabled("Undo")
+  tab.click("Redo")
+  tab.reload()
+  expect spines(tab, 1) == ["Abai", "Aqsu"]
+}
+
+test "two tabs follow each other, and neither undoes the other's work" {
+  (first, second) = (open_small(), open_tab("/"))
+  first.press_in("Divider E", "left")
+  second.click("Divider J")
+  second.click("Pin")
+  expect first.is_disabled("Undo")
+  expect first.is_visible("Divider J, pinned") and second.is_visible("Divider Aqt, pinned")
 }

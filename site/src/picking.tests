@@ -138,3 +138,11 @@ test "a row that's selected already becomes the way back when it's picked again"
   tab.press("escape")
   expect whereabouts(tab) == ["Aq 2 files"]
 }
+
+test "nothing is picked after a visit to another screen" {
+  tab = open_small()
+  tab.click("Divider E")
+  tab.click("Files")
+  tab.click("Cabinets")
+  expect picked(tab) == []
+}

@@ -31,7 +31,9 @@ const gap = "0000000001"
 
 // Writes each letter and gap of a title as ten digits, and each number at the width of the longest
 // that a title can hold, so that text order is filing order.
-pub fn in_digits(title: Str, alphabet: Alphabet) -> Text { words_in_digits(title, alphabet).join(gap) }
+pub fn in_digits(title: Str, alphabet: Alphabet) -> Text {
+  words_in_digits(title, alphabet).join(gap)
+}
 
 pub fn words_in_digits(title: Str, alphabet: Alphabet) -> List<Text> {
   small = in_small_letters(title, alphabet)

@@ -1,7 +1,7 @@
 // What the papers say of the order, and of how to read a label.
 import test_tabs { BrowserTab, css }
 import unicode
-import ../helpers { open_with, refilled }
+import ../helpers { open_small, open_with, refilled }
 import ../rules/alphabet { Alphabet, Letter }
 import ../rules/archive { Archive, Entry }
 import ../rules/edits { Edited }
@@ -55,7 +55,63 @@ test "the sheet says how words are filed, in short and separate points" {
   expect tab.count(css(".paper p")) == 0
 }
 
-// What follows gives the reader of rules/label_reader.tests only what the sheet says of an alphabet.
+test "the sheet says how to read a number, and a title that has no letter" {
+  tab = open_small("Print")
+  expect tab.has_text(css(".paper"), "A number counts whole, so Is 2 doesn't cover Is 25.")
+  expect tab.has_text(css(".paper"), "any length go by value, and zeros in front don't count.")
+  expect tab.has_text(css(".paper"), "no letter or number come first, and are all written “…”.")
+}
+
+test "the printed sheet says how to read a shortened label" {
+  tab = open_small("Print")
+  tab.set_printing(true)
+  expect tab.has_text(css(".paper"), "A label that seems to run backward leaves out words")
+  expect tab.has_text(css(".paper"), "the first end's word that's filed nearest before it")
+  expect tab.has_text(css(".paper"), "Read any other label as it stands.")
+}
+
+test "the sheet says how to read the note after a title that several files share" {
+  expect open_small("Print").has_text(css(".paper"), "go by old title, and then by №.")
+}
+
+test "the sheet says that a label's S doesn't take in Sh, where that's a letter of its own" {
+  made =
+    refilled(["Рудный 100", "Семей 100", "Тараз 300", "Шымкент 300"], depth: 400, preset: :acutes)
+  tab = open_with(made, "Print")
+  expect tab.texts(css("#drawer-labels strong")) == ["R – S", "T", "Sh"]
+  expect tab.has_text(css(".paper"), "Each counts whole, so S doesn't cover Sh.")
+}
+
+test "the index tells apart two letters that share a capital" {
+  tab = open_with(refilled(["Кір 300", "Кит 300"], depth: 400, preset: :acutes), "Print")
+  expect tab.texts(css("#drawer-labels strong")) == ["K – Ki", "Kı"]
+  tab.click("Index")
+  expect tab.has_text(css("#new-order"), "H h, I i, I ı, J j")
+}
+
+// The label reader is given the alphabet, so a clerk has to be given all of it too.
+test "the alphabet can be read back from each paper that leads to a drawer" {
+  set_time_limit(120s)
+  var made = archive_of(["Абай 10"], depth: 100)
+  made.use_preset(each(Preset.all))
+  tab = open_with(made, "Print")
+  for paper in ["Drawer labels", "Index"] {
+    tab.click(paper)
+    letters = tab.texts(css("#new-order b")).flat_map(order => {
+      order.split_text(", ").list().map(pair => {
+        (capital, small) = pair.cut(' ')
+        Letter { small: small else "", capital }
+      })
+    })
+
+    expect letters == made.new_alphabet.letters
+    expect tab.has_text(css("#new-order"), "Each counts whole")
+      == letters.any(letter => letter.small.char_count() > 1)
+  }
+}
+
+// What follows gives the reader of rules/label_reader.tests only what the sheet says of an
+// alphabet.
 data Printed { letters: List<Letter>, capitals: Map<Char, Char> }
 
 fn printed(tab: BrowserTab, age: Str) -> Printed {

@@ -1,5 +1,5 @@
 import json
-import test_tabs { BrowserTab, css, open_blank_tab }
+import test_tabs { BrowserTab, css }
 import ../helpers {
   add, choose, enter, open_a_copy, open_small, plates, return_to_the_sample, retype_order, rows,
   save_a_copy, start_over, start_your_own, tick,
@@ -44,13 +44,6 @@ test "a no to the sample leaves the clerk's archive as it is" {
   choose(tab, "Return to the sample…")
   tab.click("Cancel")
   expect tab.count(css(".spine")) == 8 and tab.is_disabled("Undo")
-}
-
-test "the clerk is told if what was saved can't be read" {
-  tab = open_blank_tab()
-  tab.store(:local, "archive", "\{")
-  tab.visit("/")
-  expect tab.is_visible("What this browser had saved can't be read, so this is the sample.")
 }
 
 test "the sample says that it's made up, until it's replaced" {

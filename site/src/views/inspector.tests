@@ -1,7 +1,7 @@
-import test_tabs { BrowserTab, css, open_tab }
+import test_tabs { BrowserTab, css }
 import ../helpers {
   enter, loads, open_small, open_with, picked, plates, refilled, retype_order, small_archive,
-  spines, tabs_of, type_in_cell,
+  tabs_of, type_in_cell,
 }
 import ../rules/archive { Divider, Kind }
 import ../rules/examples { archive_of }
@@ -65,33 +65,6 @@ test "the first divider stays where it is" {
   tab.press_in("Divider A", "right")
   expect picked(tab)[2] == "The archive begins here, so this one can't be moved."
   expect tab.is_disabled("Undo") and tab.count(css(".inspector .buttons")) == 0
-}
-
-test "a change is undone, redone and kept after a reload" {
-  tab = open_small()
-  tab.press_in("Divider E", "left")
-  tab.press("ctrl+z")
-  expect spines(tab, 1) == ["Abai", "Aqsu", "Aqtau"] and tab.is_disabled("Undo")
-  tab.click("Redo")
-  tab.reload()
-  expect spines(tab, 1) == ["Abai", "Aqsu"]
-}
-
-test "two tabs follow each other, and neither undoes the other's work" {
-  (first, second) = (open_small(), open_tab("/"))
-  first.press_in("Divider E", "left")
-  second.click("Divider J")
-  second.click("Pin")
-  expect first.is_disabled("Undo")
-  expect first.is_visible("Divider J, pinned") and second.is_visible("Divider Aqt, pinned")
-}
-
-test "nothing is picked after a visit to another screen" {
-  tab = open_small()
-  tab.click("Divider E")
-  tab.click("Files")
-  tab.click("Cabinets")
-  expect picked(tab) == []
 }
 
 test "a file that's only guessed to stay says so" {

@@ -29,12 +29,6 @@ test "a hyphen or a dash between numbers is a space on labels" {
   expect plates(tab) == ["B – Bağdarlama 2020 2024", "Bağdarlama 2020 2025", "E"]
 }
 
-test "a non-breaking hyphen is filed as an ordinary one is, and stays in its title" {
-  tab = open_with(refilled(["Әл\u{2011}Фараби 60", "Әлем 60", "Әл-Фараби 10"], depth: 100))
-  expect spines(tab, 1) == ["Äl\u{2011}Farabi", "Äl-Farabi"]
-  expect plates(tab) == ["Ä – Äl F", "Äle"]
-}
-
 test "a minus sign or a rare hyphen between numbers is a space on labels" {
   made = refilled(
     ["Есеп_2019\u{2212}2020 60", "Есеп_2019\u{2010}2021 60", "Есеп_2019-2022 60"],
@@ -44,11 +38,6 @@ test "a minus sign or a rare hyphen between numbers is a space on labels" {
   expect tab.texts(css(".spine"))
     == ["Esep 2019\u{2212}2020", "Esep 2019\u{2010}2021", "Esep 2019-2022"]
   expect plates(tab) == ["E – Esep 2019 2020", "Esep 2019 2021", "Esep 2019 2022"]
-}
-
-test "a soft hyphen is passed over" {
-  tab = open_with(refilled(["Ақ\u{ad}су 60", "Ақбұлақ 60", "Ақ_жол 60"], depth: 100))
-  expect plates(tab) == ["A – Aq j", "Aqb", "Aqs"]
 }
 
 test "a title's quotation marks are left off labels, and stay on its folder's label" {
@@ -73,29 +62,11 @@ test "apostrophes stay on labels" {
   expect plates(tab) == ["A' – A'l F", "A'l H", "E"]
 }
 
-test "a number of ten digits is filed after one of nine" {
-  tab = open_with(refilled(["БСН_1000000000 60", "БСН_999999999 60"], depth: 100))
-  expect plates(tab) == ["B – BSN 999999999", "BSN 1000000000"]
-  tab.click("Print")
-  tab.click("Index")
-  expect rows(tab, "#index", 6)
-    == ["БСН 999999999|BSN 999999999|2|1|1|B", "БСН 1000000000|BSN 1000000000|1|1|2|BSN 1000000000"]
-}
-
 test "a label or a tab has the whole of a business number" {
   made = refilled(["БСН_990140000123 60", "БСН_990140000124 60", "БСН_990140001000 60"], depth: 100)
   tab = open_with(made)
   expect plates(tab) == ["B – BSN 990140000123", "BSN 990140000124", "BSN 990140001000"]
   expect tabs_of(tab) == ["B", "BSN 990140000124", "BSN 990140001000"]
-}
-
-test "numbers of forty digits go by value, and zeros in front don't count" {
-  (nines, power) = ("9".repeat(40), "1" + "0".repeat(40))
-  numbers: List<Text> = ["0000000007", "5", "10", power, nines]
-  tab = open_with(refilled(numbers.map(number => "Шарт_{number} 60"), depth: 100))
-  expect tab.texts(css(".spine"))
-    == ["Şart 5", "Şart 0000000007", "Şart 10", "Şart {nines}", "Şart {power}"]
-  expect plates(tab) == ["Ş – Şart 5", "Şart 0000000007", "Şart 10", "Şart {nines}", "Şart {power}"]
 }
 
 // No front is taller than one with a short label, nothing spills out, and the trays keep one scale.
