@@ -48,7 +48,7 @@ test "a break between titles that are spelled alike names the files" {
     == ["A – “Eltai” (Елтай, № 3)", "“Eltai” (Эльтай, № 2) – J"]
 }
 
-test "an old title loses its dashes and quotation marks too" {
+test "an old title on a label loses its dashes and quotation marks" {
   expect written(["«Эльтай»-2", "Елтай_—_2"], [0, 1])
     == ["E – “Eltai 2” (Елтай 2, № 2)", "“Eltai 2” (Эльтай 2, № 1) – “Eltai 2” (Эльтай 2, № 1)"]
 }
@@ -136,7 +136,7 @@ const characters = "аСхИі2" + "_/.,()'’" + common_dashes + soft_hyphen + 
 
 type Few = List<u8> where 1 <= it.size <= 4
 
-test "they do so whatever punctuation or capitals the titles have" (
+test "labels lead to each file, whatever punctuation or capitals the titles have" (
   stem: Few,
   titles: List<(Few, Bool)>,
   preset: Preset,
@@ -157,7 +157,7 @@ test "they do so whatever punctuation or capitals the titles have" (
   expect_true_labels(archive)
 }
 
-test "any mark may stand before, between or after letters and numbers, or alone" {
+test "labels lead to a title with any mark before, between or after its letters, or alone" {
   (preset, mark) = (each(Preset.all), each(characters.char_list()[6..]))
   titles = "* ** *Сх С*х Сх* Сх С_*_х а*'х а'х 2*5 25 3 Е*л Э*л".replace("*", "{mark}")
   var archive = archive_of(titles.words().list().map(title => "{title} 100"))
@@ -179,7 +179,7 @@ test "every dash parts words in both orders, unless the alphabets have it in a l
   expect_true_labels(archive)
 }
 
-test "they do so whatever a clerk has done to the tables, the dividers and the cabinets" (
+test "labels lead to each file, whatever a clerk has done to the tables, dividers and cabinets" (
   edited: Edited,
   dividers: List<(Kind, u8)>,
   drawers_per_cabinet: DrawerCount,

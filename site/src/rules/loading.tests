@@ -1,7 +1,8 @@
 import random
 
-// Follows the trips with plain sums, and holds them to each of the ticket's rules. Returns the
-// number of trips, the drawers that they open between them, and the most that's on the table.
+// Follows the trips with plain sums. None may overload the trolley or a drawer, the last files go
+// together if they fit, and the table is a last resort. Returns the number of trips, the drawers
+// that they open between them, and the most that's on the table.
 fn follow(parcels: [Parcel], depth: Depth, trolley: Trolley) -> (Int, Int, Int) {
   timings = choose(parcels, depth, trolley)
   for at, timing in timings {

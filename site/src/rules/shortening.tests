@@ -20,7 +20,7 @@ test "the second end leaves out the whole words that both ends begin with" {
   expect middle_label("2001, 1|2001, 2|2001, 7|2001, 8") == "2001, 2 – 7"
 }
 
-test "it may take over from any word, and go on for several" {
+test "a second end may take over from any word, and go on for several" {
   before = "Есеп, 2019, 1|Есеп, 2019, 2"
   expect middle_label("{before}|Есеп, 2019, 4|Есеп, 2019, 5") == "Esep, 2019, 2 – 4"
   expect middle_label("{before}|Есеп, 2021, 4|Есеп, 2022") == "Esep, 2019, 2 – 2021"
@@ -29,12 +29,12 @@ test "it may take over from any word, and go on for several" {
   expect middle_label("Іс 5/1|Іс 5/2|Іс 5/5|Іс 5/6") == "Is 5/2 – 5"
 }
 
-test "it may follow the whole of the first end" {
+test "a second end may follow the whole of the first" {
   expect middle_label("Жылдық есе|Жылдық есеп|Жылдық есеп 2004|Жылдық есеп 2005")
     == "Jyldyq esep – 2004"
 }
 
-test "the punctuation after those words goes with them, and zeros in front of a number stay" {
+test "punctuation goes with the words that are left out, and zeros in front of a number stay" {
   expect middle_label("Іс № 8|Іс № 9|Іс № 10|Іс № 11") == "Is № 9 – 10"
   expect middle_label("Іс (8)|Іс (9)|«ІС» — (10)|Іс (11)") == "Is (9 – 10"
   expect middle_label("Іс 07 008|Іс 07 009|Іс 7 010|Іс 7 011") == "Is 07 009 – 010"
@@ -57,7 +57,7 @@ test "a label stays in full if its short form is that of a drawer that runs furt
   expect middle_label("Іс 5/1|Іс 5/2|Іс 7/1|Іс 8/1") == "Is 5/2 – 7"
 }
 
-test "it stays in full if its second end alone would cover its first" {
+test "a label stays in full if its second end alone would cover its first" {
   expect middle_label("Шарт А|Шарт Б|Шарт Ш|Шарт Ы") == "Şart B – Şart Ş"
 }
 
@@ -67,7 +67,7 @@ test "which way a label runs goes by the archive's own alphabet" {
   expect middle_label(titles, preset: :acutes) == "Shart B – T"
 }
 
-test "it never looks as if a number had been cut short" {
+test "a label never looks as if a number had been cut short" {
   expect middle_label("Есеп, 2000|Есеп, 2001|Есеп, 2001, 8|Есеп, 2001, 9")
     == "Esep, 2001 – Esep, 2001, 8"
   expect middle_label("Іс 3, 2000|Іс 3, 2001|Іс 8, 2001|Іс 9") == "Is 3, 2001 – Is 8"

@@ -55,14 +55,14 @@ test "a name keeps the capitals that were typed inside it" {
   expect spelled_with(rows, "нұр-сұлтан") == "nur-sultan"
 }
 
-test "its first letter follows the title's, and a spelling in capitals follows the whole title" {
+test "a name's first letter follows the title's, and a spelling in capitals follows the whole title" {
   rows = ["әл-Фараби=al-Farabi", "ДЖ=DJ", "ш=SH"]
   expect spelled_with(rows, "әл-Фараби") == "al-Farabi"
   expect spelled_with(rows, "Әл-Фараби") == "Al-Farabi"
   expect spelled_with(rows, "Джамбул") == "Djambul" and spelled_with(rows, "Шу") == "Shu"
 }
 
-test "the first letter may come after a mark" {
+test "a name's first letter follows the title's even if it comes after a mark" {
   rows = ["«Нұр Отан»=«nur Otan»", "«ҚазМұнайГаз»=KazMunayGas"]
   expect spelled_with(rows, "«Нұр Отан», «ҚазМұнайГаз»") == "«Nur Otan», KazMunayGas"
 }

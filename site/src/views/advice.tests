@@ -186,7 +186,9 @@ test "the sheet alone leads to each file, whatever letters and capitals its titl
   expect_enough(made)
 }
 
-test "it does so whatever a clerk has done to the tables" (edited: Edited) {
+test "the sheet alone leads to each file, whatever a clerk has done to the tables" (
+  edited: Edited,
+) {
   set_time_limit(120s)
   var made = edited.archive()
   made.add(Entry { title: "Сих Wı", thickness: 100 })

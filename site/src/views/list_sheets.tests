@@ -27,7 +27,7 @@ test "a file that only changes places in its drawer is listed, and a guess is ma
   expect tab.has_text(css(".paper"), "A drawer marked ≈ is a guess")
 }
 
-test "the list says so if nothing moves" {
+test "the moving list says so if nothing moves" {
   tab = open_paper(archive_of(["А 5", "Б 5"], depth: 100), "Moving list")
   expect tab.is_visible("Every file is already where it belongs, so only the labels change.")
 }

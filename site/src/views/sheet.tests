@@ -58,7 +58,7 @@ test "a long title or a long word chops no divider's name in the index" {
   expect rows.any(row => row.cells[..2] == ["а".repeat(200), "a".repeat(200)]) == has_long_word
 }
 
-test "nor does it chop a drawer's name in the moving list" {
+test "a long title or a long word chops no drawer's name in the moving list" {
   set_time_limit(120s)
   (has_long_word, trolley) = (each(false, true), each(none, some(Trolley(600))))
   made = refilled(with_a_long_title(has_long_word), depth: 400, trolley: trolley)

@@ -36,7 +36,7 @@ test "a drawer's label says a series' name once" {
   ])
 }
 
-test "tabs, folder labels and the index still have the name in full" {
+test "tabs, folder labels and the index have a series' name in full" {
   tab = open_with(refilled(in_pairs(years("Жылдық есеп", 6)), depth: 100))
   tabs: List<Text> = ["J", "Jyldyq esep, 2003", "Jyldyq esep, 2005"]
   expect tabs_of(tab) == tabs and spines(tab, 2) == ["Jyldyq esep, 2003", "Jyldyq esep, 2004"]
@@ -48,7 +48,7 @@ test "tabs, folder labels and the index still have the name in full" {
   expect rows(tab, "#index", 6)[3] == "Жылдық есеп, 2004|Jyldyq esep, 2004|4|1|2|Jyldyq esep, 2003"
 }
 
-test "a cabinet's label says it once too" {
+test "a cabinet's label says a series' name once" {
   tab = open_with(refilled(in_pairs(years("Жылдық есеп", 8)), depth: 100, drawers_per_cabinet: 2))
   labels: List<Text> = ["J – Jyldyq esep, 2004", "Jyldyq esep, 2005 – 2008"]
   expect tab.texts(css(".cabinet h3")) == numbered("Cabinet", labels)
@@ -57,20 +57,20 @@ test "a cabinet's label says it once too" {
   expect tab.texts(css("#cabinet-labels strong")) == labels
 }
 
-test "a number is written whole" {
+test "a shortened label has the whole of a number" {
   made = refilled(in_pairs(["Іс 7", "Іс 8", "Іс 9", "Іс 10", "Іс 101", "Іс 102"]), depth: 100)
   tab = open_with(made)
   expect_drawers(tab, ["I – Is 8", "Is 9 – 10", "Is 101 – 102"])
 }
 
-test "capitals and punctuation make no difference" {
+test "a label is shortened though its ends differ in capitals and punctuation" {
   var titles = years("Штат кестесі", 6)
   titles[3] = "ШТАТ КЕСТЕСІ 2004"
   tab = open_with(refilled(in_pairs(titles), depth: 100))
   expect plates(tab)[1] == "Ştat kestesı, 2003 – 2004"
 }
 
-test "part of a word is never left out" {
+test "a label never leaves out part of a word" {
   made = refilled(in_pairs(["Абай", "Ақжар", "Ақкөл", "Ақсай", "Ақсу", "Бюджет"]), depth: 100)
   tab = open_with(made)
   expect_drawers(tab, ["A – Aqj", "Aqk – Aqsa", "Aqsu – B"])

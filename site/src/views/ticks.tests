@@ -113,7 +113,7 @@ test "no tick passes to another file, however that comes by its number" {
   expect tab.is_disabled("Remove ticked")
 }
 
-test "nor does a correction that's half typed" {
+test "no half-typed correction passes to another file, however that comes by its number" {
   set_time_limit(120s)
   tab = swapped(each(Swap.all), each(Place.another_tab, :while_frozen), it => {
     it.click("Files")
@@ -124,7 +124,7 @@ test "nor does a correction that's half typed" {
   expect tab.is_disabled("Undo")
 }
 
-test "nor do the buttons of a picked file" {
+test "a picked file's buttons don't pass to another file, however that comes by its number" {
   set_time_limit(120s)
   tab = swapped(each(Swap.all), each(Place.here, :while_frozen), it => {
     it.click("Cabinets")
