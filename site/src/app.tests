@@ -1,5 +1,5 @@
 import test_tabs { BrowserTab, css }
-import ./helpers { open_small, open_with }
+import ./helpers { loads, open_small, open_with, plates, rows, start_the_example }
 import ./rules/alphabet { Alphabet, Letter }
 import ./rules/archive { Archive, Entry }
 import ./rules/examples { archive_of }
@@ -8,6 +8,27 @@ import ./rules/plan { Plan }
 import ./rules/sample
 
 with test_tabs
+
+test "README.md's example gives the drawers and the papers that it shows" {
+  tab = start_the_example()
+  tab.click("Cabinets")
+  expect tab.texts(css(".overview h2")) == ["4 of 6 files change drawers"]
+  expect plates(tab) == ["A – D", "E – Ş", "V"]
+  expect loads(tab) == ["300 of 400 mm", "290 of 400 mm", "150 of 400 mm"]
+  tab.click("Print")
+  expect tab.texts(css("#drawer-labels strong")) == ["A – D", "E – Ş", "V"]
+  tab.click("Moving list")
+  expect rows(tab, "#take-out", 5)
+    == ["☐|1|Вагон|2|Drawer 3", "☐|2|Дала|3|Drawer 1", "☐|3|Шу|5|Drawer 2", "☐|3|Эльтай|6|Drawer 2"]
+  expect rows(tab, "#put-in", 5) == [
+    "☐|1|Dala|3|Behind Abai (№ 1)",
+    "☐|2|Eltai|6|Behind Eltai (№ 4)",
+    "☐|2|Şu|5|Behind Eltai (№ 6)",
+    "☐|3|Vagon|2|At the front",
+  ]
+  tab.click("Index")
+  expect rows(tab, "#index", 6).last() == "Эльтай|Eltai|6|1|2|E"
+}
 
 test "nothing that's clicked or typed at random makes the page fail" {
   set_time_limit(120s)

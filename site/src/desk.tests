@@ -1,5 +1,5 @@
 import test_tabs { css, open_blank_tab, open_tab }
-import ./helpers { add, open_small, open_with, plates, spines }
+import ./helpers { add, enter, open_small, open_with, plates, spines, start_the_example }
 import ./rules/archive { Divider }
 import ./rules/examples { archive_of }
 
@@ -81,6 +81,20 @@ test "a change is undone, redone and kept after a reload" {
   tab.click("Redo")
   tab.reload()
   expect spines(tab, 1) == ["Abai", "Aqsu"]
+}
+
+test "Undo takes back the last 100 changes, and either shortcut redoes one" {
+  set_time_limit(120s)
+  trolley = "The trolley holds"
+  tab = start_the_example()
+  tab.click("Print")
+  for size in 101..=201 { enter(tab, trolley, "{size}") }
+  for _ in 0..100 { tab.click("Undo") }
+  expect tab.value(trolley) == "101" and tab.is_disabled("Undo")
+  tab.press("ctrl+y")
+  expect tab.value(trolley) == "102"
+  tab.press("ctrl+shift+z")
+  expect tab.value(trolley) == "103"
 }
 
 test "two tabs follow each other, and neither undoes the other's work" {

@@ -95,6 +95,12 @@ pub fn add(tab: BrowserTab, title: Str, thickness: Str, drawer: Str = "") {
   tab.click("Add file")
 }
 
+pub fn add_list(tab: BrowserTab, lines: [Text]) {
+  tab.click("Add a list…")
+  tab.type(css("textarea"), lines.join("\n"))
+  tab.click("Add {lines.size} files")
+}
+
 pub fn tick(tab: BrowserTab, title: Str) { tab.click(in_row(title, role(:checkbox))) }
 
 // Opens a cell of either grid and types in it, but doesn't press Enter.
@@ -148,5 +154,15 @@ pub fn start_your_own() -> BrowserTab {
   tab = test_tabs.open_tab("/")
   tab.click("Start your own")
   tab.click("Remove all")
+  tab
+}
+
+// Begins README.md's example, in drawers of 400 mm with 20% for growth.
+pub fn start_the_example() -> BrowserTab {
+  tab = start_your_own()
+  add_list(tab, [
+    "Абай; 150; 1", "Вагон; 150; 1", "Дала; 150; 2", "Елтай; 70; 2", "Шу; 150; 3", "Эльтай; 70; 3",
+  ])
+
   tab
 }

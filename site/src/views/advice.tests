@@ -1,7 +1,7 @@
 // What the papers say of the order, and of how to read a label.
 import test_tabs { BrowserTab, css }
 import unicode
-import ../helpers { open_small, open_with, refilled }
+import ../helpers { open_small, open_with, plates, refilled, start_the_example }
 import ../rules/alphabet { Alphabet, Letter }
 import ../rules/archive { Archive, Entry }
 import ../rules/edits { Edited }
@@ -108,6 +108,20 @@ test "the alphabet can be read back from each paper that leads to a drawer" {
     expect tab.has_text(css("#new-order"), "Each counts whole")
       == letters.any(letter => letter.small.char_count() > 1)
   }
+}
+
+test "the sheet gives the old order only once a label names an old title" {
+  tab = start_the_example()
+  tab.click("Print")
+  expect not tab.is_visible("The order of old titles")
+  tab.click("Cabinets")
+  tab.click(css("#spine-3"))
+  tab.click("Start a drawer here")
+  expect plates(tab) == ["A – D", "E – “Eltai” (Елтай, № 4)", "“Eltai” (Эльтай, № 6) – Ş", "V"]
+  tab.click("Print")
+  expect tab.is_visible("The order of old titles")
+  expect tab.texts(css("#old-order li"))
+    .has("A letter that the alphabet lacks comes after its last, Я.")
 }
 
 // What follows gives the reader of rules/label_reader.tests only what the sheet says of an

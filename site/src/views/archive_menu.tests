@@ -2,7 +2,7 @@ import json
 import test_tabs { BrowserTab, css }
 import ../helpers {
   add, choose, enter, open_a_copy, open_small, plates, return_to_the_sample, retype_order, rows,
-  save_a_copy, start_over, start_your_own, tick,
+  save_a_copy, start_over, start_the_example, start_your_own, tick,
 }
 import ../rules/alphabet { Alphabet, Letter }
 import ../rules/examples { archive_of }
@@ -44,6 +44,28 @@ test "a no to the sample leaves the clerk's archive as it is" {
   choose(tab, "Return to the sample…")
   tab.click("Cancel")
   expect tab.count(css(".spine")) == 8 and tab.is_disabled("Undo")
+}
+
+// How many files there are, the depth, the alphabet and the trolley.
+fn settings(tab: BrowserTab) -> (Int, Text, List<Text>, Text) {
+  tab.click("Cabinets")
+  (files, depth) = (tab.count(css(".spine")), tab.value("Drawer depth"))
+  alphabet = tab.texts(css(".presets [aria-pressed=true]"))
+  tab.click("Print")
+  (files, depth, alphabet, tab.value("The trolley holds"))
+}
+
+test "returning to the sample resets the files and each setting, as one step for Undo" {
+  tab = start_the_example()
+  tab.click("Cabinets")
+  enter(tab, "Drawer depth", "500")
+  tab.click("2018, with acutes: á ǵ sh")
+  tab.click("Print")
+  enter(tab, "The trolley holds", "600")
+  return_to_the_sample(tab)
+  expect settings(tab) == (137, "400", ["2021"], "")
+  tab.click("Undo")
+  expect settings(tab) == (6, "500", ["2018"], "600")
 }
 
 test "the sample says that it's made up, until it's replaced" {

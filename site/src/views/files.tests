@@ -1,6 +1,7 @@
-import test_tabs { BrowserTab, css, role }
+import test_tabs { BrowserTab, css, in_row, role }
 import ../helpers {
-  add, correct_cell, loads, open_small, open_with, refilled, rows, spines, tick, type_in_cell,
+  add, correct_cell, loads, open_small, open_with, refilled, rows, spines, start_the_example, tick,
+  type_in_cell,
 }
 
 with test_tabs
@@ -46,6 +47,19 @@ test "a cell is corrected in place, unless the file would no longer fit" {
   expect rows(tab, "main", 6)[1] == "7|Ізбасар|45|2|Izbasar|3"
   tab.click("Cabinets")
   expect spines(tab, 3) == ["Izbasar", "Jem"]
+}
+
+test "a pasted block is one step for Undo, and changes nothing if any of its rows is refused" {
+  tab = start_the_example()
+  thicknesses = css("tbody td:nth-child(4)")
+  tab.click(in_row("Эльтай", css("td:nth-child(4)")))
+  tab.paste(css(":focus"), "20\n401")
+  expect tab.is_visible("“Шу” is 401 mm thick, which won't fit in a drawer of 400 mm.")
+  expect tab.texts(thicknesses)[..2] == ["70", "150"]
+  tab.paste(css(":focus"), "20\n30")
+  expect tab.texts(thicknesses)[..2] == ["20", "30"]
+  tab.click("Undo")
+  expect tab.texts(thicknesses)[..2] == ["70", "150"]
 }
 
 test "ticked files are removed together" {

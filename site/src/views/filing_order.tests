@@ -1,6 +1,6 @@
 // The order in which the page files titles, as the cabinets and the index show it.
-import test_tabs { css }
-import ../helpers { open_with, plates, refilled, rows, spines }
+import test_tabs { css, in_row }
+import ../helpers { add_list, open_with, plates, refilled, rows, spines, start_your_own }
 
 with test_tabs
 
@@ -31,4 +31,25 @@ test "numbers of forty digits go by value, and zeros in front don't count" {
   expect tab.texts(css(".spine"))
     == ["Şart 5", "Şart 0000000007", "Şart 10", "Şart {nines}", "Şart {power}"]
   expect plates(tab) == ["Ş – Şart 5", "Şart 0000000007", "Şart 10", "Şart {nines}", "Şart {power}"]
+}
+
+// These are README.md's limits. The I of "Iс жүргізу" is Latin, and "ХІХ" is Cyrillic.
+test "Roman numerals, lookalike letters and missing spaces are filed as they're typed" {
+  tab = start_your_own()
+  add_list(tab, [
+    "V том; 10", "IX том; 10", "Есеп, 2003; 10", "Есеп,2002; 10", "ХІХ ғасыр; 1,200",
+    "Iс жүргізу; 10", "Іс қағаздары; 10", "Ядро; 10",
+  ])
+
+  expect tab.texts(in_row("ХІХ ғасыр", css("td:nth-child(4)"))) == ["2"]
+  tab.click("Cabinets")
+
+  // A spine of 2 mm is too thin to show its title.
+  expect List.filled_by(8, at => tab.name_of(css("#spine-{at}"))) == [
+    "Esep, 2003", "Esep,2002", "HIH ğasyr", "Is jürgızu", "Is qağazdary", "IX tom", "İadro",
+    "V tom",
+  ]
+  tab.click("Print")
+  tab.click("Index")
+  expect tab.texts(css("#index td:nth-child(3)")) == ["3", "4", "5", "7", "8", "6", "2", "1"]
 }

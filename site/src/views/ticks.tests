@@ -1,9 +1,9 @@
 // A tick, an open cell and a picked file each stay with the file that the clerk chose.
 import json
-import test_tabs { BrowserTab, css, open_tab }
+import test_tabs { BrowserTab, css, open_tab, wait }
 import ../helpers {
   add, correct_cell, open_a_copy, open_with, picked, refilled, return_to_the_sample, save_a_copy,
-  start_over, tick, type_in_cell,
+  start_over, start_the_example, tick, type_in_cell,
 }
 import ../rules/examples { archive_of }
 
@@ -38,6 +38,25 @@ test "a tick outlasts a correction and a sort" {
   tab.click(css("th button", text: "Thickness, mm"))
   tab.click("Remove ticked")
   expect titles(tab) == ["Вагон", "Бюджет"]
+}
+
+test "a search finds either title but no thickness, and clears the ticks" {
+  tab = start_the_example()
+  tick(tab, "Абай")
+  expect tab.is_enabled("Remove ticked")
+  tab.type("Search the files", "eltai")
+  wait(1s)
+  expect titles(tab) == ["Эльтай", "Елтай"] and tab.is_disabled("Remove ticked")
+  tab.type("Search the files", "Вагон")
+  wait(1s)
+  expect titles(tab) == ["Вагон"]
+  tab.type("Search the files", "150")
+  wait(1s)
+  expect titles(tab) == []
+  tab.type("Search the files", "")
+  wait(1s)
+  expect titles(tab).size == 6
+  expect tab.count(css("input:checked")) == 0 and tab.is_disabled("Remove ticked")
 }
 
 // Every way in which file № 2 can give way to another of that number, even one that's just like it.
