@@ -1,5 +1,4 @@
 // The archive, which is saved in the browser, and all that follows from it.
-import clock { random_id }
 import storage
 import extra/undo
 import widgets/toasts
@@ -10,6 +9,7 @@ import ./rules/moving { Moving }
 import ./rules/plan { Plan }
 import ./rules/refilling
 import ./rules/sample
+import ./rules/stamps
 import ./rules/trips { Trips }
 
 live example = sample.ministry()
@@ -49,30 +49,24 @@ pub fn rank_of(old_drawer: Int) -> Size {
 // Today's drawers make a rainbow, so the new ones show at a glance how far they've been mixed.
 pub fn hue_of(old_drawer: Int) -> Int { 20 + 340 * rank_of(old_drawer) / max(@old_drawers.size, 1) }
 
-// Every change to the archive comes through here, as one step for Undo.
+// Every change that the clerk makes comes through here, as one step for Undo and Redo to replay.
+// She can't see stamps, so new ones alone are saved but make no step.
 fn adopt(take changed: Archive) {
   if changed == @archive { return }
-  @history.record(@archive)
+  if not stamps.is_only_restamped(changed, @archive) { @history.record(@archive) }
   @store.set(changed)
 }
 
-// It's random, so that no other tab gives the same one.
-fn new_stamp() -> Int { 1 + random_id(1_000_000_000_000_000) }
-
-// The new archive's files are never taken for the old one's, in any tab, even if they're just like
-// them. But then there's nothing to undo.
 pub fn replace_archive(take other: Archive) {
-  other.batches = @archive.batches
-  if other != @archive { @history.record(@archive) }
-  other.stamp_from(1, new_stamp())
-  @store.set(other)
+  stamps.stamp_all(edit other)
+  adopt(other)
 }
 
 // Makes a change as one step, and refills the cabinets if it calls for that.
 pub fn revise<E>(change: fn(edit Archive) fails E) fails E {
   var changed = copy @archive
   change(edit changed)
-  if changed.next_id > @archive.next_id { changed.stamp_from(@archive.next_id, new_stamp()) }
+  stamps.stamp_added(edit changed, @archive)
   if refilling.needs_refill(@archive, changed) { refilling.refill(edit changed) }
   adopt(changed)
 }

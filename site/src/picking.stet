@@ -1,7 +1,8 @@
 // The file or the divider that the clerk is looking at.
 import ./desk
-import ./rules/archive { Identity, Kind }
+import ./rules/archive { Kind }
 import ./rules/arranging { Shift }
+import ./rules/stamps { Identity }
 
 // The folder at a position in the plan, or else the divider in front of it.
 pub data Spot { at: Size, divider: Kind? = none }
@@ -19,7 +20,7 @@ var source = Source {}
 pub var returned_to: (Text, Spot)? = none
 
 live position: Size? = {
-  file = try desk.archive.find((try @picked).0)
+  file = try stamps.find(desk.archive, (try @picked).0)
   desk.plan.folders.find_where(folder => folder.file.id == file.id)
 }
 
@@ -35,7 +36,7 @@ pub fn pick(chosen: Spot, take from: Text? = none) {
 }
 
 fn follow(chosen: Spot) {
-  @picked = (desk.archive.identity(desk.plan.folders[chosen.at].file.id), chosen.divider)
+  @picked = (stamps.identity(desk.archive, desk.plan.folders[chosen.at].file.id), chosen.divider)
   @returned_to = none
 }
 

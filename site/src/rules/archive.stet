@@ -4,6 +4,7 @@ import unicode
 import ./alphabet { Alphabet }
 import ./presets { Preset }
 import ./spelling { Spelling }
+import ./stamps { Batch }
 
 pub const max_files = 5000
 pub const max_title_length = 200
@@ -57,11 +58,6 @@ pub fn files_behind(dividers: [Divider], kind: Kind) -> Set<FileId> {
   ids
 }
 
-// A number is given again after Undo, and in another archive. So files that come in together, from
-// the number `first` on, get a stamp that's never given again. Only the two together name a file.
-pub data Batch is Json { first: FileId, stamp: Int }
-pub data Identity { id: FileId, stamp: Int }
-
 pub type Archive {
   pub readonly files: List<Record> = [],
   pub readonly depth: Depth = 400,
@@ -90,6 +86,10 @@ pub spec fn differ_only_in_dividers(a: Archive, b: Archive) -> Bool {
 
 pub spec fn differ_only_in_spellings(a: Archive, b: Archive) -> Bool {
   identical(a, Archive { ..b, spellings: a.spellings })
+}
+
+pub spec fn differ_only_in_stamps(a: Archive, b: Archive) -> Bool {
+  identical(a, Archive { ..b, batches: a.batches })
 }
 
 pub type Refusal = too_thick(title: Text, thickness: Int, depth: Int) | too_many | gone
@@ -179,32 +179,6 @@ pub fn Archive.start_over(edit self) {
   @files = []
   @dividers = []
   @next_id = 1
-}
-
-// The sample's files have no stamp, and nor have those that an earlier version saved.
-pub fn Archive.identity(self, id: FileId) -> Identity {
-  Identity { id, stamp: @batches.last_where(batch => batch.first <= id)?.stamp else 0 }
-}
-
-pub fn Archive.find(self, wanted: Identity) -> read Record? {
-  claim if result is some(file) { @files.has(file) and @identity(file.id) == wanted }
-  claim if result is none {
-    every file in @files { @identity(file.id) != wanted }
-  }
-
-  if @identity(wanted.id) != wanted { return none }
-  @files.first_where(file => file.id == wanted.id)
-}
-
-pub fn Archive.stamp_from(edit self, first: FileId, stamp: Int) {
-  claim every id: FileId {
-    @identity(id) == if id >= first { Identity { id, stamp } } else { (old self).identity(id) }
-  }
-
-  claim identical(self, Archive { ..old self, batches: @batches })
-
-  @batches.retain(batch => batch.first < first)
-  @batches.push(Batch { first, stamp })
 }
 
 pub fn Archive.set_depth(edit self, depth: Depth) {

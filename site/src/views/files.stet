@@ -5,14 +5,15 @@ import extra/data_table { column }
 import extra/data_table/grid
 import widgets/toasts
 import ../desk
-import ../rules/archive { DrawerNumber, Entry, FileId, Identity, Refusal, Thickness, Title, tidy }
+import ../rules/archive { DrawerNumber, Entry, FileId, Refusal, Thickness, Title, tidy }
+import ../rules/stamps { Identity }
 import ./file_form { FileForm }
 import ./list_dialog { ListDialog }
 import ./steady { Steady }
 
 data Row {
   id: FileId,
-  identity: Identity,
+  stamp: Int,
   title: Title,
   thickness: Thickness,
   drawer_today: DrawerNumber?,
@@ -46,7 +47,7 @@ fn file_rows() -> List<Row> {
     folder = desk.plan.folders[journey.position]
     Row {
       id: folder.file.id,
-      identity: desk.archive.identity(folder.file.id),
+      stamp: stamps.stamp_of(desk.archive, folder.file.id),
       title: folder.file.title,
       thickness: folder.file.thickness,
       drawer_today: folder.file.drawer_today,
@@ -60,10 +61,10 @@ fn file_rows() -> List<Row> {
 pub view FileList() {
   var is_adding_list = false
 
-  // Ticks and the open cell go by a row's id, so that can't be just the file's number.
+  // Ticks and the open cell go by a row's key, so that has the file's stamp as well as its number.
   live table = data_table.table(
     file_rows(),
-    row => "{row.id} {row.identity.stamp}",
+    row => "{row.id} {row.stamp}",
     columns,
     default_sort: "-id",
     is_paged: false,
@@ -97,7 +98,7 @@ pub view FileList() {
       </button>
     </div>
     // A block of cells goes by its place, so the grid begins afresh with each archive.
-    <FileGrid table={@table} key={desk.archive.identity(1).stamp}/>
+    <FileGrid table={@table} key={stamps.archive_stamp(desk.archive)}/>
   </div>
   if @is_adding_list { <ListDialog on.close={@is_adding_list = false}/> }
 }
@@ -134,7 +135,7 @@ fn correct(changes: [grid.Edit<Row>]) {
   var entries = List<(FileId, Entry)>()
   for change in changes {
     (row, edited) = (change.after, change.fields)
-    file = desk.archive.find(row.identity)
+    file = stamps.find(desk.archive, Identity { id: row.id, stamp: row.stamp })
       else return toasts.show(Refusal.gone.message(), kind: :warning)
     title = Title.of(tidy(if edited.has("title") { row.title } else { file.title }))
       else return toasts.show("A file needs a title.", kind: :warning)
