@@ -13,13 +13,13 @@ pub data Flow {
   to_offset: Int = 0,
 }
 
-pub fn flows(plan: Plan, moving: Moving) -> List<Flow> {
+pub fn flows(moving: Moving) -> List<Flow> {
   var sums = Map<(Int, Int), Flow>()
   for journey in moving.journeys {
     edit flow =
       sums.get_or_insert((journey.from, journey.to), Flow { from: journey.from, to: journey.to })
     flow.files += 1
-    flow.thickness += plan.folders[journey.position].file.thickness
+    flow.thickness += journey.thickness
   }
 
   var all = sums.values().sorted_by(flow => (flow.from, flow.to))

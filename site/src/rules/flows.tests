@@ -4,7 +4,7 @@ import ./examples { archive_of }
 fn example() -> Plan { Plan(archive_of(["А 50 1", "Б 45 5", "В 20 5", "Д 10 5"])) }
 
 test "streams are summed, and laid side by side at both ends" {
-  expect flows(example(), Moving(example())) == [
+  expect flows(Moving(example())) == [
     Flow { from: 1, to: 1, files: 1, thickness: 50 },
     Flow { from: 5, to: 1, files: 1, thickness: 45, to_offset: 50 },
     Flow { from: 5, to: 2, files: 2, thickness: 30, from_offset: 45 },

@@ -1,16 +1,20 @@
 // Chooses which files each trip of the trolley takes. It looks no further ahead than one trip.
 import ./archive { Depth, Trolley }
+import ./moving { Journey }
 
-// A file that has to be lifted, or else stays. Drawers and trips are numbered as people count.
-pub data Parcel { thickness: Int, from: Int, to: Int, stays: Bool }
+// A file's journey, with the trip that takes it out of today's drawer and the one that puts it into
+// its own. It's on the table in between. Trips count from 1, and a file that stays has neither.
+pub data Passage { journey: Journey, lifted: Int? = none, placed: Int? = none }
 
-// The trip that takes a file out of today's drawer, and the one that puts it into its own. It's on
-// the table in between. Both are 0 for a file that stays, which is in place before the first trip.
-pub data Timing { lifted: Int = 0, placed: Int = 0 }
+pub fn Passage.is_set_aside(self) -> Bool { @lifted != @placed }
 
-// Gives each parcel its timing.
-pub fn choose(parcels: [Parcel], depth: Depth, trolley: Trolley) -> List<Timing> {
-  var floor = Floor(parcels, depth), timings = List.filled(parcels.size, Timing {}), trip = 0
+// Gives each journey its trips.
+pub fn choose(journeys: [Journey], depth: Depth, trolley: Trolley) -> List<Passage> {
+  claim result.size == journeys.size
+  claim every at, passage in result { passage.journey == journeys[at] }
+
+  var floor = Floor(journeys, depth), trip = 0
+  var passages = journeys.map(journey => Passage { journey })
   while not floor.streams.is_empty() {
     trip += 1
     floor.begin_trip(trolley)
@@ -22,18 +26,18 @@ pub fn choose(parcels: [Parcel], depth: Depth, trolley: Trolley) -> List<Timing>
 
     if floor.cargo.is_empty() { panic("some file can always be moved or set aside") }
     for pick in floor.cargo {
-      edit timing = timings[pick.file.position]
-      if pick.from != on_table { timing.lifted = trip }
-      if not floor.in_hand.has(pick) { timing.placed = trip }
+      edit passage = passages[pick.file.position]
+      if pick.from != on_table { passage.lifted = trip }
+      if not floor.in_hand.has(pick) { passage.placed = trip }
     }
 
     floor.end_trip()
   }
 
-  timings
+  passages
 }
 
-// No drawer has this number, so it stands for the table.
+// A file waits in a drawer or on the table. Drawers count from 1, so this place is free for it.
 const on_table = 0
 
 data Waiting { position: Size, thickness: Int }
@@ -53,13 +57,13 @@ type Floor {
   in_hand: List<Pick> = [],  // The cargo that no drawer has room for yet.
 }
 
-fn Floor.new(parcels: [Parcel], depth: Depth) -> Floor {
-  places = 1 + (parcels.map(parcel => max(parcel.from, parcel.to)).max() else 0)
+fn Floor.new(journeys: [Journey], depth: Depth) -> Floor {
+  places = 1 + (journeys.map(journey => max(journey.from, journey.to)).max() else 0)
   var floor = Floor { room: List.filled(places, Int(depth)), is_open: List.filled(places, false) }
-  for position, parcel in parcels {
-    floor.room[parcel.from] -= parcel.thickness
-    if not parcel.stays {
-      floor.add(Waiting { position, thickness: parcel.thickness }, parcel.from, parcel.to)
+  for position, journey in journeys {
+    floor.room[journey.from] -= journey.thickness
+    if journey.fate != :stays {
+      floor.add(Waiting { position, thickness: journey.thickness }, journey.from, journey.to)
     }
   }
 
@@ -239,7 +243,7 @@ fn Floor.make_room(edit self) -> Bool {
   if lack <= 0 { return false }
 
   var choices = List<(Size, Size, Int)>()
-  for at in @slot(drawer, on_table)..@slot(drawer + 1, on_table) {
+  for at in @slot(drawer, 1)..@slot(drawer + 1, 1) {
     if @streams[at].to == drawer { continue }
     for index, file in reverse @streams[at].files { choices.push((at, index, file.thickness)) }
   }

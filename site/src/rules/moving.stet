@@ -9,7 +9,7 @@ part proofs/moving
 pub type Fate = stays | reshuffled | changes_drawer
 
 // `from` and `to` are drawers' numbers as people count, and `position` is the folder's in the plan.
-pub data Journey { position: Size, from: Int, is_guess: Bool, to: Int, fate: Fate }
+pub data Journey { position: Size, thickness: Int, from: Int, is_guess: Bool, to: Int, fate: Fate }
 
 // `standing` has the folders' positions as they stand today, drawer after drawer.
 pub type Moving {
@@ -36,6 +36,9 @@ pub type Moving {
 pub fn Moving.new(plan: Plan) -> Moving {
   claim result.journeys.size == plan.folders.size
   claim result.old_order == today.old_order(plan.folders)
+  claim every at, journey in result.journeys {
+    journey.thickness == plan.folders[at].file.thickness
+  }
 
   // A journey begins in the file's drawer today, and ends in its drawer in the plan.
   spec found = today.locate(plan.folders, today.old_order(plan.folders), plan.depth)
@@ -60,9 +63,16 @@ pub fn Moving.new(plan: Plan) -> Moving {
   places = today.locate(plan.folders, old_order, plan.depth)
   var journeys = List<Journey>()
   for position, place in places {
-    to = plan.drawer_of(position) + 1
+    (thickness, to) = (plan.folders[position].file.thickness, plan.drawer_of(position) + 1)
     fate: Fate = if place.drawer == to { :reshuffled } else { :changes_drawer }
-    journeys.push(Journey { position, from: place.drawer, is_guess: place.is_guess, to, fate })
+    journeys.push(Journey {
+      position,
+      thickness,
+      from: place.drawer,
+      is_guess: place.is_guess,
+      to,
+      fate,
+    })
   }
 
   var standing = copy old_order

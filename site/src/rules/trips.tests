@@ -47,7 +47,7 @@ fn act_out(plan: Plan, moving: Moving, trips: Trips) -> Int {
       expect last_put < position
       last_put = position
       edit drawer = drawers.get_or_insert(to, [])
-      if trips.goes_behind(passage) is some(neighbor) {
+      if trips.goes_behind(passage.journey, trip.number) is some(neighbor) {
         expect to_stay.has(neighbor)
         drawer.insert(1 + (drawer.find(neighbor) else panic("no neighbor")), position)
       } else {
@@ -141,7 +141,8 @@ test "a proposal that overloads the trolley or a drawer, or leaves a file behind
   (trips, _) = acted_out(archive_of(["Вагон 60 1", "Дала 60 2"]), 120)
   expect are_safe(trips.passages, trips.all, 100, 120)
   expect not are_safe(trips.passages, trips.all, 100, 119)
-  for (lifted, placed) in [(2, 2), (0, 0), (2, 1)] {
+  slips: List<(Int?, Int?)> = [(2, 2), (none, none), (1, none), (none, 1), (0, 0), (2, 1)]
+  for (lifted, placed) in slips {
     var passages = copy trips.passages
     (passages[0].lifted, passages[0].placed) = (lifted, placed)
     expect not are_safe(passages, trips.all, 100, 120)

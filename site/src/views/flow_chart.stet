@@ -36,7 +36,7 @@ fn is_lit(flow: Flow) -> Bool {
 }
 
 pub view FlowChart() {
-  live streams = flows.flows(desk.plan, desk.moving)
+  live streams = flows.flows(desk.moving)
 
   <figure
     class="chart"

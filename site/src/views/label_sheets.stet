@@ -70,15 +70,14 @@ pub view FolderLabels() {
   </ul>
 }
 
-// Trips count from 1, so 0 is for a file that's in none.
-view FolderLabel(journey: Journey, trip: Int = 0) {
+view FolderLabel(journey: Journey, trip: Int? = none) {
   folder = desk.plan.folders[journey.position]
 
   <li>
     <strong>{folder.new_title}</strong>
     <small>
       "{folder.file.title} · № {folder.file.id} · drawer {journey.to}"
-      if trip > 0 { " · trip {trip}" }
+      if trip is some(number) { " · trip {number}" }
     </small>
   </li>
 }

@@ -2,8 +2,9 @@
 import fields
 import extra/data_table { Column }
 import ../desk
+import ../rules/loading { Passage }
 import ../rules/moving { Journey }
-import ../rules/trips { Passage, Trip, Trips }
+import ../rules/trips { Trip, Trips }
 import ./order_note { NewOrder }
 import ./sheet { Sheet }
 
@@ -134,9 +135,12 @@ fn taking_out_during(trip: Trip, passage: Passage) -> Step {
 }
 
 fn putting_in_during(trips: Trips, trip: Trip, passage: Passage) -> Step {
-  step = putting_in(passage.journey, trips.goes_behind(passage))
-  if passage.placed == trip.number { return step }
-  Step { ..step, drawer: "The table", then: "Set aside until trip {passage.placed}" }
+  step = putting_in(passage.journey, trips.goes_behind(passage.journey, trip.number))
+  if passage.placed is some(placed) and placed > trip.number {
+    Step { ..step, drawer: "The table", then: "Set aside until trip {placed}" }
+  } else {
+    step
+  }
 }
 
 fn finishing(trip: Trip) -> Text {
@@ -205,8 +209,8 @@ const index_columns = [
 ]
 
 fn trips_of(passage: Passage) -> Text {
-  if passage.journey.fate == :stays { return "" }
-  if passage.is_set_aside() { "{passage.lifted} and {passage.placed}" } else { "{passage.placed}" }
+  (some(lifted), some(placed)) = (passage.lifted, passage.placed) else return ""
+  if passage.is_set_aside() { "{lifted} and {placed}" } else { "{placed}" }
 }
 
 fn index_entry(at: Size) -> Entry {
