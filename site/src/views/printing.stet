@@ -3,8 +3,9 @@ import icons { Icon }
 import widgets/toasts
 import ../desk
 import ../rules/archive { Trolley }
+import ./index_sheet { Index }
 import ./label_sheets { DrawerLabels, FolderLabels }
-import ./list_sheets { Index, MovingList }
+import ./moving_list { MovingList }
 
 table Paper     | title: Str      | purpose: Str {
   drawer_labels | "Drawer labels" | "For the cabinets, the drawers and the dividers' tabs."

@@ -1,7 +1,12 @@
 // A table that's printed with its words whole, wherever the sheet has room for them.
 import fields
-import extra/data_table
+import extra/data_table { Column }
 import ../rules/fitting { Fit, Piece }
+
+// Each printed list has one right order, so no column sorts.
+pub fn column(field: Str, label: Str, width: data_table.Width? = none) -> Column {
+  data_table.column(field, label, sortable: false, width: width)
+}
 
 pub view Sheet<T: fields.Fields + Owned + Copy>(
   id: HtmlName,

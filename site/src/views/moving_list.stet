@@ -1,17 +1,11 @@
-// The moving list and the index.
+// The moving list, which says what to take out of each drawer and where to put it.
 import fields
-import extra/data_table { Column }
+import extra/data_table
 import ../desk
 import ../rules/loading { Passage }
 import ../rules/moving { Journey }
 import ../rules/trips { Trip, Trips }
-import ./order_note { NewOrder }
-import ./sheet { Sheet }
-
-// Each list has one right order, so no column sorts.
-fn column(field: Str, label: Str, width: data_table.Width? = none) -> Column {
-  data_table.column(field, label, sortable: false, width: width)
-}
+import ./sheet { Sheet, column }
 
 fn drawer_today(journey: Journey) -> Text {
   "{if journey.is_guess { "≈ " } else { "" }}{journey.from}"
@@ -147,18 +141,17 @@ fn finishing(trip: Trip) -> Text {
   used = trip.finishes.filter(drawer => drawer <= desk.plan.drawers.size)
   unused = trip.finishes.filter(drawer => drawer > desk.plan.drawers.size)
   var sentences = List<Text>()
-  if not used.is_empty() { sentences.push("This trip finishes drawer{numbered(used)}.") }
-  if not unused.is_empty() {
-    sentences.push("Drawer{numbered(unused)} {if unused.size == 1 { "is" } else { "are" }} empty.")
-  }
-
+  if used.size == 1 { sentences.push("This trip finishes drawer {used[0]}.") }
+  if used.size > 1 { sentences.push("This trip finishes drawers {listed(used)}.") }
+  if unused.size == 1 { sentences.push("Drawer {unused[0]} is empty.") }
+  if unused.size > 1 { sentences.push("Drawers {listed(unused)} are empty.") }
   if sentences.is_empty() { "This trip finishes no drawer." } else { sentences.join(" ") }
 }
 
-// What follows the word "drawer", as in "drawers 2, 3 and 4".
-fn numbered(drawers: [Int]) -> Text {
-  (others, last) = (drawers[..drawers.size - 1], drawers[drawers.size - 1])
-  if others.is_empty() { " {last}" } else { "s {others.map(it => "{it}").join(", ")} and {last}" }
+// Two or more numbers, as in "2, 3 and 4".
+fn listed(numbers: [Int]) -> Text {
+  (others, last) = (numbers[..numbers.size - 1], numbers[numbers.size - 1])
+  "{others.map(it => "{it}").join(", ")} and {last}"
 }
 
 // If such a guess is wrong, the file is never moved, and no line of the list shows it.
@@ -184,59 +177,4 @@ view Steps(id: HtmlName, label: Str, steps: List<Step>, headings: (Str, Str, Str
   live table = data_table.table(steps, step => "{step.number}", @columns, is_paged: false)
 
   <Sheet id={id} label={label} table={@table}/>
-}
-
-data Entry {
-  old_title: Text,
-  new_title: Text,
-  number: Int,
-  cabinet: Int,
-  drawer: Int,
-  divider: Text,
-  trip: Text,
-}
-
-Entry is fields.Fields
-
-const index_columns = [
-  column("old_title", "Old title"),
-  column("new_title", "New title"),
-  column("number", "№", width: 56),
-  column("cabinet", "Cabinet", width: 72),
-  column("drawer", "Drawer", width: 72),
-  column("divider", "Divider"),
-  column("trip", "Trip", width: 64),
-]
-
-fn trips_of(passage: Passage) -> Text {
-  (some(lifted), some(placed)) = (passage.lifted, passage.placed) else return ""
-  if passage.is_set_aside() { "{lifted} and {placed}" } else { "{placed}" }
-}
-
-fn index_entry(at: Size) -> Entry {
-  (folder, drawer) = (desk.plan.folders[at], desk.plan.drawer_of(at))
-  Entry {
-    old_title: folder.file.title,
-    new_title: folder.new_title,
-    number: folder.file.id,
-    cabinet: desk.plan.cabinet_of(drawer) + 1,
-    drawer: drawer + 1,
-    divider: desk.plan.tab_before(at),
-    trip: if desk.trips is some(trips) { trips_of(trips.passages[at]) } else { "" },
-  }
-}
-
-pub view Index() {
-  live entries = desk.moving.old_order.map(index_entry)
-  live columns = index_columns.filter(it => it.field != "trip" or desk.trips is not none)
-  live table = data_table.table(@entries, entry => "{entry.number}", @columns, is_paged: false)
-
-  <p>
-    "Look a file up by its old title, in the order of the old alphabet."
-    if desk.trips is not none {
-      " A file with no trip stays where it is. One with two is on the table between them."
-    }
-  </p>
-  <NewOrder/>
-  <Sheet id="index" label="Index" table={@table}/>
 }
