@@ -6,7 +6,7 @@ import widgets/tabs
 import widgets/toasts
 import widgets/tooltips
 import ./desk
-import ./rules/alphabet { Alphabet }
+import ./rules/alphabet { Age }
 import ./rules/archive { Archive }
 import ./screens { Screen }
 import ./views/alphabets { Alphabets }
@@ -56,8 +56,7 @@ view Page() {
           if desk.is_sample { "the sample." } else { "an older archive." }
         </p>
       }
-      <OrderWarning age="new" alphabet={desk.archive.new_alphabet}/>
-      <OrderWarning age="old" alphabet={desk.archive.old_alphabet}/>
+      for age in Age.all { <OrderWarning age={age}/> }
       <tabs.Panel id="screens">
         match screens.current {
           :cabinets => <PlanScreen/>
@@ -74,11 +73,13 @@ view Page() {
 }
 
 // Such an archive is still opened, so that no work is lost.
-view OrderWarning(age: Str, alphabet: Alphabet) {
-  mistake = alphabet.mistake() else return
+view OrderWarning(age: Age) {
+  live alphabet = desk.archive.alphabet(age)
+
+  mistake = @alphabet.mistake() else return
 
   <p class="alert warning" role="alert">
-    "The labels may mislead until the {age} order is retyped. {mistake.message()}"
+    "The labels may mislead until the {age.word} order is retyped. {mistake.message()}"
   </p>
 }
 

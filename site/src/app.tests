@@ -113,11 +113,11 @@ test "the largest archive's trips are all printed, though the screen draws only 
 test "any saved order that couldn't be typed is warned of on the printed labels" {
   set_time_limit(120s)
   letter = each(Letter.usual("…"), Letter.usual("l·l"), Letter { small: "w", capital: "ı" })
-  age = each("new", "old")
+  age = each(Age.all)
   var made = archive_of(["Абай 10"], depth: 100)
-  edit order = if age == "new" { made.new_alphabet } else { made.old_alphabet }
+  edit order = if age == :new { made.new_alphabet } else { made.old_alphabet }
   order = Alphabet { letters: order.letters + [letter] }
   tab = open_with(made, "Print")
   tab.set_printing(true)
-  expect tab.has_text(css("main"), "The labels may mislead until the {age} order is retyped.")
+  expect tab.has_text(css("main"), "The labels may mislead until the {age.word} order is retyped.")
 }

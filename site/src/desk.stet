@@ -2,6 +2,7 @@
 import storage
 import extra/undo
 import widgets/toasts
+import ./rules/alphabet { Age }
 import ./rules/archive { Archive, FileId, Kind, differ_only_in_dividers }
 import ./rules/arranging { Shift }
 import ./rules/flows
@@ -11,6 +12,7 @@ import ./rules/refilling
 import ./rules/sample
 import ./rules/stamps
 import ./rules/trips { Trips }
+import ./rules/writing { Writing }
 
 live example = sample.ministry()
 
@@ -40,6 +42,8 @@ pub live is_sample = @archive.files == @example.files
 pub live pin_count = @archive.dividers.count(divider => divider.is_pinned)
 
 pub live old_drawers = flows.old_drawers(@plan, @moving)
+
+pub fn writing(age: Age) -> Writing { Writing(age, @archive, @plan) }
 
 // Where one of today's drawers comes among them, since their numbers may have gaps.
 pub fn rank_of(old_drawer: Int) -> Size {

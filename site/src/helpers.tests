@@ -2,6 +2,7 @@
 // to have no dividers and no room for growth, and gives the drawers' depth either way.
 import json
 import test_tabs { BrowserTab, css, in_row, open_blank_tab, role }
+import ./rules/alphabet { Age }
 import ./rules/archive { Archive, Depth, DrawerCount, Trolley }
 import ./rules/examples { archive_of }
 import ./rules/presets { Preset }
@@ -115,9 +116,9 @@ pub fn correct_cell(tab: BrowserTab, before: Str, after: Str) {
   tab.press("enter")
 }
 
-// Replaces the "new" or the "old" order, on the Alphabets screen.
-pub fn retype_order(tab: BrowserTab, age: Str, letters: Str) {
-  tab.click("Retype the {age} order")
+// Replaces an order, on the Alphabets screen.
+pub fn retype_order(tab: BrowserTab, age: Age, letters: Str) {
+  tab.click("Retype the {age.word} order")
   tab.type(css("textarea"), letters)
   tab.click("Use this order")
 }

@@ -10,6 +10,12 @@ pub data Letter is Json { key small: Text, capital: Text }
 pub data Alphabet is Json { letters: List<Letter> }
   where Set.of(letters.map(letter => letter.small)).size == letters.size
 
+// An archive has two alphabets: the one that it's to be filed by, and today's.
+pub table Age | word: Literal {
+  new         | "new"
+  old         | "old"
+}
+
 // Labels use these for a range, an exact title, a title with no letters, and to part two letters.
 // If one were a letter too, a label could be read in two ways.
 const label_marks = ['–', '“', '…', '·']

@@ -1,7 +1,7 @@
 // All that the clerk enters. Everything else on the page is worked out from an Archive.
 import json { Json }
 import unicode
-import ./alphabet { Alphabet }
+import ./alphabet { Age, Alphabet }
 import ./presets { Preset }
 import ./spelling { Spelling }
 import ./stamps { Batch }
@@ -112,6 +112,10 @@ pub fn Archive.new() -> Archive {
     new_alphabet: Preset.umlauts.alphabet(),
     spellings: Preset.umlauts.spellings(),
   }
+}
+
+pub fn Archive.alphabet(self, age: Age) -> edit Alphabet {
+  if age == :new { @new_alphabet } else { @old_alphabet }
 }
 
 pub fn Archive.use_preset(edit self, preset: Preset) {

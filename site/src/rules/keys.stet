@@ -26,12 +26,12 @@ pub fn is_length(rank: Int) -> Bool { first_length <= rank < first_letter }
 pub data Symbol { rank: Rank, end: Size }
 
 // An alphabet that's been made ready to read titles.
-pub type Order { casing: Casing, letters: Matcher, first_stranger: Rank }
+pub type Order { casing: Casing, letters: Matcher, first_lacking: Rank }
 
 pub fn Order.new(alphabet: Alphabet) -> Order {
   casing = Casing(alphabet)
   letters = Matcher(alphabet.letters.map(letter => casing.fold(letter.small)))
-  Order { casing, letters, first_stranger: first_letter + alphabet.letters.size }
+  Order { casing, letters, first_lacking: first_letter + alphabet.letters.size }
 }
 
 pub fn Order.symbols(self, title: Str) -> List<Symbol> {
@@ -68,7 +68,7 @@ fn Order.next_symbol(self, text: [Char]) -> (Rank?, Size) {
     return (first_length + without_leading_zeros(text[..digits]).size, digits)
   }
 
-  if unicode.is_letter(text[0]) { return (@first_stranger + Int(text[0]), 1) }
+  if unicode.is_letter(text[0]) { return (@first_lacking + Int(text[0]), 1) }
   (none, 0)
 }
 
@@ -137,10 +137,10 @@ const soft_hyphen = '\u{ad}'
 fn is_quotation_mark(char: Char) -> Bool { char is '«' | '»' | '“' | '”' | '„' | '"' }
 
 // The letters of a title that the alphabet has no place for, in their small forms.
-pub fn Order.strangers(self, title: Str) -> List<Char> {
+pub fn Order.lacking(self, title: Str) -> List<Char> {
   @ranks(title)
-    .filter(rank => rank >= @first_stranger)
-    .filter_map(rank => Char.of(u32(rank - @first_stranger)))
+    .filter(rank => rank >= @first_lacking)
+    .filter_map(rank => Char.of(u32(rank - @first_lacking)))
 }
 
 pub const end_of_titles = -1

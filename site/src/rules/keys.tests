@@ -25,7 +25,7 @@ test "numbers come before letters, in the order of their values" {
 
 test "letters that the alphabet lacks come last, and are reported" {
   expect filed("z", ["b", "z", "a"]) == ["z", "a", "b"]
-  expect Order(Alphabet.read("z sh")).strangers("Shz, 12 Ws") == ['w', 's']
+  expect Order(Alphabet.read("z sh")).lacking("Shz, 12 Ws") == ['w', 's']
 }
 
 test "each symbol knows where it ends in its title" {

@@ -4,7 +4,7 @@ test "a preset spells every Cyrillic letter with letters of its own alphabet" {
   preset = each(Preset.all)
   speller = Speller(preset.spellings(), cyrillic(), preset.alphabet())
   every_letter = cyrillic_letters.replace(" ", "")
-  expect keys.Order(preset.alphabet()).strangers(speller.respell(every_letter)) == []
+  expect keys.Order(preset.alphabet()).lacking(speller.respell(every_letter)) == []
 }
 
 expect cyrillic().letters.size == 42

@@ -1,7 +1,7 @@
 // All that someone with only the sheet of drawer labels needs to know to find a file.
 import ../desk
 import ../rules/keys
-import ./order_note { NewOrder, OldOrder }
+import ./order_note { OrderNote }
 
 pub view Advice() {
   // Each drawer has a divider at its front, so a label names an old title only if a tab does.
@@ -9,7 +9,7 @@ pub view Advice() {
     desk.plan.sections.any(section => section.label.from.has(keys.end_of_titles))
 
   <h3>"The order of new titles"</h3>
-  <NewOrder/>
+  <OrderNote age={:new}/>
   <ul class="points">
     <li>"Filing is word by word, so Aq jol comes before Aqbulaq. Capitals make no difference."</li>
     <li>"A space, a slash or a dash of any kind parts words."</li>
@@ -35,7 +35,7 @@ pub view Advice() {
   </ul>
   if @names_old_titles {
     <h3>"The order of old titles"</h3>
-    <OldOrder/>
+    <OrderNote age={:old}/>
   }
   <h3>"Shortened labels"</h3>
   <ul class="points">

@@ -2,7 +2,7 @@
 import test_tabs { BrowserTab, css }
 import unicode
 import ../helpers { open_small, open_with, plates, refilled, start_the_example }
-import ../rules/alphabet { Alphabet, Letter }
+import ../rules/alphabet { Age, Alphabet, Letter }
 import ../rules/archive { Archive, Entry }
 import ../rules/edits { Edited }
 import ../rules/examples { archive_of, lines_of }
@@ -12,11 +12,11 @@ import ../rules/presets { Preset }
 
 with test_tabs
 
-const with_strangers: List<Text> = ["Абай", "Бюджет", "Зайсан", "XX_ғасыр", "COVID-19", "Web-сайт"]
+const with_lacking: List<Text> = ["Абай", "Бюджет", "Зайсан", "XX_ғасыр", "COVID-19", "Web-сайт"]
 
 test "the sheet and the index say where the letters go that the alphabet lacks" {
   has_any = each(true, false)
-  titles = if has_any { with_strangers[..] } else { with_strangers[..3] }
+  titles = if has_any { with_lacking[..] } else { with_lacking[..3] }
   tab = open_with(refilled(lines_of(titles, 40), depth: 100), "Print")
   if has_any {
     expect tab.texts(css("#drawer-labels strong")) == ["A – B", "Z – C", "W – X"]
@@ -33,7 +33,7 @@ test "the sheet and the index say where the letters go that the alphabet lacks" 
 
 test "the sheet says how a shared capital is filed, only if there is one" {
   preset = each(Preset.all)
-  tab = open_with(refilled(lines_of(with_strangers, 40), depth: 100, preset: preset), "Print")
+  tab = open_with(refilled(lines_of(with_lacking, 40), depth: 100, preset: preset), "Print")
   expect tab.has_text(css(".paper"), "A capital I is filed as i.") == (preset == :acutes)
   expect tab.has_text(css(".paper"), "is filed as") == (preset == :acutes)
 }
@@ -128,10 +128,11 @@ test "the sheet gives the old order only once a label names an old title" {
 // alphabet.
 data Printed { letters: List<Letter>, capitals: Map<Char, Char> }
 
-fn printed(tab: BrowserTab, age: Str) -> Printed {
-  pairs = tab.texts(css("#{age}-order b span")).map(pair => pair.words().list().map(it => Text(it)))
+fn printed(tab: BrowserTab, age: Age) -> Printed {
+  pairs =
+    tab.texts(css("#{age.word}-order b span")).map(pair => pair.words().list().map(it => Text(it)))
   var capitals = Map<Char, Char>()
-  for point in tab.texts(css("#{age}-order li")) {
+  for point in tab.texts(css("#{age.word}-order li")) {
     ["A", "capital", capital, "is", "filed", "as", small] = point.words().list() else continue
     capitals[capital.char_list()[0]] = small.char_list()[0]
   }
@@ -170,7 +171,7 @@ fn expect_legible(title: Str, sheet: Printed) {
 
 fn expect_enough(made: Archive) {
   tab = open_with(made, "Print")
-  (new, older) = (printed(tab, "new"), printed(tab, "old"))
+  (new, older) = (printed(tab, :new), printed(tab, :old))
   var known = Archive()
   known.new_alphabet = Alphabet { letters: new.letters }
   known.old_alphabet = Alphabet { letters: older.letters }

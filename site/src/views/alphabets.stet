@@ -1,5 +1,5 @@
 // The screen on which the clerk says how titles are respelled, and how they're ordered.
-import ../desk
+import ../rules/alphabet { Age }
 import ./letter_order { LetterOrder }
 import ./preset_buttons { Presets }
 import ./spellings { Spellings }
@@ -17,18 +17,7 @@ pub view Alphabets() {
   <div class="tables">
     <Spellings/>
     <div class="stack">
-      <LetterOrder
-        age="new"
-        alphabet={desk.archive.new_alphabet}
-        titles={desk.plan.folders.map(folder => folder.new_title)}
-        on.change={desk.revise(it => it.new_alphabet = copy value)}
-      />
-      <LetterOrder
-        age="old"
-        alphabet={desk.archive.old_alphabet}
-        titles={desk.archive.files.map(file => Text(file.title))}
-        on.change={desk.revise(it => it.old_alphabet = copy value)}
-      />
+      for age in Age.all { <LetterOrder age={age}/> }
     </div>
   </div>
 }

@@ -47,7 +47,7 @@ test "a letter with no spelling is filed last and pointed out, until it's given 
   tab.click("Remove the spelling of а")
   expect new_order(tab) == "Eltаi Eltаi Hromtаu Jem Zаisаn Аbаi Аqsu Аqtаu"
   tab.click("Add а (7 titles)")
-  expect tab.count(css(".strangers")) == 0
+  expect tab.count(css(".lacking")) == 0
   expect tab.texts(css("#letters-new .letter")).last() == "А а"
 }
 
@@ -59,19 +59,19 @@ test "a letter is dragged to another place in the order" {
 
 test "the order is retyped, and a mistake in it changes nothing" {
   tab = open_small("Alphabets")
-  retype_order(tab, "new", "z j z")
+  retype_order(tab, :new, "z j z")
   expect tab.texts(role(:alert))
     == ["“z” is there twice. Give each letter once, in its small form."]
   tab.click("Cancel")
   expect tab.is_disabled("Undo")
-  retype_order(tab, "new", "z j h e a t s q b")
+  retype_order(tab, :new, "z j h e a t s q b")
   expect new_order(tab) == "Zaisan Jem Hromtau Eltai Eltai Aqtau Aqsu Abai"
 }
 
 test "the printed labels and the index follow the clerk's own spelling and order" {
   tab = open_small("Alphabets")
   add_spelling(tab, "же", "zhe")
-  retype_order(tab, "new", "zh z h e a t s q b")
+  retype_order(tab, :new, "zh z h e a t s q b")
   tab.click("Print")
   expect tab.texts(css("#cabinet-labels strong")) == ["Zh – E", "A"]
   expect tab.texts(css("#drawer-labels strong")) == ["Zh – Z", "H – E", "A"]
@@ -81,14 +81,14 @@ test "the printed labels and the index follow the clerk's own spelling and order
 
 test "a dash that's typed for a range of letters is refused, since labels have a use for it" {
   tab = open_small("Alphabets")
-  retype_order(tab, "new", "a – z")
+  retype_order(tab, :new, "a – z")
   expect tab.texts(role(:alert))
     == ["The mark – has its own meaning on labels, so it can't be in a letter."]
 }
 
 test "the old order is that of the index, and decides between namesakes" {
   tab = open_small("Alphabets")
-  retype_order(tab, "old", "э х з ж е а б қ с т")
+  retype_order(tab, :old, "э х з ж е а б қ с т")
   tab.click("Print")
   tab.click("Index")
   expect tab.texts(css("#index td:first-child"))[..3] == ["Эльтай", "Хромтау", "Зайсан"]

@@ -129,7 +129,7 @@ test "a copy whose alphabet makes the labels mislead is opened with a warning, u
   ]
 
   tab.click("Alphabets")
-  retype_order(tab, "new", "a b")
+  retype_order(tab, :new, "a b")
   expect tab.texts(css(".alert")) == []
 }
 

@@ -3,7 +3,7 @@ import fields
 import extra/data_table
 import ../desk
 import ../rules/loading { Passage }
-import ./order_note { NewOrder }
+import ./order_note { OrderNote }
 import ./sheet { Sheet, column }
 
 data Row {
@@ -57,6 +57,6 @@ pub view Index() {
       " A file with no trip stays where it is. One with two is on the table between them."
     }
   </p>
-  <NewOrder/>
+  <OrderNote age={:new}/>
   <Sheet id="index" label="Index" table={@table}/>
 }

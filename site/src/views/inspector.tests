@@ -81,7 +81,7 @@ test "a pinned divider whose file has come to be first can be unpinned by itself
   }
 
   tab.click("Alphabets")
-  retype_order(tab, "new", "e a h j z")
+  retype_order(tab, :new, "e a h j z")
   tab.click("Cabinets")
   tab.click("Divider E, pinned")
   expect tab.texts(css(".inspector .buttons button")) == ["Unpin"]

@@ -10,7 +10,7 @@
 
 .letter { font: 1.1rem var(--font-heading); white-space: nowrap }
 
-.strangers { padding: 0.6rem 0.8rem; border-left: 4px solid var(--brass); background: var(--desk) }
-.strangers p { margin: 0 0 0.4rem }
+.lacking { padding: 0.6rem 0.8rem; border-left: 4px solid var(--brass); background: var(--desk) }
+.lacking p { margin: 0 0 0.4rem }
 
 textarea { font: 1.2rem/1.6 var(--font-heading); word-spacing: 0.3em }

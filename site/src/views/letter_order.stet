@@ -2,42 +2,51 @@
 import icons { Icon }
 import extra/sortable { Sortable }
 import widgets/dialog
-import ../rules/alphabet { Alphabet, Letter }
-import ../rules/tables
+import ../desk
+import ../rules/alphabet { Age, Alphabet, Letter }
 
-// `age` is "new" or "old", and `titles` are those that this alphabet has to sort.
-pub view LetterOrder(age: Str, alphabet: Alphabet, titles: [Text], on.change: Alphabet) {
+fn change_order(age: Age, alphabet: Alphabet) {
+  desk.revise(it => it.alphabet(age) = copy alphabet)
+}
+
+pub view LetterOrder(age: Age) {
   var is_retyping = false
-  live strangers = tables.strangers(alphabet, titles)
+  live writing = desk.writing(age)
+  live letters = @writing.alphabet.letters
+  live lacking = @writing.lacking()
 
   fn move_letter(move: sortable.Move<Text>) {
-    var letters = copy alphabet.letters
-    move.apply(edit letters, letter => letter.small)
-    on.change(Alphabet { letters })
+    var moved = copy @letters
+    move.apply(edit moved, letter => letter.small)
+    change_order(age, Alphabet { letters: moved })
   }
 
   fn add_letter(text: Str) {
     letter = Letter.usual(text)
-    if alphabet.letters.all(other => other.small != letter.small) {
-      on.change(Alphabet { letters: alphabet.letters + [letter] })
+    if @letters.all(other => other.small != letter.small) {
+      change_order(age, Alphabet { letters: @letters + [letter] })
     }
   }
 
-  <section class="panel stack" id="letters-{age}">
+  <section class="panel stack" id="letters-{age.word}">
     <header class="row">
       <h3>
-        "The {age} order " <small>{alphabet.letters.size.with_noun("letter", "letters")}</small>
+        "The {age.word} order " <small>{@letters.size.with_noun("letter", "letters")}</small>
       </h3>
-      <button class="small end" aria-label="Retype the {age} order" on.click={@is_retyping = true}>
+      <button
+        class="small end"
+        aria-label="Retype the {age.word} order"
+        on.click={@is_retyping = true}
+      >
         <Icon name={icons.pencil}/>"Retype"
       </button>
     </header>
     <Sortable
       class="letters"
-      items={alphabet.letters}
+      items={@letters}
       id={letter => letter.small}
       name={letter => letter.small}
-      label="The {age} order"
+      label="The {age.word} order"
       flow={:across}
       on.move={move_letter(value)}
     >
@@ -45,15 +54,15 @@ pub view LetterOrder(age: Str, alphabet: Alphabet, titles: [Text], on.change: Al
         <span class="letter">"{letter.capital} {letter.small}"</span>
       }
     </Sortable>
-    if not @strangers.is_empty() {
-      <div class="strangers">
+    if not @lacking.is_empty() {
+      <div class="lacking">
         <p>
-          "These are in {age} titles but not in this alphabet, so they're filed after its last letter:"
+          "These are in {age.word} titles but not in this alphabet, so they're filed after its last letter:"
         </p>
         <div class="row">
-          for stranger in @strangers {
-            <button class="small" on.click={add_letter(stranger.letter)}>
-              "Add {stranger.letter} ({stranger.titles.with_noun("title", "titles")})"
+          for it in @lacking key it.letter.small {
+            <button class="small" on.click={add_letter(it.letter.small)}>
+              "Add {it.letter.small} ({it.titles.with_noun("title", "titles")})"
             </button>
           }
         </div>
@@ -61,17 +70,12 @@ pub view LetterOrder(age: Str, alphabet: Alphabet, titles: [Text], on.change: Al
     }
   </section>
   if @is_retyping {
-    <RetypeDialog
-      age={age}
-      alphabet={alphabet}
-      on.change={on.change(value)}
-      on.close={@is_retyping = false}
-    />
+    <RetypeDialog age={age} on.close={@is_retyping = false}/>
   }
 }
 
-view RetypeDialog(age: Str, alphabet: Alphabet, on.change: Alphabet, on.close) {
-  var text = alphabet.write()
+view RetypeDialog(age: Age, on.close) {
+  var text = desk.archive.alphabet(age).write()
   var problem: Text? = none
 
   fn accept() {
@@ -80,13 +84,13 @@ view RetypeDialog(age: Str, alphabet: Alphabet, on.change: Alphabet, on.close) {
       return
     }
 
-    on.change(typed)
+    change_order(age, typed)
     on.close()
   }
 
   <dialog.AlertDialog aria-label="Retype the order" on.close={on.close()}>
     <form on.submit={accept()}>
-      <h2>"Retype the {age} order"</h2>
+      <h2>"Retype the {age.word} order"</h2>
       <label>
         "The letters, with spaces between them"
         <textarea autofocus spellcheck="false" value={edit @text}></textarea>

@@ -1,33 +1,18 @@
 // An alphabet as it's printed, for whoever has to follow the labels.
 import ../desk
-import ../rules/alphabet { Alphabet, Letter }
-import ../rules/tables
+import ../rules/alphabet { Age, Letter }
 
-pub view NewOrder() {
-  <OrderNote
-    age="new"
-    alphabet={desk.archive.new_alphabet}
-    titles={desk.plan.folders.map(folder => folder.new_title)}
-  />
-}
+pub view OrderNote(age: Age) {
+  live writing = desk.writing(age)
+  live lacking = @writing.lacking().map(it => it.letter)
+  live in_doubt = @writing.capitals_in_doubt(@lacking)
 
-pub view OldOrder() {
-  <OrderNote
-    age="old"
-    alphabet={desk.archive.old_alphabet}
-    titles={desk.archive.files.map(file => Text(file.title))}
-  />
-}
+  letters = @writing.alphabet.letters
+  last = letters.last()?.capital
 
-view OrderNote(age: Literal, alphabet: Alphabet, titles: [Text]) {
-  live lacking = tables.lacking_letters(alphabet, titles)
-  live in_doubt = tables.capitals_in_doubt(alphabet, @lacking, titles)
-
-  last = alphabet.letters.last()?.capital
-
-  <ul class="points" id="{age}-order">
-    <li>"The letters are in this order: "<Letters letters={alphabet.letters}/>"."</li>
-    if alphabet.letters.first_where(letter => letter.capital.char_count() > 1) is some(long) {
+  <ul class="points" id="{age.word}-order">
+    <li>"The letters are in this order: "<Letters letters={letters}/>"."</li>
+    if letters.first_where(letter => letter.capital.char_count() > 1) is some(long) {
       <li>"Each counts whole, so {long.capital.first_chars(1)} doesn't cover {long.capital}."</li>
     }
     <li>
@@ -35,7 +20,7 @@ view OrderNote(age: Literal, alphabet: Alphabet, titles: [Text]) {
     </li>
     if not @lacking.is_empty() {
       <li>
-        "The {age} titles have such letters, which come{last.map(it => " after {it}") else ""} "
+        "The {age.word} titles have such letters, which come{last.map(it => " after {it}") else ""} "
         "in this order: " <Letters letters={@lacking}/>"."
       </li>
     }

@@ -3,7 +3,6 @@ import icons { Icon }
 import ../desk
 import ../picking { Spot }
 import ../rules/shelf
-import ../rules/tables
 import ../screens
 import ./flow_chart { FlowChart }
 import ./preset_buttons { Presets }
@@ -27,7 +26,7 @@ pub view Overview() {
     </div>
     <FlowChart/>
     <Namesakes/>
-    <Strangers/>
+    <LackingLetters/>
   </section>
 }
 
@@ -80,14 +79,13 @@ view Namesakes() {
   </details>
 }
 
-view Strangers() {
-  live strangers =
-    tables.strangers(desk.archive.new_alphabet, desk.plan.folders.map(folder => folder.new_title))
+view LackingLetters() {
+  live lacking = desk.writing(:new).lacking()
 
-  if @strangers.is_empty() { return }
-  <p class="note problem" id="strangers">
+  if @lacking.is_empty() { return }
+  <p class="note problem" id="lacking">
     <Icon name={icons.triangle_alert}/>
-    " The new alphabet has no place for {@strangers.map(stranger => stranger.letter).join(", ")}, "
+    " The new alphabet has no place for {@lacking.map(it => it.letter.small).join(", ")}, "
     "so those are filed after its last letter. "
     <button class="link" on.click={screens.show(:alphabets)}>"Mend the tables"</button>
   </p>

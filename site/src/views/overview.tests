@@ -39,7 +39,7 @@ test "namesakes are listed, and each can be picked" {
 
 test "letters that the new alphabet lacks are pointed out" {
   tab = open_with(archive_of(["Wax 5"], depth: 100))
-  expect tab.has_text(css("#strangers"), "The new alphabet has no place for w, x,")
+  expect tab.has_text(css("#lacking"), "The new alphabet has no place for w, x,")
   tab.click("Mend the tables")
   expect tab.is_visible("Add w (1 title)")
 }
