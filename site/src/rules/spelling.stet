@@ -24,63 +24,78 @@ pub fn Speller.new(
   Speller { old_casing, new_casing: Casing(new_alphabet), befores, spellings }
 }
 
+// A stretch of a new title. `usual` has the old title's capitals, and says where the file goes.
+// `typed` has those of its spelling instead, if it's a name such as Nur-Sultan and may keep them.
+data Part { usual: Text, typed: Text? = none }
+
 // Whatever has no spelling in the table is kept as it is. So is a title of which nothing would be
 // left, since its folder needs something on its label.
 pub fn Speller.respell(self, title: Str) -> Text {
-  (chars, folded) = (title.char_list(), @old_casing.fold(title))
+  respelled = @join(@parts_of(title))
 
-  // `even` has none of the capitals that were typed in the table, and says where the file goes.
-  var respelled = "", even = "", at: Size = 0
+  // An accent that stood apart from an old letter may make one character with the new letter, as
+  // a stressed а makes á. It has to be filed as it will read.
+  if respelled.is_blank() { title } else { unicode.nfc(respelled) }
+}
+
+fn Speller.parts_of(self, title: Str) -> List<Part> {
+  (chars, folded) = (title.char_list(), @old_casing.fold(title))
+  var parts = List<Part>(), at: Size = 0
   while at < chars.size {
     found = @befores.longest(folded[at..]) else {
-      respelled.push_char(chars[at])
-      even.push_char(chars[at])
+      parts.push(Part { usual: "{chars[at]}" })
       at += 1
       continue
     }
 
-    (spelling, part) = (@spellings[found.index], chars[at..at + found.size])
-    letters = @in_case(spelling.after, case_at(chars, at))
-    even.add(letters)
-    if keeps_its_capitals(spelling, part) {
-      respelled.add(@if_filed_alike(@as_typed(spelling.after, part), letters))
-    } else {
-      respelled.add(letters)
-    }
-
+    spelling = @spellings[found.index]
+    usual = @in_case(spelling.after, case_at(chars, at))
+    typed = @with_typed_capitals(spelling, chars[at..at + found.size], usual)
+    parts.push(Part { usual, typed })
     at += found.size
   }
 
-  // An accent that stood apart from an old letter may make one character with the new letter, as
-  // a stressed а makes á. It has to be filed as it will read.
-  if respelled.is_blank() { title } else { unicode.nfc(@if_filed_alike(respelled, even)) }
+  parts
+}
+
+// Typed capitals that are harmless in their own part may still move the file, where an accent that
+// follows joins only one form of a letter. Then the whole title does without them.
+fn Speller.join(self, parts: [Part]) -> Text {
+  usual = parts.map(part => part.usual[..]).join("")
+  if parts.all(part => part.typed is none) { return usual }
+  typed = parts.map(part => part.typed else part.usual).join("")
+  if @are_filed_alike(typed, usual) { typed } else { usual }
+}
+
+// It's none if the spelling has no capitals to keep, or if they'd move the file. They could where
+// two letters share a capital, as Mı and MI are filed apart in 2018.
+fn Speller.with_typed_capitals(self, spelling: Spelling, replaced: [Char], usual: Str) -> Text? {
+  if not keeps_its_capitals(spelling, replaced) { return none }
+  typed = @as_typed(spelling.after, replaced)
+  if @are_filed_alike(typed, usual) { typed } else { none }
 }
 
 // ДЖ → DJ only says which letters to use, so Джамбул isn't DJambul.
-fn keeps_its_capitals(spelling: Spelling, part: [Char]) -> Bool {
-  part.any(unicode.is_upper)
-    and part.any(unicode.is_lower)
+fn keeps_its_capitals(spelling: Spelling, replaced: [Char]) -> Bool {
+  replaced.any(unicode.is_upper)
+    and replaced.any(unicode.is_lower)
     and (spelling.before + spelling.after).char_list().any(unicode.is_lower)
 }
 
 // Only the first letter follows the title.
-fn Speller.as_typed(self, letters: Str, part: [Char]) -> Text {
+fn Speller.as_typed(self, letters: Str, replaced: [Char]) -> Text {
   var chars = letters.char_list()
   if chars.find_where(unicode.is_letter) is some(at) {
     small = @new_casing.small(chars[at])
-    is_capital = part.first_where(unicode.is_letter) is some(first) and unicode.is_upper(first)
+    is_capital = replaced.first_where(unicode.is_letter) is some(first) and unicode.is_upper(first)
     chars[at] = if is_capital { @new_casing.capital(small) } else { small }
   }
 
   Text.from_chars(chars)
 }
 
-// Typed capitals mustn't move a file. They could where two letters share a capital, as Mı and MI
-// are filed apart in 2018, or where an accent that follows joins only one form of a letter.
-fn Speller.if_filed_alike(self, typed: Str, even: Str) -> Text {
-  is_alike =
-    typed == even or @new_casing.fold(unicode.nfc(typed)) == @new_casing.fold(unicode.nfc(even))
-  if is_alike { typed } else { even }
+fn Speller.are_filed_alike(self, a: Str, b: Str) -> Bool {
+  a == b or @new_casing.fold(unicode.nfc(a)) == @new_casing.fold(unicode.nfc(b))
 }
 
 type Case = small | initial | capitals

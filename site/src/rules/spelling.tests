@@ -73,6 +73,13 @@ test "a part keeps the title's capitals if its typed ones would move the file" {
   expect spelled_with(rows, "ҚР Министрі, Нью-Йорк", :umlauts) == "QR Mınıstri, New York"
 }
 
+// Sİ is filed as Si is, but only the small i makes one character with an accent.
+test "a whole title does without typed capitals if an accent after them would move the file" {
+  rows = ["Нью-Йорк=New York", "Си=Sİ"]
+  expect spelled_with(rows, "Нью-Йорк, Си", :acutes) == "New York, Sİ"
+  expect spelled_with(rows, "Нью-Йорк, Си\u{301}", :acutes) == "New york, Sí"
+}
+
 // Tries each row of the table at each place. It's only for text in small letters.
 fn plainly_respelled(title: Str, table_rows: [Spelling]) -> Text {
   var rest = title, respelled = ""
@@ -129,15 +136,15 @@ test "any mix of capitals is written as typed, if the title has a mix and would 
       for title in olds {
         first = if title.starts_with("С") { capitals[0] } else { smalls[0] }
         rest = if title.starts_with("СИ") { capitals[1..] } else { smalls[1..] }
-        even = unicode.nfc("{first}{Text.from_chars(rest)}{stress}")
+        usual = unicode.nfc("{first}{Text.from_chars(rest)}{stress}")
         typed = unicode.nfc("{first}{Text.from_chars(after.char_list()[1..])}{stress}")
         written = speller.respell(title + stress)
 
         // No file moves for its capitals.
-        expect casing.fold(written) == casing.fold(even)
+        expect casing.fold(written) == casing.fold(usual)
         is_exempt = is_in_capitals or title is "сих" | "СИХ"
         expect written
-          == if is_exempt or casing.fold(typed) != casing.fold(even) { even } else { typed }
+          == if is_exempt or casing.fold(typed) != casing.fold(usual) { usual } else { typed }
       }
     }
   }
