@@ -1,40 +1,17 @@
 // Fits a table's words across a sheet of A4. The browser makes each column as wide as its widest
 // unbroken word, so this only has to choose the few words to set smaller, or to let break.
 import unicode
+import ./widths { HundredthsOfAnEm, past_cyrillic }
 
-// Widths are in hundredths of an em, at 10 points. The sheet has 182 mm between its margins.
-const sheet_width = 5159
-const cell_padding = 120
+// The type is 10 points, and the sheet has 182 mm between its margins.
+const sheet_width: HundredthsOfAnEm = 5159
+const cell_padding: HundredthsOfAnEm = 120
 
 // Text this short is never broken, even at a space.
 const short = 12
 
 // A longer word is broken sooner than set below 7 points.
 const smallest_percent = 70
-
-// The scripts and signs from here on may be very wide, and may let a line end anywhere.
-const past_cyrillic = '\u{530}'
-
-const narrow = " ,.'’()/-fijltrıIİіІ".char_list()
-const wide = "mwæœ%@№—…жмфшщыюљњ".char_list()
-
-// It errs on the wide side, since the font depends on the device.
-fn width_of(text: Str) -> Int {
-  var width = 0
-  for char in text.chars {
-    width += if narrow.has(char) {
-      38
-    } else if wide.has(unicode.lower_char(char)) {
-      if unicode.is_lower(char) { 88 } else { 108 }
-    } else if char >= past_cyrillic {
-      130
-    } else {
-      if unicode.is_upper(char) { 78 } else { 62 }
-    }
-  }
-
-  width
-}
 
 fn is_short(text: Str) -> Bool { text.char_count() <= short }
 
@@ -56,35 +33,40 @@ fn parts_of(word: Str) -> List<Text> {
   parts
 }
 
-// The width of a column's widest short word, and those of its longer ones.
-data Needs { least: Int, more: List<Int> }
+// How wide a column's words are. It always needs room for its short ones, which are never broken.
+data WordWidths { widest_short: HundredthsOfAnEm, long: List<HundredthsOfAnEm> }
 
-fn needs_of(cells: [Text]) -> Needs {
-  var least = 0, more = Set<Int>(), seen = Set<Text>()
+// A long word's parts count too, since it may come to be broken into them.
+fn measure(cells: [Text]) -> WordWidths {
+  var widest_short = 0, long = Set<Int>(), seen = Set<Text>()
   for cell in cells {
     for word in words_of(cell) {
       if is_short(word) {
-        least = max(least, width_of(word))
+        widest_short = max(widest_short, widths.in_table(word))
       } else if not seen.has(word) {
         seen.add(word)
-        more.add(width_of(word))
+        long.add(widths.in_table(word))
         for part in parts_of(word) {
-          if is_short(part) { least = max(least, width_of(part)) } else { more.add(width_of(part)) }
+          width = widths.in_table(part)
+          if is_short(part) { widest_short = max(widest_short, width) } else { long.add(width) }
         }
       }
     }
   }
 
-  Needs { least, more: more.keys() }
+  WordWidths { widest_short, long: long.keys() }
 }
 
 // The room for a word if long ones stay whole up to this width. Each column takes what it needs, or
 // else an equal share of what the narrower ones have left.
-fn room_for(columns: [Needs], widest_whole: Int) -> Int {
-  widths = columns.map(it => max(it.least, it.more.filter(w => w <= widest_whole).max() else 0))
+fn room_for(columns: [WordWidths], widest_whole: HundredthsOfAnEm) -> HundredthsOfAnEm {
+  needed = columns.map(column => {
+    max(column.widest_short, column.long.filter(width => width <= widest_whole).max() else 0)
+  })
+
   var left = sheet_width - cell_padding * columns.size
-  for at, width in widths.sorted() {
-    share = left / (widths.size - at)
+  for at, width in needed.sorted() {
+    share = left / (needed.size - at)
     if width > share { return share }
     left -= width
   }
@@ -93,15 +75,15 @@ fn room_for(columns: [Needs], widest_whole: Int) -> Int {
 }
 
 // A long word stays whole up to `widest_whole`. One that's wider than `room` is set smaller.
-pub type Fit { widest_whole: Int, room: Int }
+pub type Fit { widest_whole: HundredthsOfAnEm, room: HundredthsOfAnEm }
 
 // Each column is the texts of its heading and its cells.
 pub fn Fit.new(columns: [List<Text>]) -> Fit {
-  needs = columns.map(cells => needs_of(cells))
-  widths = needs.flat_map(it => it.more).sorted()
-  whole = widths.partition_point(it => it * smallest_percent <= room_for(needs, it) * 100)
-  widest_whole = widths[..whole].last() else 0
-  Fit { widest_whole, room: room_for(needs, widest_whole) }
+  measured = columns.map(cells => measure(cells))
+  long = measured.flat_map(column => column.long).sorted()
+  whole = long.partition_point(it => it * smallest_percent <= room_for(measured, it) * 100)
+  widest_whole = long[..whole].last() else 0
+  Fit { widest_whole, room: room_for(measured, widest_whole) }
 }
 
 // `plain` has spaces at which to end a line, and nowhere else that a browser would.
@@ -126,7 +108,7 @@ pub fn Fit.pieces(self, cell: Str) -> List<Piece> {
 }
 
 fn Fit.setting(self, word: Str) -> Setting {
-  width = width_of(word)
+  width = widths.in_table(word)
   if width > @widest_whole and not is_short(word) { return :broken }
   :whole(if width > @room { @room * 100 / width } else { 100 })
 }

@@ -53,9 +53,9 @@ test "any table keeps all of its text, breaks no short word, and fits the sheet"
       expect pieces.map(piece => piece.text).join("") == cell
       for piece in pieces {
         match piece.setting {
-          :plain => for word in piece.text.words() { widest = max(widest, width_of(word)) }
+          :plain => for word in piece.text.words() { widest = max(widest, widths.in_table(word)) }
           :whole(percent) => {
-            widest = max(widest, width_of(piece.text) * percent / 100)
+            widest = max(widest, widths.in_table(piece.text) * percent / 100)
             expect percent >= 70 or piece.text.char_count() <= 12
           }
           :broken => expect piece.text.char_count() > 12 and not piece.text.contains("/")
