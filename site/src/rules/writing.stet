@@ -5,7 +5,7 @@ import ./archive { Archive }
 import ./keys { Order }
 import ./plan { Plan }
 
-pub data Writing { age: Age, alphabet: Alphabet, titles: List<Text> }
+pub data Writing { alphabet: Alphabet, titles: List<Text> }
 
 pub fn Writing.new(age: Age, archive: Archive, plan: Plan) -> Writing {
   titles = match age {
@@ -13,7 +13,7 @@ pub fn Writing.new(age: Age, archive: Archive, plan: Plan) -> Writing {
     :old => archive.files.map(file => Text(file.title))
   }
 
-  Writing { age, alphabet: archive.alphabet(age), titles }
+  Writing { alphabet: archive.alphabet(age), titles }
 }
 
 // A letter that the alphabet lacks, and how many of the titles have it.

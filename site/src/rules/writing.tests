@@ -1,15 +1,15 @@
 import ./examples { archive_of }
 
 fn written_in(letters: Str, titles: [Text]) -> Writing {
-  Writing { age: :new, alphabet: Alphabet.read(letters), titles }
+  Writing { alphabet: Alphabet.read(letters), titles }
 }
 
 test "each alphabet is paired with its own titles" {
   made = archive_of(["Шу 10", "Абай 10"])
   expect Writing(:new, made, Plan(made))
-    == Writing { age: :new, alphabet: made.new_alphabet, titles: ["Abai", "Şu"] }
+    == Writing { alphabet: made.new_alphabet, titles: ["Abai", "Şu"] }
   expect Writing(:old, made, Plan(made))
-    == Writing { age: :old, alphabet: made.old_alphabet, titles: ["Шу", "Абай"] }
+    == Writing { alphabet: made.old_alphabet, titles: ["Шу", "Абай"] }
 }
 
 test "a lacking letter is counted once for each title" {
