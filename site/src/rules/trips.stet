@@ -100,13 +100,48 @@ fn as_they_stand(passages: [Passage], moving: Moving) -> List<Passage> {
 }
 
 fn are_safe(passages: [Passage], all: [Trip], depth: Depth, trolley: Trolley) -> Bool {
+  drawers = by_drawer(passages)
   all.all(trip => trip.load <= trolley or trip.take_out.size == 1) and passages.all(passage => {
     if passage.journey.fate == :stays { return passage.lifted is none and passage.placed is none }
     passage.lifted is some(lifted)
       and passage.placed is some(placed)
       and 1 <= lifted <= placed
-      and held(passages, passage.journey.to, placed) <= depth
+      and drawers.get(passage.journey.to) is some(own)
+      and held(own, passage.journey.to, placed) <= depth
   })
+}
+
+// The files that begin or end in each drawer, so that finding what one holds needs no others.
+fn by_drawer(passages: [Passage]) -> Map<Int, List<Passage>> {
+  claim every drawer: Int {
+    every trip: Int {
+      paper_in(result.get(drawer) else [], drawer, trip) == paper_in(passages, drawer, trip)
+    }
+  }
+
+  claim every _, own in result {
+    every passage in own { passages.has(passage) }
+  }
+
+  var drawers = Map<Int, List<Passage>>()
+  for at, passage in passages {
+    invariant every drawer: Int {
+      every trip: Int {
+        paper_in(drawers.get(drawer) else [], drawer, trip)
+          == paper_in(passages[..at], drawer, trip)
+      }
+    }
+
+    invariant every _, own in drawers {
+      every other in own { passages.has(other) }
+    }
+
+    (from, to) = (passage.journey.from, passage.journey.to)
+    drawers.get_or_insert(from, []).push(passage)
+    if to != from { drawers.get_or_insert(to, []).push(passage) }
+  }
+
+  drawers
 }
 
 // Whether a file's lifting or its placing is still to come when a trip is over.
